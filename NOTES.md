@@ -1,0 +1,25 @@
+# Notes
+
+## Open questions
+- **Exact gains can be compared across postings.** SPEC.md asks for exact gains, and also for small
+  groups to stay hidden. One report keeps both promises. But an employer who publishes two nearly
+  equal offers can subtract their figures, and one who subscribes as a few made-up seekers can lift
+  a small group over the minimum. Either way they learn an anonymous count, such as "one subscriber
+  wants between 25 and 26 an hour". Only noise would stop that, and then gains wouldn't be exact. So
+  gains stay exact, only employers with a token can publish, and each has a daily quota. Is that
+  enough, or should seekers sign in too, or the figures be blurred?
+- **How large is the minimum group?** SPEC.md doesn't say. It's 5 unless the operator sets another.
+- **Should a subscription outlast its connection?** SPEC.md speaks of a broker and not of storage,
+  so it doesn't, and no profile is ever written to disk. A seeker who is offline isn't reached.
+
+## Rules that must always hold
+1. I only get a posting if I have the skills it asks for, and it meets my conditions on pay, hours
+   and travel.
+2. If a posting and I suit each other while I'm subscribed, I get it, once.
+3. It makes no difference whether pay is given by the hour or by the year. I'm never sent a job that
+   pays a cent less than I asked.
+4. If I'm told that a concession would reach 7 more people, then making just that change reaches
+   exactly 7 more.
+5. No employer ever sees my profile.
+6. No employer is given a figure for a group smaller than the minimum, or can work one out from the
+   other figures in the report or from their order.
