@@ -1,0 +1,59 @@
+// Reads the `key=value` words that follow a command.
+import unicode
+import ./matching { Name }
+
+const max_name_size = 64
+
+// Why a request was refused, in words for the client.
+pub data Invalid { reason: Text }
+
+// The fields that haven't been read yet.
+pub type Fields { unread: Map<Text, Text> }
+
+pub fn Fields.parse(text: Str) -> Fields fails Invalid {
+  var unread = Map<Text, Text>()
+  for word in text.words() {
+    (key, after_key) = word.cut('=')
+    value = after_key else fail Invalid { reason: "expected key=value, but found {word}" }
+    if unread.has(key) { fail Invalid { reason: "{key} is given twice" } }
+    unread[key] = value
+  }
+
+  Fields { unread }
+}
+
+// Call this last. A misspelled condition has to be refused, or it would silently not apply.
+pub fn Fields.check_all_read(self) fails Invalid {
+  for key, _ in @unread { fail Invalid { reason: "unknown field {key}" } }
+}
+
+// Returns none if the field is absent. `expected` describes the values that `parse` accepts.
+pub fn Fields.optional<T: Owned>(edit self, key: Str, expected: Str, parse: fn(Str) -> T?) -> T?
+    fails Invalid {
+  text = try @unread.swap_remove(key)
+  value = parse(text) else fail Invalid { reason: "{key} must be {expected}" }
+  some(value)
+}
+
+// Reads names with commas between them, and drops any repeats. An absent field has no names.
+pub fn Fields.names(edit self, key: Str, max_count: Int) -> List<Name> fails Invalid {
+  expected = "up to {max_count} names of 1 to {max_name_size} bytes, with commas between them"
+  @optional(key, expected, text => parse_names(text, max_count)) else []
+}
+
+fn parse_names(text: Str, max_count: Int) -> List<Name>? {
+  var names = List<Name>()
+  if text.is_empty() { return names }
+  for part in text.split(',') {
+    names.push_unique(try parse_name(part))
+    if names.size > max_count { return none }
+  }
+
+  names
+}
+
+pub fn parse_name(text: Str) -> Name? {
+  name = unicode.name_key(text)
+  has_separator = name.bytes.any(byte => byte is ' ' | ',' | '=' | '|')
+  if 1 <= name.size <= max_name_size and not has_separator { name } else { none }
+}

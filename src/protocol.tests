@@ -1,0 +1,31 @@
+fn profile_error(text: Str) -> Text {
+  _ = parse_profile(text) catch e { return e.reason }
+  "accepted"
+}
+
+fn numbered_names(count: Size) -> Text { List.filled_by(count, i => "name{i}").join(",") }
+
+test "a command is split from its fields, if the line is printable" {
+  expect split_command(" subscribe  skills=sql ") is some(("subscribe", "skills=sql"))
+  expect split_command("subscribe") is some(("subscribe", ""))
+  expect split_command("subscribe skills=a\rb") is none
+  expect split_command([0xff]) is none
+}
+
+test "names are the same whatever their case, and however an accent was typed" {
+  profile = parse_profile("skills=SQL,sql,C++,Caf\u{e9},cafe\u{301}")
+  expect profile.skills.size == 3
+  expect profile.skills == parse_profile("skills=sql,c++,caf\u{e9}").skills
+}
+
+test "a field that is malformed, repeated or unknown is refused" {
+  expect profile_error("sql") == "expected key=value, but found sql"
+  expect profile_error("skills=a skills=b") == "skills is given twice"
+  expect profile_error("skils=a") == "unknown field skils"
+}
+
+test "a profile has up to 100 skills of up to 64 bytes" {
+  expect profile_error("skills={each("", numbered_names(100), "x".repeat(64))}") == "accepted"
+  expect profile_error("skills={each("a,,b", "a|b", numbered_names(101), "x".repeat(65))}")
+    == "skills must be up to 100 names of 1 to 64 bytes, with commas between them"
+}
