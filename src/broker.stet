@@ -1,22 +1,64 @@
 // The state that all connections share. Profiles go in, and no public function gives one back.
-import shared_state { SharedState, Table, Visitor }
-import ./matching { Profile }
+import shared_state { SharedState, Table, Tx, Visitor }
+import tasks
+import ./matching { Offer, Profile }
+
+const posting_queued = tasks.Notify.new()
 
 pub type SeekerId = distinct Int
 
+// What an employer asks to have published.
+pub data Advert { offer: Offer, description: Text }
+
+pub data Posting { id: Int, employer: Text, advert: Advert }
+
+// `pending` is what the seeker's connection has yet to send, oldest first.
+data Subscriber { profile: Frozen<Profile>, pending: List<Frozen<Posting>> = [] }
+
 pub shared port Shared = SharedState<Broker>
 
-pub type Broker { subscribers: Table<SeekerId, Profile> = Table(), last_seeker_id: Int = 0 }
+pub type Broker {
+  subscribers: Table<SeekerId, Subscriber> = Table(),
+  last_seeker_id: Int = 0,
+  last_posting_id: Int = 0,
+}
 
 fn Broker.visit_tables(edit self, edit visitor: Visitor) { @subscribers.visit(edit visitor) }
 
 pub fn new() -> SharedState<Broker> { shared_state.new(Broker {}, Broker.visit_tables) }
 
+// ## Seekers
+
 pub fn Broker.subscribe(edit self, take profile: Profile) -> SeekerId {
   @last_seeker_id += 1
   id = SeekerId(@last_seeker_id)
-  @subscribers.put(id, profile)
+  @subscribers.put(id, Subscriber { profile: Frozen.of(profile) })
   id
 }
 
 pub fn Broker.unsubscribe(edit self, id: SeekerId) { @subscribers.remove(id) }
+
+// This is woken whenever a posting is queued for the seeker.
+pub fn news_for(id: SeekerId) -> tasks.Notify { posting_queued.derive(Int(id)) }
+
+pub fn Broker.has_pending(self, id: SeekerId) -> Bool { not @subscribers.at(id).pending.is_empty() }
+
+pub fn Broker.take_pending(edit self, id: SeekerId) -> List<Frozen<Posting>> {
+  replace(edit @subscribers.at_to_edit(id).pending, [])
+}
+
+// ## Employers
+
+// Queues a posting for every subscriber that it matches, and returns its id.
+pub fn Broker.publish(edit self, edit tx: Tx, employer: Str, advert: Advert) -> Int {
+  @last_posting_id += 1
+  posting = Frozen.of(Posting { id: @last_posting_id, employer, advert })
+  for id in @subscribers.keys() {
+    if matching.is_match(advert.offer, @subscribers.at(id).profile) {
+      @subscribers.at_to_edit(id).pending.push(posting)
+      tx.wake_all(news_for(id))
+    }
+  }
+
+  posting.id
+}

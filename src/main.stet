@@ -1,25 +1,43 @@
 // A job broker that delivers a posting only where both sides' conditions hold.
+//
+// EMPLOYER_TOKENS lists who may publish, as in `acme:TOKEN,globex:TOKEN`.
 import cli
 import net
 import tasks
+import server/config
 import server/listener
+import server/rate
 import ./broker { Shared }
+import ./employer
+import ./fields
 import ./talk
 
 data Options is cli.Cli {
   listen: net.Address,  // where clients connect
 }
 
+fn read_tokens() -> config.Tokens {
+  tokens = config.tokens_from_env("EMPLOYER_TOKENS")
+
+  // An employer's name is sent as one word of each posting.
+  if tokens.names().any(name => fields.parse_name(name) is none) {
+    fail config.exit_error(2, "a name in EMPLOYER_TOKENS isn't a single word of up to 64 bytes")
+  }
+
+  tokens
+}
+
 // The exit code is 2 for a bad option, and 1 for any other failure.
 fn main() {
   options = cli.read<Options>("job-broker")
-  with Shared = broker.new() {
+  policy = employer.Policy { tokens: read_tokens() }
+  with Shared = broker.new(), rate.Rates = rate.Meter.new() {
     has_listened = listener.serve(
       options.listen.host,
       options.listen.port,
       talk.options,
       port => Console.line("listening on {options.listen.line_with_port(port)}"),
-      connection => talk.handle_connection(edit connection),
+      connection => talk.handle_connection(edit connection, policy),
       talk.send_goodbye,
     )
     if not has_listened { tasks.quit(1) }

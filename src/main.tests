@@ -1,10 +1,12 @@
 // These tests run the real main on a simulated network and clock.
-import server/scenarios { checkpoint, send_sigterm, wait, write_bytes }
+import tasks
+import server/scenarios { checkpoint, close, send_sigterm, wait, write_bytes }
 
 with scenarios
 
 fn with_server(scenario: fn()) {
-  scenarios.run(main, settings: ["--listen", "127.0.0.1:8090"], scenario)
+  tokens = "EMPLOYER_TOKENS=acme:acme-0123456789abcdef,globex:globex-0123456789abcdef"
+  scenarios.run(main, settings: [tokens, "--listen", "127.0.0.1:8090"], scenario)
 }
 
 // Sends a line on the named connection, which stays open, and returns what arrives within a second.
@@ -13,6 +15,23 @@ fn send(connection: Str, line: Str) -> Text {
 }
 
 fn receive(connection: Str) -> Text { write_bytes(connection, "", 1s).bytes().utf8_lossy() }
+
+// Opens a connection that's named after the employer.
+fn sign_in(employer: Str) {
+  expect send(employer, "employer {employer}-0123456789abcdef") == "welcome {employer}\n"
+}
+
+fn subscribe(seeker: Str, fields: Str) {
+  expect send(seeker, "subscribe {fields}") == "subscribed\n"
+}
+
+// The ids of the postings that have arrived since the last look.
+fn received_ids(seeker: Str) -> List<Int> {
+  receive(seeker).lines().map(line => {
+    ["posting", id, ..] = line.words().list() else panic("not a posting: {line}")
+    id.to_int() else panic("not an id: {id}")
+  })
+}
 
 test "a seeker can correct a refused subscription, and subscribes once" {
   with_server(() => {
@@ -43,5 +62,56 @@ test "a silent seeker stays subscribed, and doesn't hold up a shutdown" {
     elapsed_ms = checkpoint().at - since.at
     expect elapsed_ms < 1000
     expect receive("ann") == "bye shutting down\n"
+  })
+}
+
+test "a posting goes once to each subscriber who has all of its skills" {
+  with_server(() => {
+    subscribe("ann", "skills=Rust,SQL,go")
+    subscribe("bo", "skills=rust")
+    sign_in("acme")
+    expect send("acme", "publish skills=rust,sql | Backend engineer") == "published 1\n"
+    expect receive("ann") == "posting 1 from=acme skills=rust,sql | Backend engineer\n"
+    expect receive("bo") == ""
+
+    close("ann")
+    subscribe("late", "skills=rust,sql")
+    expect send("acme", "publish skills=rust | Tools engineer") == "published 2\n"
+    for seeker in ["bo", "late"] { expect received_ids(seeker) == [2] }
+  })
+}
+
+test "only an employer with a token can publish" {
+  with_server(() => {
+    subscribe("ann", "")
+    expect send("stranger", "publish | Spam") == "bye unknown command\n"
+    expect send("guesser", "employer acme\npublish | Spam") == "bye wrong token\n"
+    expect send("blank", "employer\npublish | Spam") == "bye wrong token\n"
+    expect send("ann", "publish | Spam") == "error already subscribed\n"
+    expect receive("ann") == ""
+  })
+}
+
+test "a refused advert goes to nobody, and the employer can try again" {
+  with_server(() => {
+    subscribe("ann", "")
+    sign_in("acme")
+    expect send("acme", "publish skils=sql | Clerk") == "error unknown field skils\n"
+    expect send("acme", "publish | Clerk") == "published 1\n"
+    expect send("acme", "publish | Clerk\rposting 9 from=globex") == "bye unknown command\n"
+    expect received_ids("ann") == [1]
+  })
+}
+
+test "when employers publish at once, each seeker gets every posting once and in order" {
+  with_server(() => {
+    employers = ["acme", "globex"]
+    for employer in employers { sign_in(employer) }
+    for seeker in ["ann", "bo"] { subscribe(seeker, "") }
+    simulate(only: [], () => {
+      _ = tasks.map(employers, employer => send(employer, "publish | One\npublish | Two"))
+    })
+
+    for seeker in ["ann", "bo"] { expect received_ids(seeker) == [1, 2, 3, 4] }
   })
 }

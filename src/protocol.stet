@@ -1,9 +1,12 @@
-// Turns the lines that clients send into values. README.md describes the protocol.
+// Turns lines into values and back. README.md describes the protocol.
+import ./broker { Advert, Posting }
 import ./fields { Fields, Invalid }
-import ./matching { Profile }
+import ./matching { Offer, Profile }
 
 pub const max_line_size = 16 << 10
 const max_profile_names = 100
+const max_offer_skills = 20
+const max_description_size = 2_000
 
 // Splits a line into its first word and the rest. Returns none unless it's all printable text,
 // since parts of it are sent on, where a control character could pass for the end of a line.
@@ -20,3 +23,23 @@ pub fn parse_profile(text: Str) -> Profile fails Invalid {
   given.check_all_read()
   profile
 }
+
+pub fn parse_advert(text: Str) -> Advert fails Invalid {
+  (terms, after_terms) = text.cut('|')
+  description = (after_terms else "").trim()
+  if not (1 <= description.size <= max_description_size) {
+    fail Invalid { reason: "end with | and a description of 1 to {max_description_size} bytes" }
+  }
+
+  var given = Fields.parse(terms)
+  offer = Offer { skills: given.names("skills", max_offer_skills) }
+  given.check_all_read()
+  Advert { offer, description }
+}
+
+pub fn format_posting(posting: Posting) -> Text {
+  Advert { offer, description } = posting.advert
+  "posting {posting.id} from={posting.employer} {format_offer(offer)} | {description}\n"
+}
+
+fn format_offer(offer: Offer) -> Text { "skills={offer.skills.join(",")}" }

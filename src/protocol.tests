@@ -29,3 +29,20 @@ test "a profile has up to 100 skills of up to 64 bytes" {
   expect profile_error("skills={each("a,,b", "a|b", numbered_names(101), "x".repeat(65))}")
     == "skills must be up to 100 names of 1 to 64 bytes, with commas between them"
 }
+
+fn advert_error(text: Str) -> Text {
+  _ = parse_advert(text) catch e { return e.reason }
+  "accepted"
+}
+
+test "an advert ends with a description of up to 2,000 bytes" {
+  expect parse_advert("skills=sql | Pay = fair | apply now").description == "Pay = fair | apply now"
+  expect advert_error("| {"x".repeat(2000)}") == "accepted"
+  expect advert_error(each("skills=sql", "skills=sql | ", "| {"x".repeat(2001)}"))
+    == "end with | and a description of 1 to 2000 bytes"
+}
+
+test "an advert asks for up to 20 skills" {
+  expect advert_error("skills={numbered_names(20)} | Job") == "accepted"
+  expect advert_error("skills={numbered_names(21)} | Job").starts_with("skills must be up to 20 ")
+}

@@ -14,13 +14,20 @@ fn unsubscribe(id: SeekerId) {
 
 pub fn serve(edit connection: listener.Connection, profile: Profile) {
   id = shared_state.change(Shared, (state, _) => state.subscribe(profile))
-  _subscription = Subscription { id }
+  subscription = Subscription { id }
   connection.send("subscribed\n")
 
   connection.idle_timeout = forever  // A seeker only listens. TCP keepalive drops a dead one.
   loop {
+    pending = shared_state.change(Shared, (state, _) => state.take_pending(subscription.id))
+    for posting in pending { connection.send(protocol.format_posting(posting)) }
+
     connection.mark_idle()
-    _ = connection.read_line(protocol.max_line_size)
-    connection.send("error already subscribed\n")
+    line = connection.read_line_or(
+      protocol.max_line_size,
+      broker.news_for(id),
+      () => shared_state.read(Shared, state => state.has_pending(id)),
+    )
+    if line is not none { connection.send("error already subscribed\n") }
   }
 }

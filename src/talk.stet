@@ -1,6 +1,7 @@
 // The start and the end of every connection.
 import net
 import server/listener
+import ./employer
 import ./protocol
 import ./seeker
 
@@ -11,7 +12,7 @@ pub const options: listener.Options = listener.Options {
   memory_per_connection: 64 << 10,
 }
 
-pub fn handle_connection(edit connection: listener.Connection) {
+pub fn handle_connection(edit connection: listener.Connection, policy: employer.Policy) {
   loop {
     connection.mark_idle()
     line = connection.read_line(protocol.max_line_size)
@@ -24,6 +25,7 @@ pub fn handle_connection(edit connection: listener.Connection) {
 
         return seeker.serve(edit connection, profile)
       }
+      some(("employer", token)) => return employer.serve(edit connection, token, policy)
 
       // The client may be speaking another protocol, so its later lines mustn't run as commands.
       else => return connection.send("bye unknown command\n")

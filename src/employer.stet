@@ -1,0 +1,35 @@
+// An employer's connection, from the moment that they present a token.
+import shared_state
+import server/auth_throttle
+import server/config
+import server/listener
+import ./broker { Shared }
+import ./protocol
+
+// What the operator has decided about employers.
+pub data Policy { tokens: config.Tokens }
+
+pub fn serve(edit connection: listener.Connection, token: Str, policy: Policy) {
+  name = match auth_throttle.verify_token_text(connection.socket, token, policy.tokens) {
+    :valid(owner) => owner
+    :invalid => return connection.send("bye wrong token\n")
+    :try_later => return connection.send("bye try later\n")
+  }
+
+  connection.send("welcome {name}\n")
+  connection.idle_timeout = 10m
+  loop {
+    connection.mark_idle()
+    line = connection.read_line(protocol.max_line_size)
+    some(("publish", text)) =
+      protocol.split_command(line) else return connection.send("bye unknown command\n")
+    connection.send(publish(name, text))
+  }
+}
+
+// Returns the reply.
+fn publish(name: Str, text: Str) -> Text {
+  advert = protocol.parse_advert(text) catch e { return "error {e.reason}\n" }
+  id = shared_state.change(Shared, (state, tx) => state.publish(edit tx, name, advert))
+  "published {id}\n"
+}
