@@ -1,6 +1,6 @@
 // Reads the `key=value` words that follow a command.
 import unicode
-import ./matching { Name }
+import ./matching { Name, Percent }
 
 const max_name_size = 64
 
@@ -28,17 +28,38 @@ pub fn Fields.check_all_read(self) fails Invalid {
 }
 
 // Returns none if the field is absent. `expected` describes the values that `parse` accepts.
-pub fn Fields.optional<T: Owned>(edit self, key: Str, expected: Str, parse: fn(Str) -> T?) -> T?
+fn Fields.optional<T: Owned>(edit self, key: Str, expected: Str, parse: fn(Str) -> T?) -> T?
     fails Invalid {
   text = try @unread.swap_remove(key)
   value = parse(text) else fail Invalid { reason: "{key} must be {expected}" }
   some(value)
 }
 
-// Reads names with commas between them, and drops any repeats. An absent field has no names.
-pub fn Fields.names(edit self, key: Str, max_count: Int) -> List<Name> fails Invalid {
+pub fn missing(key: Str) -> Invalid { Invalid { reason: "{key} is required" } }
+
+// ## Kinds of field
+// Each of these returns none if the field is absent.
+
+pub fn Fields.yes_or_no(edit self, key: Str) -> Bool? fails Invalid {
+  @optional(key, "yes or no", text => match text {
+    "yes" => some(true)
+    "no" => false
+    else => none
+  })
+}
+
+pub fn Fields.percent(edit self, key: Str) -> Percent? fails Invalid {
+  @optional(key, "a whole percentage, from 0 to 100", text => Percent.of(try text.parse_digits(10)))
+}
+
+pub fn Fields.name(edit self, key: Str) -> Name? fails Invalid {
+  @optional(key, "a name of 1 to {max_name_size} bytes", parse_name)
+}
+
+// Reads names with commas between them, and drops any repeats.
+pub fn Fields.names(edit self, key: Str, max_count: Int) -> List<Name>? fails Invalid {
   expected = "up to {max_count} names of 1 to {max_name_size} bytes, with commas between them"
-  @optional(key, expected, text => parse_names(text, max_count)) else []
+  @optional(key, expected, text => parse_names(text, max_count))
 }
 
 fn parse_names(text: Str, max_count: Int) -> List<Name>? {

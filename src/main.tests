@@ -4,6 +4,9 @@ import server/scenarios { checkpoint, close, send_sigterm, wait, write_bytes }
 
 with scenarios
 
+// The fields that every advert needs.
+const job = "place=york"
+
 fn with_server(scenario: fn()) {
   tokens = "EMPLOYER_TOKENS=acme:acme-0123456789abcdef,globex:globex-0123456789abcdef"
   scenarios.run(main, settings: [tokens, "--listen", "127.0.0.1:8090"], scenario)
@@ -70,13 +73,14 @@ test "a posting goes once to each subscriber who has all of its skills" {
     subscribe("ann", "skills=Rust,SQL,go")
     subscribe("bo", "skills=rust")
     sign_in("acme")
-    expect send("acme", "publish skills=rust,sql | Backend engineer") == "published 1\n"
-    expect receive("ann") == "posting 1 from=acme skills=rust,sql | Backend engineer\n"
+    expect send("acme", "publish {job} skills=rust,sql | Backend engineer") == "published 1\n"
+    expect receive("ann")
+      == "posting 1 from=acme place=york remote=no travel=0 skills=rust,sql | Backend engineer\n"
     expect receive("bo") == ""
 
     close("ann")
     subscribe("late", "skills=rust,sql")
-    expect send("acme", "publish skills=rust | Tools engineer") == "published 2\n"
+    expect send("acme", "publish {job} skills=rust | Tools engineer") == "published 2\n"
     for seeker in ["bo", "late"] { expect received_ids(seeker) == [2] }
   })
 }
@@ -84,10 +88,10 @@ test "a posting goes once to each subscriber who has all of its skills" {
 test "only an employer with a token can publish" {
   with_server(() => {
     subscribe("ann", "")
-    expect send("stranger", "publish | Spam") == "bye unknown command\n"
-    expect send("guesser", "employer acme\npublish | Spam") == "bye wrong token\n"
-    expect send("blank", "employer\npublish | Spam") == "bye wrong token\n"
-    expect send("ann", "publish | Spam") == "error already subscribed\n"
+    expect send("stranger", "publish {job} | Spam") == "bye unknown command\n"
+    expect send("guesser", "employer acme\npublish {job} | Spam") == "bye wrong token\n"
+    expect send("blank", "employer\npublish {job} | Spam") == "bye wrong token\n"
+    expect send("ann", "publish {job} | Spam") == "error already subscribed\n"
     expect receive("ann") == ""
   })
 }
@@ -96,9 +100,9 @@ test "a refused advert goes to nobody, and the employer can try again" {
   with_server(() => {
     subscribe("ann", "")
     sign_in("acme")
-    expect send("acme", "publish skils=sql | Clerk") == "error unknown field skils\n"
-    expect send("acme", "publish | Clerk") == "published 1\n"
-    expect send("acme", "publish | Clerk\rposting 9 from=globex") == "bye unknown command\n"
+    expect send("acme", "publish {job} skils=sql | Clerk") == "error unknown field skils\n"
+    expect send("acme", "publish {job} | Clerk") == "published 1\n"
+    expect send("acme", "publish {job} | Clerk\rposting 9 from=globex") == "bye unknown command\n"
     expect received_ids("ann") == [1]
   })
 }
@@ -109,7 +113,10 @@ test "when employers publish at once, each seeker gets every posting once and in
     for employer in employers { sign_in(employer) }
     for seeker in ["ann", "bo"] { subscribe(seeker, "") }
     simulate(only: [], () => {
-      _ = tasks.map(employers, employer => send(employer, "publish | One\npublish | Two"))
+      _ = tasks.map(
+        employers,
+        employer => send(employer, "publish {job} | One\npublish {job} | Two"),
+      )
     })
 
     for seeker in ["ann", "bo"] { expect received_ids(seeker) == [1, 2, 3, 4] }

@@ -19,7 +19,12 @@ pub fn split_command(line: [u8]) -> (Str, Str)? {
 
 pub fn parse_profile(text: Str) -> Profile fails Invalid {
   var given = Fields.parse(text)
-  profile = Profile { skills: Set.of(given.names("skills", max_profile_names)) }
+  profile = Profile {
+    skills: Set.of(given.names("skills", max_profile_names) else []),
+    places: given.names("places", max_profile_names).map(names => Set.of(names)),
+    max_travel: given.percent("travel") else 100,
+  }
+
   given.check_all_read()
   profile
 }
@@ -32,7 +37,13 @@ pub fn parse_advert(text: Str) -> Advert fails Invalid {
   }
 
   var given = Fields.parse(terms)
-  offer = Offer { skills: given.names("skills", max_offer_skills) }
+  offer = Offer {
+    skills: given.names("skills", max_offer_skills) else [],
+    place: given.name("place") else fail fields.missing("place"),
+    allows_remote: given.yes_or_no("remote") else false,
+    travel: given.percent("travel") else 0,
+  }
+
   given.check_all_read()
   Advert { offer, description }
 }
@@ -42,4 +53,16 @@ pub fn format_posting(posting: Posting) -> Text {
   "posting {posting.id} from={posting.employer} {format_offer(offer)} | {description}\n"
 }
 
-fn format_offer(offer: Offer) -> Text { "skills={offer.skills.join(",")}" }
+fn format_offer(offer: Offer) -> Text {
+  words = [
+    "place={offer.place}",
+    "remote={yes_or_no(offer.allows_remote)}",
+    "travel={offer.travel}",
+    "skills={offer.skills.join(",")}",
+  ]
+  words.join(" ")
+}
+
+fn yes_or_no(flag: Bool) -> Str {
+  if flag { "yes" } else { "no" }
+}

@@ -30,19 +30,32 @@ test "a profile has up to 100 skills of up to 64 bytes" {
     == "skills must be up to 100 names of 1 to 64 bytes, with commas between them"
 }
 
+// The fields that every advert needs.
+const job = "place=york"
+
 fn advert_error(text: Str) -> Text {
   _ = parse_advert(text) catch e { return e.reason }
   "accepted"
 }
 
 test "an advert ends with a description of up to 2,000 bytes" {
-  expect parse_advert("skills=sql | Pay = fair | apply now").description == "Pay = fair | apply now"
-  expect advert_error("| {"x".repeat(2000)}") == "accepted"
-  expect advert_error(each("skills=sql", "skills=sql | ", "| {"x".repeat(2001)}"))
+  expect parse_advert("{job} | Pay = fair | apply now").description == "Pay = fair | apply now"
+  expect advert_error("{job} | {"x".repeat(2000)}") == "accepted"
+  expect advert_error(each("{job}", "{job} | ", "{job} | {"x".repeat(2001)}"))
     == "end with | and a description of 1 to 2000 bytes"
 }
 
 test "an advert asks for up to 20 skills" {
-  expect advert_error("skills={numbered_names(20)} | Job") == "accepted"
-  expect advert_error("skills={numbered_names(21)} | Job").starts_with("skills must be up to 20 ")
+  expect advert_error("{job} skills={numbered_names(20)} | Job") == "accepted"
+  expect advert_error("{job} skills={numbered_names(21)} | Job")
+    .starts_with("skills must be up to 20 ")
+}
+
+test "an advert's place, remote work and travel are checked" {
+  expect advert_error("| Job") == "place is required"
+  expect advert_error("place={each("", "york,leeds")} | Job")
+    == "place must be a name of 1 to 64 bytes"
+  expect advert_error("{job} remote=maybe | Job") == "remote must be yes or no"
+  expect advert_error("{job} travel={each("", "-1", "101", "2.5", "9".repeat(30))} | Job")
+    == "travel must be a whole percentage, from 0 to 100"
 }
