@@ -1,6 +1,7 @@
 // Reads the `key=value` words that follow a command.
 import unicode
-import ./matching { Name, Percent }
+import ./matching { HoursRange, Name, Percent }
+import ./pay { Amount, Hours, Money, Pay, Period, WeeklyHours }
 
 const max_name_size = 64
 
@@ -51,6 +52,28 @@ pub fn Fields.yes_or_no(edit self, key: Str) -> Bool? fails Invalid {
 pub fn Fields.percent(edit self, key: Str) -> Percent? fails Invalid {
   @optional(key, "a whole percentage, from 0 to 100", text => Percent.of(try text.parse_digits(10)))
 }
+
+pub fn Fields.pay(edit self, key: Str) -> Pay? fails Invalid {
+  @optional(key, "like 25.50/hour or 52000/year, up to {pay.max_amount}", text => {
+    (amount, period) = text.cut('/')
+    Pay { amount: try Amount.of(try Money.read(amount)), per: try Period.from_name(try period) }
+  })
+}
+
+pub fn Fields.hours(edit self, key: Str) -> WeeklyHours? fails Invalid {
+  @optional(key, "a number like 37.5, over 0 and up to 168", parse_weekly_hours)
+}
+
+pub fn Fields.hours_range(edit self, key: Str) -> HoursRange? fails Invalid {
+  @optional(key, "a range like 20-37.5, within 0-168", text => {
+    (low, high) = text.cut('-')
+    least = try Hours.read(low)
+    most = try parse_weekly_hours(try high)
+    if 0 <= least <= most { HoursRange { least, most } } else { none }
+  })
+}
+
+fn parse_weekly_hours(text: Str) -> WeeklyHours? { WeeklyHours.of(try Hours.read(text)) }
 
 pub fn Fields.name(edit self, key: Str) -> Name? fails Invalid {
   @optional(key, "a name of 1 to {max_name_size} bytes", parse_name)

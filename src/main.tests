@@ -5,7 +5,7 @@ import server/scenarios { checkpoint, close, send_sigterm, wait, write_bytes }
 with scenarios
 
 // The fields that every advert needs.
-const job = "place=york"
+const job = "pay=25/hour hours=40 place=york"
 
 fn with_server(scenario: fn()) {
   tokens = "EMPLOYER_TOKENS=acme:acme-0123456789abcdef,globex:globex-0123456789abcdef"
@@ -75,7 +75,7 @@ test "a posting goes once to each subscriber who has all of its skills" {
     sign_in("acme")
     expect send("acme", "publish {job} skills=rust,sql | Backend engineer") == "published 1\n"
     expect receive("ann")
-      == "posting 1 from=acme place=york remote=no travel=0 skills=rust,sql | Backend engineer\n"
+      == "posting 1 from=acme pay=25.00/hour hours=40 part-time=no place=york remote=no travel=0 skills=rust,sql | Backend engineer\n"
     expect receive("bo") == ""
 
     close("ann")

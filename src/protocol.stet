@@ -1,7 +1,8 @@
 // Turns lines into values and back. README.md describes the protocol.
 import ./broker { Advert, Posting }
 import ./fields { Fields, Invalid }
-import ./matching { Offer, Profile }
+import ./matching { HoursRange, Offer, Profile }
+import ./pay { Pay }
 
 pub const max_line_size = 16 << 10
 const max_profile_names = 100
@@ -21,6 +22,8 @@ pub fn parse_profile(text: Str) -> Profile fails Invalid {
   var given = Fields.parse(text)
   profile = Profile {
     skills: Set.of(given.names("skills", max_profile_names) else []),
+    min_pay: given.pay("pay") else Pay { amount: 0, per: :hour },
+    hours: given.hours_range("hours") else HoursRange { least: 0, most: 168 },
     places: given.names("places", max_profile_names).map(names => Set.of(names)),
     max_travel: given.percent("travel") else 100,
   }
@@ -39,6 +42,9 @@ pub fn parse_advert(text: Str) -> Advert fails Invalid {
   var given = Fields.parse(terms)
   offer = Offer {
     skills: given.names("skills", max_offer_skills) else [],
+    pay: given.pay("pay") else fail fields.missing("pay"),
+    hours: given.hours("hours") else fail fields.missing("hours"),
+    allows_part_time: given.yes_or_no("part-time") else false,
     place: given.name("place") else fail fields.missing("place"),
     allows_remote: given.yes_or_no("remote") else false,
     travel: given.percent("travel") else 0,
@@ -55,6 +61,9 @@ pub fn format_posting(posting: Posting) -> Text {
 
 fn format_offer(offer: Offer) -> Text {
   words = [
+    "pay={format_pay(offer.pay)}",
+    "hours={offer.hours.text().without_trailing_zeros()}",
+    "part-time={yes_or_no(offer.allows_part_time)}",
     "place={offer.place}",
     "remote={yes_or_no(offer.allows_remote)}",
     "travel={offer.travel}",
@@ -62,6 +71,8 @@ fn format_offer(offer: Offer) -> Text {
   ]
   words.join(" ")
 }
+
+fn format_pay(rate: Pay) -> Text { "{rate.amount}/{rate.per.name}" }
 
 fn yes_or_no(flag: Bool) -> Str {
   if flag { "yes" } else { "no" }

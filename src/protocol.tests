@@ -31,7 +31,7 @@ test "a profile has up to 100 skills of up to 64 bytes" {
 }
 
 // The fields that every advert needs.
-const job = "place=york"
+const job = "pay=25/hour hours=40 place=york"
 
 fn advert_error(text: Str) -> Text {
   _ = parse_advert(text) catch e { return e.reason }
@@ -52,10 +52,30 @@ test "an advert asks for up to 20 skills" {
 }
 
 test "an advert's place, remote work and travel are checked" {
-  expect advert_error("| Job") == "place is required"
-  expect advert_error("place={each("", "york,leeds")} | Job")
+  expect advert_error("pay=25/hour hours=40 | Job") == "place is required"
+  expect advert_error("pay=25/hour hours=40 place={each("", "york,leeds")} | Job")
     == "place must be a name of 1 to 64 bytes"
   expect advert_error("{job} remote=maybe | Job") == "remote must be yes or no"
   expect advert_error("{job} travel={each("", "-1", "101", "2.5", "9".repeat(30))} | Job")
     == "travel must be a whole percentage, from 0 to 100"
+}
+
+test "pay needs a period, and whole cents within the limit" {
+  given = each("25", "25/day", "/hour", "-1/hour", "25.001/hour", "1000000000.01/year", "1e99/year")
+  expect profile_error("pay={given}")
+    == "pay must be like 25.50/hour or 52000/year, up to 1000000000"
+  expect advert_error("hours=40 place=york | Job") == "pay is required"
+}
+
+test "hours have to fit in a week" {
+  expect profile_error("hours={each("40", "40-20", "0-0", "-5-20", "20-168.01", "20-")}")
+    == "hours must be a range like 20-37.5, within 0-168"
+  expect advert_error("pay=25/hour place=york hours={each("0", "168.01", "20-40")} | Job")
+    == "hours must be a number like 37.5, over 0 and up to 168"
+  expect advert_error("pay=25/hour place=york | Job") == "hours is required"
+}
+
+test "a posting shows the seeker the very terms that were matched" (terms: Offer) {
+  offer = Offer { ..terms, place: "york", skills: ["rust", "c++"] }
+  expect parse_advert("{format_offer(offer)} | Job").offer == offer
 }
