@@ -1,16 +1,20 @@
 // The state that all connections share. Profiles go in, and no public function gives one back.
 import shared_state { SharedState, Table, Tx, Visitor }
 import tasks
-import ./matching { Offer, Profile }
+import ./matching { Offer, Percent, Profile }
+import ./report { MinGroup, Report }
 
 const posting_queued = tasks.Notify.new()
 
 pub type SeekerId = distinct Int
 
-// What an employer asks to have published.
-pub data Advert { offer: Offer, description: Text }
+// What an employer asks to have published. `raise` is the pay rise that they want a gain for, and
+// seekers aren't shown it.
+pub data Advert { offer: Offer, description: Text, raise: Percent }
 
-pub data Posting { id: Int, employer: Text, advert: Advert }
+pub data Posting { id: Int, employer: Text, offer: Offer, description: Text }
+
+pub data Receipt { posting_id: Int, report: Report }
 
 // `pending` is what the seeker's connection has yet to send, oldest first.
 data Subscriber { profile: Frozen<Profile>, pending: List<Frozen<Posting>> = [] }
@@ -49,16 +53,26 @@ pub fn Broker.take_pending(edit self, id: SeekerId) -> List<Frozen<Posting>> {
 
 // ## Employers
 
-// Queues a posting for every subscriber that it matches, and returns its id.
-pub fn Broker.publish(edit self, edit tx: Tx, employer: Str, advert: Advert) -> Int {
+// Queues a posting for every subscriber that it matches, and reports on those same subscribers.
+pub fn Broker.publish(
+  edit self,
+  edit tx: Tx,
+  employer: Str,
+  advert: Advert,
+  min_group: MinGroup,
+) -> Receipt {
+  Advert { offer, description, raise } = advert
+  profiles = @subscribers.keys().map(id => @subscribers.at(id).profile)
   @last_posting_id += 1
-  posting = Frozen.of(Posting { id: @last_posting_id, employer, advert })
+  @deliver(edit tx, Frozen.of(Posting { id: @last_posting_id, employer, offer, description }))
+  Receipt { posting_id: @last_posting_id, report: report.make(offer, raise, profiles, min_group) }
+}
+
+fn Broker.deliver(edit self, edit tx: Tx, posting: Frozen<Posting>) {
   for id in @subscribers.keys() {
-    if matching.is_match(advert.offer, @subscribers.at(id).profile) {
+    if matching.is_match(posting.offer, @subscribers.at(id).profile) {
       @subscribers.at_to_edit(id).pending.push(posting)
       tx.wake_all(news_for(id))
     }
   }
-
-  posting.id
 }

@@ -5,9 +5,10 @@ import server/config
 import server/listener
 import ./broker { Shared }
 import ./protocol
+import ./report { MinGroup }
 
 // What the operator has decided about employers.
-pub data Policy { tokens: config.Tokens }
+pub data Policy { tokens: config.Tokens, min_group: MinGroup }
 
 pub fn serve(edit connection: listener.Connection, token: Str, policy: Policy) {
   name = match auth_throttle.verify_token_text(connection.socket, token, policy.tokens) {
@@ -23,13 +24,16 @@ pub fn serve(edit connection: listener.Connection, token: Str, policy: Policy) {
     line = connection.read_line(protocol.max_line_size)
     some(("publish", text)) =
       protocol.split_command(line) else return connection.send("bye unknown command\n")
-    connection.send(publish(name, text))
+    connection.send(publish(name, text, policy))
   }
 }
 
 // Returns the reply.
-fn publish(name: Str, text: Str) -> Text {
+fn publish(name: Str, text: Str, policy: Policy) -> Text {
   advert = protocol.parse_advert(text) catch e { return "error {e.reason}\n" }
-  id = shared_state.change(Shared, (state, tx) => state.publish(edit tx, name, advert))
-  "published {id}\n"
+  receipt = shared_state.change(
+    Shared,
+    (state, tx) => state.publish(edit tx, name, advert, policy.min_group),
+  )
+  protocol.format_receipt(receipt)
 }

@@ -10,10 +10,12 @@ import server/rate
 import ./broker { Shared }
 import ./employer
 import ./fields
+import ./report { MinGroup }
 import ./talk
 
 data Options is cli.Cli {
-  listen: net.Address,  // where clients connect
+  listen: net.Address,      // where clients connect
+  min_group: MinGroup = 5,  // the fewest people that an employer is given a figure for
 }
 
 fn read_tokens() -> config.Tokens {
@@ -30,7 +32,7 @@ fn read_tokens() -> config.Tokens {
 // The exit code is 2 for a bad option, and 1 for any other failure.
 fn main() {
   options = cli.read<Options>("job-broker")
-  policy = employer.Policy { tokens: read_tokens() }
+  policy = employer.Policy { tokens: read_tokens(), min_group: options.min_group }
   with Shared = broker.new(), rate.Rates = rate.Meter.new() {
     has_listened = listener.serve(
       options.listen.host,

@@ -7,9 +7,9 @@ with scenarios
 // The fields that every advert needs.
 const job = "pay=25/hour hours=40 place=york"
 
-fn with_server(scenario: fn()) {
+fn with_server(settings: [Str] = [], scenario: fn()) {
   tokens = "EMPLOYER_TOKENS=acme:acme-0123456789abcdef,globex:globex-0123456789abcdef"
-  scenarios.run(main, settings: [tokens, "--listen", "127.0.0.1:8090"], scenario)
+  scenarios.run(main, settings: [tokens, "--listen", "127.0.0.1:8090"] + settings, scenario)
 }
 
 // Sends a line on the named connection, which stays open, and returns what arrives within a second.
@@ -26,6 +26,18 @@ fn sign_in(employer: Str) {
 
 fn subscribe(seeker: Str, fields: Str) {
   expect send(seeker, "subscribe {fields}") == "subscribed\n"
+}
+
+// Subscribes a group whose connections are called NAME-0, NAME-1 and so on.
+fn subscribe_group(name: Str, count: Size, fields: Str) {
+  for i in 0..count { subscribe("{name}-{i}", fields) }
+}
+
+// Returns the posting's id.
+fn publish(employer: Str, advert: Str) -> Int {
+  reply = send(employer, "publish {advert}")
+  ["published", id, ..] = reply.words().list() else panic("not published: {reply}")
+  id.to_int() else panic("not an id: {id}")
 }
 
 // The ids of the postings that have arrived since the last look.
@@ -73,14 +85,14 @@ test "a posting goes once to each subscriber who has all of its skills" {
     subscribe("ann", "skills=Rust,SQL,go")
     subscribe("bo", "skills=rust")
     sign_in("acme")
-    expect send("acme", "publish {job} skills=rust,sql | Backend engineer") == "published 1\n"
+    expect publish("acme", "{job} skills=rust,sql | Backend engineer") == 1
     expect receive("ann")
       == "posting 1 from=acme pay=25.00/hour hours=40 part-time=no place=york remote=no travel=0 skills=rust,sql | Backend engineer\n"
     expect receive("bo") == ""
 
     close("ann")
     subscribe("late", "skills=rust,sql")
-    expect send("acme", "publish {job} skills=rust | Tools engineer") == "published 2\n"
+    expect publish("acme", "{job} skills=rust | Tools engineer") == 2
     for seeker in ["bo", "late"] { expect received_ids(seeker) == [2] }
   })
 }
@@ -101,7 +113,7 @@ test "a refused advert goes to nobody, and the employer can try again" {
     subscribe("ann", "")
     sign_in("acme")
     expect send("acme", "publish {job} skils=sql | Clerk") == "error unknown field skils\n"
-    expect send("acme", "publish {job} | Clerk") == "published 1\n"
+    expect publish("acme", "{job} | Clerk") == 1
     expect send("acme", "publish {job} | Clerk\rposting 9 from=globex") == "bye unknown command\n"
     expect received_ids("ann") == [1]
   })
@@ -120,5 +132,50 @@ test "when employers publish at once, each seeker gets every posting once and in
     })
 
     for seeker in ["ann", "bo"] { expect received_ids(seeker) == [1, 2, 3, 4] }
+  })
+}
+
+test "the employer learns what each concession would gain, and making it gains just that" {
+  with_server(() => {
+    subscribe_group("local", 5, "skills=sql places=york pay=52000/year")
+    subscribe_group("distant", 7, "skills=sql places=leeds")
+    subscribe_group("pricey", 6, "skills=sql pay=27.50/hour")
+    subscribe_group("homebody", 4, "skills=sql travel=0")
+    sign_in("acme")
+    expect send("acme", "publish {job} travel=10 skills=sql | Analyst").lines() == [
+      "published 1",
+      "reach 5",
+      "gain 7 remote=yes",
+      "gain 6 pay=27.50/hour",
+      "gain withheld part-time=yes",
+      "gain withheld travel=0",
+      "gain withheld drop-skill=sql",
+      "end",
+    ]
+
+    remote = send("acme", "publish {job} travel=10 skills=sql remote=yes raise=5 | Analyst").lines()
+    expect remote[..3] == ["published 2", "reach 12", "gain withheld pay=26.25/hour"]
+    expect received_ids("local-0") == [1, 2]
+    expect received_ids("distant-0") == [2]
+    expect received_ids("pricey-0") == []
+  })
+}
+
+test "a seeker who has left is no longer counted" {
+  with_server(() => {
+    subscribe_group("local", 6, "")
+    close("local-0")
+    sign_in("acme")
+    expect send("acme", "publish {job} | Clerk").lines()[1] == "reach 5"
+  })
+}
+
+test "the operator sets the minimum group size" {
+  with_server(settings: ["--min-group", "2"], () => {
+    subscribe("local", "")
+    subscribe_group("distant", 2, "places=leeds")
+    sign_in("acme")
+    reply = send("acme", "publish {job} | Clerk").lines()
+    expect reply[1..3] == ["reach withheld", "gain 2 remote=yes"]
   })
 }

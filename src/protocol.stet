@@ -1,13 +1,16 @@
 // Turns lines into values and back. README.md describes the protocol.
-import ./broker { Advert, Posting }
+import ./broker { Advert, Posting, Receipt }
+import ./concessions { Concession }
 import ./fields { Fields, Invalid }
 import ./matching { HoursRange, Offer, Profile }
 import ./pay { Pay }
+import ./report { Figure }
 
 pub const max_line_size = 16 << 10
 const max_profile_names = 100
 const max_offer_skills = 20
 const max_description_size = 2_000
+const default_raise = 10
 
 // Splits a line into its first word and the rest. Returns none unless it's all printable text,
 // since parts of it are sent on, where a control character could pass for the end of a line.
@@ -50,13 +53,14 @@ pub fn parse_advert(text: Str) -> Advert fails Invalid {
     travel: given.percent("travel") else 0,
   }
 
+  raise = given.percent("raise") else default_raise
   given.check_all_read()
-  Advert { offer, description }
+  Advert { offer, description, raise }
 }
 
 pub fn format_posting(posting: Posting) -> Text {
-  Advert { offer, description } = posting.advert
-  "posting {posting.id} from={posting.employer} {format_offer(offer)} | {description}\n"
+  Posting { id, employer, offer, description } = posting
+  "posting {id} from={employer} {format_offer(offer)} | {description}\n"
 }
 
 fn format_offer(offer: Offer) -> Text {
@@ -70,6 +74,32 @@ fn format_offer(offer: Offer) -> Text {
     "skills={offer.skills.join(",")}",
   ]
   words.join(" ")
+}
+
+pub fn format_receipt(receipt: Receipt) -> Text {
+  var text = "published {receipt.posting_id}\nreach {format_figure(receipt.report.reach)}\n"
+  for gain in receipt.report.gains {
+    text.add("gain {format_figure(gain.figure)} {format_concession(gain.concession)}\n")
+  }
+
+  text + "end\n"
+}
+
+fn format_figure(figure: Figure) -> Text {
+  match figure {
+    :shown(count) => "{count}"
+    :withheld => "withheld"
+  }
+}
+
+fn format_concession(concession: Concession) -> Text {
+  match concession {
+    :raise_pay(higher) => "pay={format_pay(higher)}"
+    :allow_part_time => "part-time=yes"
+    :allow_remote => "remote=yes"
+    :end_travel => "travel=0"
+    :drop_skill(skill) => "drop-skill={skill}"
+  }
 }
 
 fn format_pay(rate: Pay) -> Text { "{rate.amount}/{rate.per.name}" }
