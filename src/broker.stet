@@ -4,6 +4,7 @@ import tasks
 import ./matching { Offer, Percent, Profile }
 import ./report { MinGroup, Report }
 
+const max_pending = 1_000  // A seeker who falls this many postings behind is cut off.
 const posting_queued = tasks.Notify.new()
 
 pub type SeekerId = distinct Int
@@ -16,8 +17,16 @@ pub data Posting { id: Int, employer: Text, offer: Offer, description: Text }
 
 pub data Receipt { posting_id: Int, report: Report }
 
-// `pending` is what the seeker's connection has yet to send, oldest first.
-data Subscriber { profile: Frozen<Profile>, pending: List<Frozen<Posting>> = [] }
+// What a seeker's connection has yet to send, oldest first. Once a seeker is cut off, they still
+// get what they were counted for, but they aren't sent or counted for anything more.
+pub data Outbox { postings: List<Frozen<Posting>> = [], is_cut_off: Bool = false }
+
+data Subscriber { profile: Frozen<Profile>, outbox: Outbox = Outbox {} }
+
+fn Subscriber.queue(edit self, posting: Frozen<Posting>) {
+  @outbox.postings.push(posting)
+  if @outbox.postings.size >= max_pending { @outbox.is_cut_off = true }
+}
 
 pub shared port Shared = SharedState<Broker>
 
@@ -45,10 +54,13 @@ pub fn Broker.unsubscribe(edit self, id: SeekerId) { @subscribers.remove(id) }
 // This is woken whenever a posting is queued for the seeker.
 pub fn news_for(id: SeekerId) -> tasks.Notify { posting_queued.derive(Int(id)) }
 
-pub fn Broker.has_pending(self, id: SeekerId) -> Bool { not @subscribers.at(id).pending.is_empty() }
+pub fn Broker.has_pending(self, id: SeekerId) -> Bool {
+  not @subscribers.at(id).outbox.postings.is_empty()
+}
 
-pub fn Broker.take_pending(edit self, id: SeekerId) -> List<Frozen<Posting>> {
-  replace(edit @subscribers.at_to_edit(id).pending, [])
+pub fn Broker.take_pending(edit self, id: SeekerId) -> Outbox {
+  edit outbox = @subscribers.at_to_edit(id).outbox
+  Outbox { postings: replace(edit outbox.postings, []), is_cut_off: outbox.is_cut_off }
 }
 
 // ## Employers
@@ -62,16 +74,23 @@ pub fn Broker.publish(
   min_group: MinGroup,
 ) -> Receipt {
   Advert { offer, description, raise } = advert
-  profiles = @subscribers.keys().map(id => @subscribers.at(id).profile)
+  audience = @subscribers.keys_where((_, subscriber) => not subscriber.outbox.is_cut_off)
+  profiles = audience.map(id => @subscribers.at(id).profile)
   @last_posting_id += 1
-  @deliver(edit tx, Frozen.of(Posting { id: @last_posting_id, employer, offer, description }))
+  @deliver(edit tx, audience, Frozen.of(Posting {
+    id: @last_posting_id,
+    employer,
+    offer,
+    description,
+  }))
+
   Receipt { posting_id: @last_posting_id, report: report.make(offer, raise, profiles, min_group) }
 }
 
-fn Broker.deliver(edit self, edit tx: Tx, posting: Frozen<Posting>) {
-  for id in @subscribers.keys() {
+fn Broker.deliver(edit self, edit tx: Tx, audience: [SeekerId], posting: Frozen<Posting>) {
+  for id in audience {
     if matching.is_match(posting.offer, @subscribers.at(id).profile) {
-      @subscribers.at_to_edit(id).pending.push(posting)
+      @subscribers.at_to_edit(id).queue(posting)
       tx.wake_all(news_for(id))
     }
   }

@@ -1,5 +1,6 @@
 // An employer's connection, from the moment that they present a token.
 import shared_state
+import tasks
 import server/auth_throttle
 import server/config
 import server/listener
@@ -25,6 +26,9 @@ pub fn serve(edit connection: listener.Connection, token: Str, policy: Policy) {
     some(("publish", text)) =
       protocol.split_command(line) else return connection.send("bye unknown command\n")
     connection.send(publish(name, text, policy))
+
+    // Let seekers send what's queued, or a burst of postings could cut off one who is keeping up.
+    _ = tasks.sleep(0s)
   }
 }
 

@@ -179,3 +179,23 @@ test "the operator sets the minimum group size" {
     expect reply[1..3] == ["reach withheld", "gain 2 remote=yes"]
   })
 }
+
+test "a seeker who stops reading gets all that they were counted for, and is then cut off" {
+  with_server(settings: ["--min-group", "2"], () => {
+    for seeker in ["stalled", "keen"] { subscribe(seeker, "") }
+    sign_in("acme")
+    var counted_both = 0, keen_ids = List<Int>()
+    for _ in 0..12 {
+      batch = List.filled(100, "publish {job} | {"x".repeat(1000)}").join("\n")
+      counted_both += send("acme", batch).count("reach 2\n")
+      keen_ids += received_ids("keen")
+    }
+
+    expect keen_ids == List.filled_by(1200, i => i + 1)
+    expect 1000 <= counted_both < 1200
+
+    backlog = receive("stalled").lines()
+    expect backlog.count(line => line.starts_with("posting ")) == counted_both
+    expect backlog.last() == "bye too far behind"
+  })
+}

@@ -19,8 +19,9 @@ pub fn serve(edit connection: listener.Connection, profile: Profile) {
 
   connection.idle_timeout = forever  // A seeker only listens. TCP keepalive drops a dead one.
   loop {
-    pending = shared_state.change(Shared, (state, _) => state.take_pending(subscription.id))
-    for posting in pending { connection.send(protocol.format_posting(posting)) }
+    outbox = shared_state.change(Shared, (state, _) => state.take_pending(subscription.id))
+    for posting in outbox.postings { connection.send(protocol.format_posting(posting)) }
+    if outbox.is_cut_off { return connection.send("bye too far behind\n") }
 
     connection.mark_idle()
     line = connection.read_line_or(
