@@ -4,12 +4,15 @@ import tasks
 import server/auth_throttle
 import server/config
 import server/listener
+import server/rate
 import ./broker { Shared }
 import ./protocol
 import ./report { MinGroup }
 
+pub type DailyPostings = Int where 1 <= it <= 1_000_000
+
 // What the operator has decided about employers.
-pub data Policy { tokens: config.Tokens, min_group: MinGroup }
+pub data Policy { tokens: config.Tokens, min_group: MinGroup, daily_postings: DailyPostings }
 
 pub fn serve(edit connection: listener.Connection, token: Str, policy: Policy) {
   name = match auth_throttle.verify_token_text(connection.socket, token, policy.tokens) {
@@ -35,6 +38,11 @@ pub fn serve(edit connection: listener.Connection, token: Str, policy: Policy) {
 // Returns the reply.
 fn publish(name: Str, text: Str, policy: Policy) -> Text {
   advert = protocol.parse_advert(text) catch e { return "error {e.reason}\n" }
+
+  // Every report says a little about the subscribers, so an employer can't have them without end.
+  quota = rate.Rate { name: "postings", n: policy.daily_postings, per: 24h }
+  if not rate.spend(quota, name, 1) { return "error daily quota reached\n" }
+
   receipt = shared_state.change(
     Shared,
     (state, tx) => state.publish(edit tx, name, advert, policy.min_group),

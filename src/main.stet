@@ -16,6 +16,8 @@ import ./talk
 data Options is cli.Cli {
   listen: net.Address,      // where clients connect
   min_group: MinGroup = 5,  // the fewest people that an employer is given a figure for
+  // the most that one employer may publish in 24 hours
+  daily_postings: employer.DailyPostings = 200,
 }
 
 fn read_tokens() -> config.Tokens {
@@ -32,7 +34,12 @@ fn read_tokens() -> config.Tokens {
 // The exit code is 2 for a bad option, and 1 for any other failure.
 fn main() {
   options = cli.read<Options>("job-broker")
-  policy = employer.Policy { tokens: read_tokens(), min_group: options.min_group }
+  policy = employer.Policy {
+    tokens: read_tokens(),
+    min_group: options.min_group,
+    daily_postings: options.daily_postings,
+  }
+
   with Shared = broker.new(), rate.Rates = rate.Meter.new() {
     has_listened = listener.serve(
       options.listen.host,

@@ -181,7 +181,7 @@ test "the operator sets the minimum group size" {
 }
 
 test "a seeker who stops reading gets all that they were counted for, and is then cut off" {
-  with_server(settings: ["--min-group", "2"], () => {
+  with_server(settings: ["--min-group", "2", "--daily-postings", "1200"], () => {
     for seeker in ["stalled", "keen"] { subscribe(seeker, "") }
     sign_in("acme")
     var counted_both = 0, keen_ids = List<Int>()
@@ -197,5 +197,32 @@ test "a seeker who stops reading gets all that they were counted for, and is the
     backlog = receive("stalled").lines()
     expect backlog.count(line => line.starts_with("posting ")) == counted_both
     expect backlog.last() == "bye too far behind"
+  })
+}
+
+test "each employer has a daily quota, which a refused advert doesn't use" {
+  with_server(settings: ["--daily-postings", "1"], () => {
+    subscribe("ann", "")
+    for employer in ["acme", "globex"] { sign_in(employer) }
+    expect send("acme", "publish | Clerk") == "error pay is required\n"
+    expect publish("acme", "{job} | Clerk") == 1
+    expect send("acme", "publish {job} | Clerk") == "error daily quota reached\n"
+    expect publish("globex", "{job} | Clerk") == 2
+    expect received_ids("ann") == [1, 2]
+
+    wait(24h, jumps: 10)
+    close("acme")
+    sign_in("acme")
+    expect publish("acme", "{job} | Clerk") == 3
+  })
+}
+
+test "an employer's connections share one quota, even when they publish at once" {
+  with_server(settings: ["--daily-postings", "2"], () => {
+    subscribe("ann", "")
+    request = "employer acme-0123456789abcdef\npublish {job} | Clerk"
+    replies = simulate(only: [], () => tasks.map_index(3, i => send("acme-{i}", request)))
+    expect replies.count(reply => reply == "welcome acme\nerror daily quota reached\n") == 1
+    expect received_ids("ann") == [1, 2]
   })
 }
