@@ -1,23 +1,110 @@
-// Runs the built server on real sockets.
+// Runs the built server on real sockets, with many seekers and the largest requests.
 import exec
 import net
 import settings
+import tasks
+import server/listener
+
+const token: Literal = "0123456789abcdef"
+const group_size = 200    // Four groups stay under the usual limit of 1,024 open files.
+const burst_size = 1_500  // This is more than a seeker may fall behind.
+
+fn connect(port: net.Port, greeting: Str, reply: Str) -> listener.Connection {
+  var client = listener.wrap_outgoing(net.connect("127.0.0.1", port).into_id(), 60s)
+  client.send("{greeting}\n")
+  expect_line(edit client, reply)
+  client
+}
+
+fn read_line(edit client: listener.Connection) -> Text { client.read_line(8_000).utf8_lossy() }
+
+fn expect_line(edit client: listener.Connection, start: Str) {
+  line = read_line(edit client)
+  if not line.starts_with(start) { panic("expected {start}, but got {line}") }
+}
+
+// Returns the report's lines, apart from the withheld gains.
+fn read_report(edit employer: listener.Connection) -> List<Text> {
+  var lines = List<Text>()
+  loop {
+    line = read_line(edit employer)
+    if line == "end" { return lines }
+    if not line.starts_with("gain withheld ") { lines.push(line) }
+  }
+}
+
+fn long_name(number: Int) -> Text { number.zero_pad(64) }
+
+fn long_names(first: Int, count: Size) -> Text {
+  List.filled_by(count, i => long_name(first + i)).join(",")
+}
+
+// Every list and name is as long as it may be.
+fn check_largest_requests(port: net.Port) {
+  skilled = "skills={long_names(0, 100)}"
+  local = "places={long_names(0, 100)}"
+  profiles = [
+    "{skilled} {local}",
+    "{skilled} places={long_names(1, 100)}",
+    "skills={long_names(1, 100)} {local}",
+    "{skilled} {local} pay=1000000000/hour",
+  ]
+
+  var seekers = List<listener.Connection>()
+  for profile in profiles {
+    for _ in 0..group_size {
+      seekers.push(connect(port, "subscribe {profile}", "subscribed"))
+    }
+  }
+
+  var employer = connect(port, "employer {token}", "welcome acme")
+  terms = "pay=1000000000/year hours=168 travel=100 place={long_name(0)} skills={long_names(0, 20)}"
+  employer.send("publish {terms} | {"x".repeat(2000)}\n")
+  report = read_report(edit employer)
+  expected: List<Text> = [
+    "published 1",
+    "reach {group_size}",
+    "gain {group_size} remote=yes",
+    "gain {group_size} drop-skill={long_name(0)}",
+  ]
+  if report != expected { panic("wrong report: {report}") }
+
+  // Any posting that was wrongly sent would come before the answer to this line.
+  for i in 0..seekers.size {
+    seekers[i].send("subscribe\n")
+    if i < group_size { expect_line(edit seekers[i], "posting 1 ") }
+    expect_line(edit seekers[i], "error already subscribed")
+  }
+}
+
+// A seeker who keeps reading isn't cut off, however fast the postings come.
+fn check_burst(port: net.Port) {
+  var seeker = connect(port, "subscribe", "subscribed")
+  _ = tasks.all(
+    () => {
+      for i in 0..burst_size { expect_line(edit seeker, "posting {i + 2} ") }
+    },
+    () => {
+      var employer = connect(port, "employer {token}", "welcome acme")
+      employer.send("publish pay=1/hour hours=1 place=a | x\n".repeat(burst_size))
+      for _ in 0..burst_size { _ = read_report(edit employer) }
+    },
+  )
+}
 
 fn main() {
   program = Env.get("PROGRAM") else panic("PROGRAM isn't set")
   port = settings.port("PORT") else panic("PORT isn't set")
-  command = exec.any_program(program, ["--listen", "127.0.0.1:{port}"])
-  :started(server) = exec.start(command, exec.Start {
-    settings: [exec.EnvVar { name: "EMPLOYER_TOKENS", value: "acme:0123456789abcdef" }],
+  arguments = ["--listen", "127.0.0.1:{port}", "--daily-postings", "{burst_size + 1}"]
+  :started(server) = exec.start(exec.any_program(program, arguments), exec.Start {
+    settings: [exec.EnvVar { name: "EMPLOYER_TOKENS", value: "acme:{token}" }],
     output: :pipe,
     error: :inherit,
   }) else panic("the server didn't start")
 
   if Exec.stream(server, :output)?.next() is none { panic("the server didn't start") }
 
-  client = net.connect("127.0.0.1", port)
-  client.add("subscribe skills=sql\n".bytes)
-  if (client.next() else []).utf8_lossy() != "subscribed\n" { panic("not subscribed") }
-
+  check_largest_requests(port)
+  check_burst(port)
   if exec.stop(server, :term, 10s) is not :exited(0) { panic("the server didn't stop cleanly") }
 }
