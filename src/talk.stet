@@ -9,7 +9,7 @@ pub const options: listener.Options = listener.Options {
   read_timeout: 60s,  // Otherwise a seeker, who may idle forever, could take forever over a line.
   shutdown_timeout: 4s,
   files_per_connection: 0,
-  memory_per_connection: 64 << 10,
+  memory_per_connection: 96 << 10,  // The largest profile takes about 80 KB in all.
 }
 
 pub fn handle_connection(edit connection: listener.Connection, policy: employer.Policy) {
