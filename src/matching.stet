@@ -28,7 +28,22 @@ pub data Offer {
   travel: Percent,  // The share of working time that's spent on trips, even by a remote worker.
 }
 
+// Both sides would agree to a week of this length, at the pay that it brings.
+pub spec fn is_good_week(offer: Offer, profile: Profile, hours: WeeklyHours) -> Bool {
+  (hours == offer.hours or (offer.allows_part_time and hours < offer.hours))
+    and profile.hours.least <= hours <= profile.hours.most
+    and pay.covers(offer.pay, offer.hours, hours, profile.min_pay)
+}
+
 pub fn is_match(offer: Offer, profile: Profile) -> Bool {
+  // **Both ways.** They match exactly when the employer's conditions and the seeker's all hold.
+  spec is_qualified = every skill in offer.skills { profile.skills.has(skill) }
+  spec can_get_there =
+    offer.allows_remote or (if profile.places is some(places) { places.has(offer.place) })
+  spec can_agree = any hours: WeeklyHours { is_good_week(offer, profile, hours) }
+  claim result
+    == (is_qualified and can_get_there and offer.travel <= profile.max_travel and can_agree)
+
   offer.travel <= profile.max_travel
     and has_hours_and_pay(offer, profile)
     and is_in_reach(offer, profile)
@@ -37,8 +52,15 @@ pub fn is_match(offer: Offer, profile: Profile) -> Bool {
 
 // These go together, since what a job pays in a year depends on the hours.
 fn has_hours_and_pay(offer: Offer, profile: Profile) -> Bool {
+  claim result == any week: WeeklyHours { is_good_week(offer, profile, week) }
+
   // Given a choice, the longest week that suits both sides is the one that pays best.
   hours = if offer.allows_part_time { min(offer.hours, profile.hours.most) } else { offer.hours }
+  spec is_good = is_good_week(offer, profile, hours)
+  prove every week: WeeklyHours {
+    if is_good_week(offer, profile, week) { is_good }
+  }
+
   profile.hours.least <= hours <= profile.hours.most
     and pay.is_enough(offer.pay, offer.hours, hours, profile.min_pay)
 }
@@ -50,4 +72,19 @@ fn has_skills(offer: Offer, profile: Profile) -> Bool {
 fn is_in_reach(offer: Offer, profile: Profile) -> Bool {
   places = profile.places else return true
   offer.allows_remote or places.has(offer.place)
+}
+
+// **Harm.** Nobody who asks for a yearly sum is sent a job that couldn't pay it even at full hours,
+// and nobody who asks for an hourly rate is sent one that works out at less.
+pub proof fn nobody_is_underpaid(offer: Offer, profile: Profile) {
+  require is_match(offer, profile)
+
+  claim pay.per_year(offer.pay, offer.hours) >= pay.per_year(profile.min_pay, offer.hours)
+}
+
+// An hourly rate and the salary that it comes to reach the very same people.
+pub proof fn period_makes_no_difference(offer: Offer, other: Pay, profile: Profile) {
+  require pay.per_year(offer.pay, offer.hours) == pay.per_year(other, offer.hours)
+
+  claim is_match(offer, profile) == is_match(Offer { ..offer, pay: other }, profile)
 }
