@@ -1,5 +1,5 @@
 // The single changes that an employer could make to an offer.
-import ./matching { Name, Offer, Percent }
+import ./matching { Name, Offer, Percent, Profile, is_match }
 import ./pay { Amount, Pay }
 
 pub type Concession =
@@ -9,10 +9,34 @@ pub type Concession =
   | end_travel
   | drop_skill(Name)
 
+// The concession gives way on something that the offer requires.
+pub spec fn eases(concession: Concession, offer: Offer) -> Bool {
+  match concession {
+    :raise_pay(higher) => higher.per == offer.pay.per and higher.amount > offer.pay.amount
+    :allow_part_time => not offer.allows_part_time
+    :allow_remote => not offer.allows_remote
+    :end_travel => offer.travel > 0
+    :drop_skill(skill) => offer.skills.has(skill)
+  }
+}
+
 // Lists one concession for each requirement that the offer makes. The list doesn't depend on who is
 // subscribed, so it says nothing about them. With two sizes of raise, the difference between their
 // gains could give away a small group.
 pub fn possible_for(offer: Offer, raise: Percent) -> List<Concession> {
+  claim every concession in result { eases(concession, offer) }
+
+  claim every concession in result {
+    if concession is :raise_pay(higher) { raised(offer.pay, raise) == higher }
+  }
+
+  // No requirement is left out.
+  claim if raised(offer.pay, raise) is some(higher) { result.has(:raise_pay(higher)) }
+  claim offer.allows_part_time or result.has(:allow_part_time)
+  claim offer.allows_remote or result.has(:allow_remote)
+  claim offer.travel == 0 or result.has(:end_travel)
+  claim every skill in offer.skills { result.has(:drop_skill(skill)) }
+
   var possible = List<Concession>()
   if raised(offer.pay, raise) is some(higher) { possible.push(:raise_pay(higher)) }
   if not offer.allows_part_time { possible.push(:allow_part_time) }
@@ -41,4 +65,20 @@ pub fn apply(offer: Offer, concession: Concession) -> Offer {
       skills: offer.skills.filter(skill => skill != dropped),
     }
   }
+}
+
+// **Harm.** Making a concession never costs the employer a reader.
+pub proof fn loses_nobody(offer: Offer, concession: Concession, profile: Profile) {
+  require eases(concession, offer), is_match(offer, profile)
+
+  claim is_match(apply(offer, concession), profile)
+}
+
+// **Harm.** Nobody is won by two concessions. So the figures in a report count separate groups, and
+// subtracting one from another doesn't single anybody out.
+pub proof fn gains_never_overlap(offer: Offer, a: Concession, b: Concession, profile: Profile) {
+  require eases(a, offer), eases(b, offer), a != b, not (a is :raise_pay(_) and b is :raise_pay(_))
+  require not is_match(offer, profile)
+
+  claim not (is_match(apply(offer, a), profile) and is_match(apply(offer, b), profile))
 }
