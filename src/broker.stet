@@ -21,11 +21,26 @@ pub data Receipt { posting_id: Int, report: Report }
 // get what they were counted for, but they aren't sent or counted for anything more.
 pub data Outbox { postings: List<Frozen<Posting>> = [], is_cut_off: Bool = false }
 
-data Subscriber { profile: Frozen<Profile>, outbox: Outbox = Outbox {} }
+type Subscriber { profile: Frozen<Profile>, outbox: Outbox = Outbox {} }
+  // **Harm.** Nothing is ever waiting to go to a seeker whom it doesn't match.
+  claim every posting in @outbox.postings { matching.is_match(posting.offer, @profile) }
 
-fn Subscriber.queue(edit self, posting: Frozen<Posting>) {
+// Returns whether the posting was queued.
+fn Subscriber.queue_if_match(edit self, posting: Frozen<Posting>) -> Bool {
+  claim result == matching.is_match(posting.offer, @profile)
+  claim @outbox.postings
+    == if result { old @outbox.postings + [posting] } else { old @outbox.postings }
+
+  if not matching.is_match(posting.offer, @profile) { return false }
   @outbox.postings.push(posting)
   if @outbox.postings.size >= max_pending { @outbox.is_cut_off = true }
+  true
+}
+
+fn Subscriber.take_pending(edit self) -> Outbox {
+  claim identical(result, old @outbox) and @outbox.postings.is_empty()
+
+  Outbox { postings: replace(edit @outbox.postings, []), is_cut_off: @outbox.is_cut_off }
 }
 
 pub shared port Shared = SharedState<Broker>
@@ -59,8 +74,7 @@ pub fn Broker.has_pending(self, id: SeekerId) -> Bool {
 }
 
 pub fn Broker.take_pending(edit self, id: SeekerId) -> Outbox {
-  edit outbox = @subscribers.at_to_edit(id).outbox
-  Outbox { postings: replace(edit outbox.postings, []), is_cut_off: outbox.is_cut_off }
+  @subscribers.at_to_edit(id).take_pending()
 }
 
 // ## Employers
@@ -77,21 +91,10 @@ pub fn Broker.publish(
   audience = @subscribers.keys_where((_, subscriber) => not subscriber.outbox.is_cut_off)
   profiles = audience.map(id => @subscribers.at(id).profile)
   @last_posting_id += 1
-  @deliver(edit tx, audience, Frozen.of(Posting {
-    id: @last_posting_id,
-    employer,
-    offer,
-    description,
-  }))
-
-  Receipt { posting_id: @last_posting_id, report: report.make(offer, raise, profiles, min_group) }
-}
-
-fn Broker.deliver(edit self, edit tx: Tx, audience: [SeekerId], posting: Frozen<Posting>) {
+  posting = Frozen.of(Posting { id: @last_posting_id, employer, offer, description })
   for id in audience {
-    if matching.is_match(posting.offer, @subscribers.at(id).profile) {
-      @subscribers.at_to_edit(id).queue(posting)
-      tx.wake_all(news_for(id))
-    }
+    if @subscribers.at_to_edit(id).queue_if_match(posting) { tx.wake_all(news_for(id)) }
   }
+
+  Receipt { posting_id: posting.id, report: report.make(offer, raise, profiles, min_group) }
 }

@@ -43,7 +43,10 @@ pub fn make(
     )
   }
 
-  claim every concession in concessions.possible_for(offer, raise) {
+  // Which concessions are listed depends only on the offer.
+  spec possible = concessions.possible_for(offer, raise)
+  claim every gain in result.gains { possible.has(gain.concession) }
+  claim every concession in possible {
     any gain in result.gains { gain.concession == concession }
   }
 
