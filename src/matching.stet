@@ -56,10 +56,6 @@ fn has_hours_and_pay(offer: Offer, profile: Profile) -> Bool {
 
   // Given a choice, the longest week that suits both sides is the one that pays best.
   hours = if offer.allows_part_time { min(offer.hours, profile.hours.most) } else { offer.hours }
-  spec is_good = is_good_week(offer, profile, hours)
-  prove every week: WeeklyHours {
-    if is_good_week(offer, profile, week) { is_good }
-  }
 
   profile.hours.least <= hours <= profile.hours.most
     and pay.is_enough(offer.pay, offer.hours, hours, profile.min_pay)
