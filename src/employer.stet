@@ -26,8 +26,9 @@ pub fn serve(edit connection: listener.Connection, token: Str, policy: Policy) {
   loop {
     connection.mark_idle()
     line = connection.read_line(protocol.max_line_size)
-    some(("publish", text)) =
-      protocol.split_command(line) else return connection.send("bye unknown command\n")
+    (command, text) =
+      protocol.split_command(line) else return connection.send("bye not printable text\n")
+    if command != "publish" { return connection.send("bye unknown command\n") }
     connection.send(publish(name, text, policy))
 
     // Let seekers send what's queued, or a burst of postings could cut off one who is keeping up.

@@ -61,6 +61,7 @@ test "a line that isn't a command closes the connection, and the lines after it 
     reply = write_bytes("stranger", "hello\nsubscribe\n", 1s)
     expect reply.bytes() == "bye unknown command\n"
     expect reply.is_closed()
+    expect send("typist", "subscribe\tskills=sql") == "bye not printable text\n"
     expect send("rambler", "x".repeat(20_000)) == "bye line too long\n"
   })
 }
@@ -114,7 +115,8 @@ test "a refused advert goes to nobody, and the employer can try again" {
     sign_in("acme")
     expect send("acme", "publish {job} skils=sql | Clerk") == "error unknown field skils\n"
     expect publish("acme", "{job} | Clerk") == 1
-    expect send("acme", "publish {job} | Clerk\rposting 9 from=globex") == "bye unknown command\n"
+    expect send("acme", "publish {job} | Clerk\rposting 9 from=globex")
+      == "bye not printable text\n"
     expect received_ids("ann") == [1]
   })
 }

@@ -28,7 +28,8 @@ pub fn handle_connection(edit connection: listener.Connection, policy: employer.
       some(("employer", token)) => return employer.serve(edit connection, token, policy)
 
       // The client may be speaking another protocol, so its later lines mustn't run as commands.
-      else => return connection.send("bye unknown command\n")
+      some(_) => return connection.send("bye unknown command\n")
+      none => return connection.send("bye not printable text\n")
     }
   }
 }
