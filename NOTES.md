@@ -23,3 +23,21 @@
 5. No employer ever sees my profile.
 6. No employer is given a figure for a group smaller than the minimum, or can work one out from the
    other figures in the report or from their order.
+
+## Other rules
+- A seeker only gets what's published while they're subscribed. Closing just the sending side of the
+  connection also ends a subscription.
+- Each subscribed connection counts as one person, and is reached once the posting is queued for it.
+- A seeker who falls 1,000 postings behind gets those, then `bye too far behind`, and isn't counted
+  for later ones. One who reads nothing for a minute while postings wait is disconnected.
+- A remote job's trips still count against a seeker's limit on travel.
+- A seeker's yearly minimum is for the hours that they'd really work, and isn't scaled to full time.
+- Pay is in one currency, in whole cents, and at most 1,000,000,000. Hours have up to two decimals.
+- A raise is rounded up to a cent. A report has no pay concession if that would be no raise at all,
+  or would go over the limit on pay.
+- A gain of 0 is withheld like any other small one. Equal gains, and withheld ones, are listed in the
+  order pay, part time, remote, travel, skills.
+- An unknown or repeated field is refused, so that a misspelled condition can't be ignored.
+- A refused advert doesn't use the quota. An employer who is silent for ten minutes is disconnected,
+  and so is a client who hasn't subscribed or signed in and is silent for one.
+- A restart ends all subscriptions, resets the quotas, and numbers postings from 1 again.

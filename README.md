@@ -1,3 +1,114 @@
 # Jobs That Match Both Ways
 
-A job broker on TCP, where both the posting and the subscriber set conditions.
+A job broker on TCP. Job seekers subscribe with their skills and their conditions on pay, hours and
+travel, and employers publish offers with requirements of their own. A posting is delivered only
+where both sides are satisfied. The employer is then told how many more people each single
+concession would have reached, without seeing anyone's profile.
+
+## Running it
+
+    stet build
+    export TOKEN=$(od -An -N16 -tx1 /dev/urandom | tr -d ' ')
+    EMPLOYER_TOKENS=acme:$TOKEN tmp/main --listen 127.0.0.1:7000 --min-group 2 &
+
+| Setting | Meaning |
+|-|-|
+| `EMPLOYER_TOKENS` | Who may publish, as `name:token` pairs with commas between them |
+| `--listen HOST:PORT` | Where clients connect. There's no TLS, so put a TLS proxy before a public port |
+| `--min-group N` | The fewest people that an employer is given a figure for: 5 by default, and at least 2 |
+| `--daily-postings N` | The most that one employer may publish in 24 hours: 200 by default |
+
+Once it's listening, try this in the same bash session. Two seekers live near the job, and two don't.
+
+    exec 3<>/dev/tcp/127.0.0.1/7000 4<>/dev/tcp/127.0.0.1/7000
+    exec 5<>/dev/tcp/127.0.0.1/7000 6<>/dev/tcp/127.0.0.1/7000
+    for fd in 3 4; do echo 'subscribe skills=sql places=york pay=50000/year' >&$fd; head -1 <&$fd; done
+    for fd in 5 6; do echo 'subscribe skills=sql places=leeds' >&$fd; head -1 <&$fd; done
+
+    exec 7<>/dev/tcp/127.0.0.1/7000
+    echo "employer $TOKEN" >&7
+    echo 'publish pay=25/hour hours=40 place=york skills=sql | Analyst, jobs@acme.example' >&7
+    sed '/^end$/q' <&7
+    head -1 <&3
+
+After four lines of `subscribed`, it prints the employer's report, and what the first seeker gets:
+
+    welcome acme
+    published 1
+    reach 2
+    gain 2 remote=yes
+    gain withheld pay=27.50/hour
+    gain withheld part-time=yes
+    gain withheld drop-skill=sql
+    end
+    posting 1 from=acme pay=25.00/hour hours=40 part-time=no place=york remote=no travel=0 skills=sql | Analyst, jobs@acme.example
+
+## The protocol
+
+A request is a line of printable UTF-8, of up to 16 KB. `error REASON` refuses it and changes
+nothing. After `bye REASON`, the server closes the connection.
+
+**A seeker** sends `subscribe FIELDS`, gets `subscribed`, and then gets a `posting` line for each
+match until they close the connection. To change a profile, connect again. Every field is optional,
+and leaving out a condition means that anything will do.
+
+| Field | Meaning |
+|-|-|
+| `skills=rust,sql` | What they can do (up to 100) |
+| `pay=25/hour` or `pay=52000/year` | The least that they'll accept |
+| `hours=20-37.5` | The shortest and the longest week that they'll work |
+| `places=york,leeds` | Where they'll commute to (up to 100). `places=` means remote jobs only |
+| `travel=10` | The largest share of their time, in percent, that they'll spend on trips |
+
+**An employer** sends `employer TOKEN`, gets `welcome NAME`, and then sends one line for each job:
+`publish FIELDS | DESCRIPTION`. The description has up to 2,000 bytes, and should say how to apply.
+
+| Field | Meaning | Its concession in a report |
+|-|-|-|
+| `pay=25/hour` or `pay=52000/year` | Required | `pay=27.50/hour` |
+| `raise=10` | The size of that concession, in percent (10 by default). Seekers don't see it | |
+| `hours=40` | Required: the hours in a week | |
+| `part-time=yes` | The seeker may work fewer hours, for pay pro rata (`no` by default) | `part-time=yes` |
+| `place=york` | Required | |
+| `remote=yes` | The job can be done from anywhere (`no` by default) | `remote=yes` |
+| `travel=20` | The share of time on trips, in percent (0 by default) | `travel=0` |
+| `skills=rust,sql` | The seeker needs all of these (up to 20) | `drop-skill=rust`, for each |
+
+Pay is converted by the job's weekly hours and a year of 52 weeks. Skills and places are names of up
+to 64 bytes with no spaces, such as `new-york`, and case doesn't matter.
+
+A report lists the largest gain first, so the first `gain` line names the costliest requirement. Any
+figure under the minimum group size is `withheld`, including the reach. NOTES.md has the finer
+rules, and says what an employer could still infer from many reports.
+
+## What's proved
+
+- An offer matches a profile exactly when the seeker has all of its skills, can get to it, accepts
+  its trips, and there's a working week whose hours and pay suit both sides.
+- Pay is compared without rounding. An offer matches the same people whether it gives an hourly rate
+  or the salary that it comes to, and nobody matches a job that pays less than they asked.
+- A posting that's tried on a subscriber is queued for them exactly when it matches, and nothing that
+  doesn't match is ever in their queue.
+- For the profiles that a report is made from, each gain is the audience with just that change, less
+  the audience without it. A gain or the reach is withheld exactly when it's under the minimum.
+- A report has a concession for each requirement, with the largest gain first. No concession loses a
+  reader, and nobody is won by two of them, so its figures count separate groups.
+
+## What's only tested
+
+- That each posting is tried once on every current subscriber, and that the report is made from those
+  same subscribers. This is compared with a plain model, from request text to report text.
+- That a concession changes just the term that it names, the size of a raise, and that the order of
+  the withheld gains gives nothing away.
+- Reading and writing lines, sign-in, the quota, cutting off slow seekers, and shutting down.
+
+Profiles are kept from employers by the program's structure: they're private to src/broker.stet, and
+all that it returns to an employer is a posting's id and its report.
+
+With 10,000 seekers, a posting that reaches them all took about 0.15 s. With the largest profiles
+and offer, a report took about 0.5 s, during which other clients wait.
+
+## The code
+
+In src/, pay, matching, concessions and report are the rules, and broker is the shared state. fields
+and protocol read and write lines, and talk, seeker and employer run the connections.
