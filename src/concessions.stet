@@ -49,12 +49,30 @@ pub fn possible_for(offer: Offer, raise: Percent) -> List<Concession> {
 
 // Rounds up to a cent. Returns none if that's no raise at all, or is more than could be published.
 fn raised(rate: Pay, raise: Percent) -> Pay? {
+  // **The raise.** It's the fewest whole cents that are at least `raise` percent more.
+  spec exact = rate.amount.units * (100 + raise)  // in hundredths of a cent
+  claim if result is some(higher) {
+    higher.per == rate.per and exact <= higher.amount.units * 100 < exact + 100
+  }
+
+  claim (result is none) == (raise == 0 or rate.amount == 0 or exact > 1_000_000_000 * 100 * 100)
+
   cents = (rate.amount.units * (100 + raise)).ceil_div(100)
   amount = try Amount.of(pay.Money.units(cents))
   if amount > rate.amount { Pay { amount, per: rate.per } } else { none }
 }
 
 pub fn apply(offer: Offer, concession: Concession) -> Offer {
+  // **Just that change.** Each term stays as it was, unless the concession names it.
+  claim result.pay == if concession is :raise_pay(higher) { higher } else { offer.pay }
+  claim result.allows_part_time == (offer.allows_part_time or concession is :allow_part_time)
+  claim result.allows_remote == (offer.allows_remote or concession is :allow_remote)
+  claim result.travel == if concession is :end_travel { 0 } else { offer.travel }
+  claim result.hours == offer.hours and result.place == offer.place
+  claim every skill: Name {
+    result.skills.has(skill) == (offer.skills.has(skill) and concession != :drop_skill(skill))
+  }
+
   match concession {
     :raise_pay(higher) => Offer { ..offer, pay: higher }
     :allow_part_time => Offer { ..offer, allows_part_time: true }
