@@ -30,7 +30,8 @@ pub fn possible_for(offer: Offer, raise: Percent) -> List<Concession> {
     if concession is :raise_pay(higher) { raised(offer.pay, raise) == higher }
   }
 
-  // No requirement is left out.
+  // No requirement is listed twice, or left out.
+  claim result.all_distinct(concession => concession)
   claim if raised(offer.pay, raise) is some(higher) { result.has(:raise_pay(higher)) }
   claim offer.allows_part_time or result.has(:allow_part_time)
   claim offer.allows_remote or result.has(:allow_remote)
@@ -42,7 +43,7 @@ pub fn possible_for(offer: Offer, raise: Percent) -> List<Concession> {
   if not offer.allows_part_time { possible.push(:allow_part_time) }
   if not offer.allows_remote { possible.push(:allow_remote) }
   if offer.travel > 0 { possible.push(:end_travel) }
-  for skill in offer.skills { possible.push(:drop_skill(skill)) }
+  for skill in offer.skills { possible.push_unique(:drop_skill(skill)) }
 
   possible
 }

@@ -17,11 +17,28 @@ pub spec fn audience_size(offer: Offer, profiles: [Frozen<Profile>]) -> Int {
   profiles.count(profile => matching.is_match(offer, profile))
 }
 
+// The audience with just that change, less the audience without it.
+pub spec fn true_gain(offer: Offer, concession: Concession, profiles: [Frozen<Profile>]) -> Int {
+  audience_size(concessions.apply(offer, concession), profiles) - audience_size(offer, profiles)
+}
+
 // The figure is exactly the count, and is withheld exactly when that's under the minimum.
 pub spec fn tells(figure: Figure, count: Int, min_group: MinGroup) -> Bool {
   match figure {
     :shown(number) => number == count and count >= min_group
     :withheld => count < min_group
+  }
+}
+
+// Larger gains come first and withheld ones last. Ties keep the order of `possible`.
+spec fn goes_before(a: Gain, b: Gain, possible: [Concession]) -> Bool {
+  match (a.figure, b.figure) {
+    (:shown(first), :shown(second)) if first != second => first > second
+    (:shown(_), :withheld) => true
+    (:withheld, :shown(_)) => false
+    else => any j in 0..possible.size {
+      possible[j] == b.concession and possible[..j].has(a.concession)
+    }
   }
 }
 
@@ -31,27 +48,24 @@ pub fn make(
   profiles: [Frozen<Profile>],
   min_group: MinGroup,
 ) -> Report {
-  spec reach = audience_size(offer, profiles)
-  claim tells(result.reach, reach, min_group)
+  claim tells(result.reach, audience_size(offer, profiles), min_group)
 
-  // **Gains.** Each is the audience with just that change, less the audience without it.
+  // **Gains.** Each is exact, unless it's withheld for being small.
   claim every gain in result.gains {
-    tells(
-      gain.figure,
-      audience_size(concessions.apply(offer, gain.concession), profiles) - reach,
-      min_group,
-    )
+    tells(gain.figure, true_gain(offer, gain.concession, profiles), min_group)
   }
 
-  // Which concessions are listed depends only on the offer.
+  // Each possible concession is listed once, and which those are depends only on the offer.
   spec possible = concessions.possible_for(offer, raise)
+  claim result.gains.all_distinct(gain => gain.concession)
   claim every gain in result.gains { possible.has(gain.concession) }
   claim every concession in possible {
     any gain in result.gains { gain.concession == concession }
   }
 
-  claim every i in 1..result.gains.size {
-    rank(result.gains[i - 1].figure) >= rank(result.gains[i].figure)
+  // **Order.** It depends on the figures, and not on the counts behind the withheld ones.
+  claim every j in 0..result.gains.size {
+    every i in 0..j { goes_before(result.gains[i], result.gains[j], possible) }
   }
 
   missed = profiles.filter(profile => not matching.is_match(offer, profile))
@@ -77,6 +91,39 @@ fn rank(figure: Figure) -> Int {
     :shown(count) => count
     :withheld => 0
   }
+}
+
+// Both counts are under the minimum, or else they're equal.
+spec fn is_same_figure(a: Int, b: Int, min_group: MinGroup) -> Bool {
+  a == b or (a < min_group and b < min_group)
+}
+
+// Two sets of subscribers agree on the figures that an employer may see. They may differ in all
+// else, such as their number, their profiles and the sizes of their small groups.
+pub spec fn have_same_figures(
+  offer: Offer,
+  raise: Percent,
+  a: [Frozen<Profile>],
+  b: [Frozen<Profile>],
+  min_group: MinGroup,
+) -> Bool {
+  is_same_figure(audience_size(offer, a), audience_size(offer, b), min_group)
+    and every concession in concessions.possible_for(offer, raise) {
+      is_same_figure(true_gain(offer, concession, a), true_gain(offer, concession, b), min_group)
+    }
+}
+
+// **Harm.** A report says nothing about the subscribers beyond the figures that it shows.
+pub proof fn tells_only_its_figures(
+  offer: Offer,
+  raise: Percent,
+  a: [Frozen<Profile>],
+  b: [Frozen<Profile>],
+  min_group: MinGroup,
+) {
+  require have_same_figures(offer, raise, a, b, min_group)
+
+  claim make(offer, raise, a, min_group) == make(offer, raise, b, min_group)
 }
 
 // A concession loses nobody, so its gain is the number that it wins from those who were missed.
