@@ -25,11 +25,21 @@ type Subscriber { profile: Frozen<Profile>, outbox: Outbox = Outbox {} }
   // **Harm.** Nothing is ever waiting to go to a seeker whom it doesn't match.
   claim every posting in @outbox.postings { matching.is_match(posting.offer, @profile) }
 
+// A subscriber before and after a posting is tried on them. If it matches, it joins the end of
+// their queue, and they're cut off if that puts them 1,000 behind. Nothing else changes.
+spec fn was_tried(posting: Posting, before: Subscriber, after: Subscriber) -> Bool {
+  if not matching.is_match(posting.offer, before.profile) { return identical(after, before) }
+
+  queued = after.outbox.postings
+  identical(after.profile, before.profile)
+    and queued == before.outbox.postings + [Frozen.of(posting)]
+    and after.outbox.is_cut_off == (before.outbox.is_cut_off or queued.size >= 1_000)
+}
+
 // Returns whether the posting was queued.
 fn Subscriber.queue_if_match(edit self, posting: Frozen<Posting>) -> Bool {
   claim result == matching.is_match(posting.offer, @profile)
-  claim @outbox.postings
-    == if result { old @outbox.postings + [posting] } else { old @outbox.postings }
+  claim was_tried(posting, old self, self)
 
   if not matching.is_match(posting.offer, @profile) { return false }
   @outbox.postings.push(posting)
@@ -69,6 +79,8 @@ pub fn Broker.unsubscribe(edit self, id: SeekerId) { @subscribers.remove(id) }
 // This is woken whenever a posting is queued for the seeker.
 pub fn news_for(id: SeekerId) -> tasks.Notify { posting_queued.derive(Int(id)) }
 
+fn wake(edit tx: Tx, id: SeekerId) { tx.wake_all(news_for(id)) }
+
 pub fn Broker.has_pending(self, id: SeekerId) -> Bool {
   not @subscribers.at(id).outbox.postings.is_empty()
 }
@@ -79,6 +91,36 @@ pub fn Broker.take_pending(edit self, id: SeekerId) -> Outbox {
 
 // ## Employers
 
+spec fn Broker.is_in_audience(self, id: SeekerId) -> Bool {
+  @subscribers.get(id) is some(subscriber) and not subscriber.outbox.is_cut_off
+}
+
+spec fn Broker.backlog_size(self, id: SeekerId) -> Int {
+  if @subscribers.get(id) is some(subscriber) { subscriber.outbox.postings.size } else { 0 }
+}
+
+// Lists every subscriber who hasn't been cut off, once each.
+fn Broker.audience(self) -> List<SeekerId> {
+  claim every id in result { @is_in_audience(id) }
+  claim every id: SeekerId {
+    if @is_in_audience(id) { result.has(id) }
+  }
+
+  claim result.all_distinct(id => id)
+
+  ids = @subscribers.keys_where((_, subscriber) => not subscriber.outbox.is_cut_off)
+  prove every id in ids { @is_in_audience(id) }
+  prove every id: SeekerId {
+    if @is_in_audience(id) { ids.has(id) }
+  }
+
+  Set.of(ids).keys()  // A Table doesn't claim to list each key just once, but a Set does.
+}
+
+fn Broker.profiles_of(self, ids: [SeekerId]) -> List<Frozen<Profile>> {
+  ids.map(id => @subscribers.at(id).profile)
+}
+
 // Queues a posting for every subscriber that it matches, and reports on those same subscribers.
 pub fn Broker.publish(
   edit self,
@@ -87,13 +129,66 @@ pub fn Broker.publish(
   advert: Advert,
   min_group: MinGroup,
 ) -> Receipt {
+  claim result.posting_id == @last_posting_id == old @last_posting_id + 1
+
+  // **Delivery.** The advert is tried once on everyone in the audience, and nobody else is touched.
+  spec published = Posting {
+    id: old @last_posting_id + 1,
+    employer,
+    offer: advert.offer,
+    description: advert.description,
+  }
+
+  claim every id: SeekerId {
+    if (old self).is_in_audience(id) {
+      @subscribers.get(id) is some(after) and was_tried(published, (old @subscribers).at(id), after)
+    } else {
+      identical(@subscribers.get(id), (old @subscribers).get(id))
+    }
+  }
+
+  // Each seeker's connection is woken to send it.
+  claim if succeeds {
+    every id in (old self).audience() {
+      if matching.is_match(advert.offer, (old @subscribers).at(id).profile) { wake(_, id) called }
+    }
+  }
+
+  // The report is about that same audience.
+  claim result.report == report.make(
+    advert.offer,
+    advert.raise,
+    (old self).profiles_of((old self).audience()),
+    min_group,
+  )
+
+  // **Harm.** The employer is never told of a reader who was sent nothing, or the other way round.
+  claim report.tells(
+    result.report.reach,
+    (old self).audience().count(id => @backlog_size(id) > (old self).backlog_size(id)),
+    min_group,
+  )
+
   Advert { offer, description, raise } = advert
-  audience = @subscribers.keys_where((_, subscriber) => not subscriber.outbox.is_cut_off)
-  profiles = audience.map(id => @subscribers.at(id).profile)
+  audience = @audience()
+  profiles = @profiles_of(audience)
   @last_posting_id += 1
   posting = Frozen.of(Posting { id: @last_posting_id, employer, offer, description })
-  for id in audience {
-    if @subscribers.at_to_edit(id).queue_if_match(posting) { tx.wake_all(news_for(id)) }
+  for at, id in audience {
+    invariant every other: SeekerId {
+      if audience[..at].has(other) {
+        @subscribers.get(other) is some(after)
+          and was_tried(posting, (old @subscribers).at(other), after)
+      } else {
+        identical(@subscribers.get(other), (old @subscribers).get(other))
+      }
+    }
+
+    invariant every done in audience[..at] {
+      if matching.is_match(offer, (old @subscribers).at(done).profile) { wake(_, done) called }
+    }
+
+    if @subscribers.at_to_edit(id).queue_if_match(posting) { wake(edit tx, id) }
   }
 
   Receipt { posting_id: posting.id, report: report.make(offer, raise, profiles, min_group) }
