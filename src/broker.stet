@@ -47,8 +47,14 @@ fn Subscriber.queue_if_match(edit self, posting: Frozen<Posting>) -> Bool {
   true
 }
 
+spec fn was_emptied(before: Subscriber, after: Subscriber) -> Bool {
+  after.outbox.postings.is_empty()
+    and after.outbox.is_cut_off == before.outbox.is_cut_off
+    and identical(after.profile, before.profile)
+}
+
 fn Subscriber.take_pending(edit self) -> Outbox {
-  claim identical(result, old @outbox) and @outbox.postings.is_empty()
+  claim identical(result, old @outbox) and was_emptied(old self, self)
 
   Outbox { postings: replace(edit @outbox.postings, []), is_cut_off: @outbox.is_cut_off }
 }
@@ -60,6 +66,10 @@ pub type Broker {
   last_seeker_id: Int = 0,
   last_posting_id: Int = 0,
 }
+  // **Harm.** A newcomer is never given an id that's in use, which would take over someone's queue.
+  claim every id: SeekerId {
+    if @subscribers.has(id) { Int(id) <= @last_seeker_id }
+  }
 
 fn Broker.visit_tables(edit self, edit visitor: Visitor) { @subscribers.visit(edit visitor) }
 
@@ -67,25 +77,54 @@ pub fn new() -> SharedState<Broker> { shared_state.new(Broker {}, Broker.visit_t
 
 // ## Seekers
 
+spec fn changes_only(id: SeekerId, before: Broker, after: Broker) -> Bool {
+  after.last_posting_id == before.last_posting_id and every other: SeekerId {
+    other == id or identical(after.subscribers.get(other), before.subscribers.get(other))
+  }
+}
+
 pub fn Broker.subscribe(edit self, take profile: Profile) -> SeekerId {
+  claim not (old @subscribers).has(result) and changes_only(result, old self, self)
+  claim @subscribers.get(result) is some(added) and identical(added, Subscriber {
+    profile: Frozen.of(old profile),
+    outbox: Outbox { postings: [], is_cut_off: false },
+  })
+
   @last_seeker_id += 1
   id = SeekerId(@last_seeker_id)
   @subscribers.put(id, Subscriber { profile: Frozen.of(profile) })
   id
 }
 
-pub fn Broker.unsubscribe(edit self, id: SeekerId) { @subscribers.remove(id) }
+pub fn Broker.unsubscribe(edit self, id: SeekerId) {
+  claim not @subscribers.has(id) and changes_only(id, old self, self)
+
+  @subscribers.remove(id)
+}
 
 // This is woken whenever a posting is queued for the seeker.
 pub fn news_for(id: SeekerId) -> tasks.Notify { posting_queued.derive(Int(id)) }
 
 fn wake(edit tx: Tx, id: SeekerId) { tx.wake_all(news_for(id)) }
 
+spec fn Broker.backlog_size(self, id: SeekerId) -> Int {
+  if @subscribers.get(id) is some(subscriber) { subscriber.outbox.postings.size } else { 0 }
+}
+
 pub fn Broker.has_pending(self, id: SeekerId) -> Bool {
+  claim result == (@backlog_size(id) > 0)
+
   not @subscribers.at(id).outbox.postings.is_empty()
 }
 
 pub fn Broker.take_pending(edit self, id: SeekerId) -> Outbox {
+  // A seeker gets their own queue, all of it, and can't get any of it again.
+  claim (old @subscribers).get(id) is some(before)
+    and @subscribers.get(id) is some(after)
+    and was_emptied(before, after)
+    and identical(result, before.outbox)
+  claim changes_only(id, old self, self)
+
   @subscribers.at_to_edit(id).take_pending()
 }
 
@@ -93,10 +132,6 @@ pub fn Broker.take_pending(edit self, id: SeekerId) -> Outbox {
 
 spec fn Broker.is_in_audience(self, id: SeekerId) -> Bool {
   @subscribers.get(id) is some(subscriber) and not subscriber.outbox.is_cut_off
-}
-
-spec fn Broker.backlog_size(self, id: SeekerId) -> Int {
-  if @subscribers.get(id) is some(subscriber) { subscriber.outbox.postings.size } else { 0 }
 }
 
 // Lists every subscriber who hasn't been cut off, once each.
