@@ -153,6 +153,8 @@ fn Broker.audience(self) -> List<SeekerId> {
 }
 
 fn Broker.profiles_of(self, ids: [SeekerId]) -> List<Frozen<Profile>> {
+  proved require every id in ids { @subscribers.has(id) }
+
   ids.map(id => @subscribers.at(id).profile)
 }
 
@@ -227,4 +229,39 @@ pub fn Broker.publish(
   }
 
   Receipt { posting_id: posting.id, report: report.make(offer, raise, profiles, min_group) }
+}
+
+// Two brokers have published as many postings, and would show the same figures for this advert.
+spec fn have_same_figures(a: Broker, b: Broker, advert: Advert, min_group: MinGroup) -> Bool {
+  a.last_posting_id == b.last_posting_id
+    and report.have_same_figures(
+      advert.offer,
+      advert.raise,
+      a.profiles_of(a.audience()),
+      b.profiles_of(b.audience()),
+      min_group,
+    )
+}
+
+// **Harm.** Whoever is subscribed, the same figures give the employer the very same receipt.
+// Nothing calls this, since it's only here to be proved.
+pub fn keeps_profiles_secret(
+  edit a: Broker,
+  edit b: Broker,
+  edit tx: Tx,
+  employer: Str,
+  advert: Advert,
+  min_group: MinGroup,
+) -> ProofOnly<Bool> fails nothing {
+  claim result
+
+  first = a.publish(edit tx, employer, advert, min_group)
+  second = b.publish(edit tx, employer, advert, min_group)
+  spec profiles_a = (old a).profiles_of((old a).audience())
+  spec profiles_b = (old b).profiles_of((old b).audience())
+  prove if have_same_figures(old a, old b, advert, min_group) { first.report == second.report } by {
+    report.tells_only_its_figures(advert.offer, advert.raise, profiles_a, profiles_b, min_group)
+  }
+
+  proof_only(if have_same_figures(old a, old b, advert, min_group) { identical(first, second) })
 }

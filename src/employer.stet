@@ -5,7 +5,7 @@ import server/auth_throttle
 import server/config
 import server/listener
 import server/rate
-import ./broker { Shared }
+import ./broker { Advert, Broker, Receipt, Shared }
 import ./protocol
 import ./report { MinGroup }
 
@@ -15,6 +15,15 @@ pub type DailyPostings = Int where 1 <= it <= 1_000_000
 pub data Policy { tokens: config.Tokens, min_group: MinGroup, daily_postings: DailyPostings }
 
 pub fn serve(edit connection: listener.Connection, token: Str, policy: Policy) {
+  // Only the owner of a token can publish, and only under their own name.
+  claim before publish(employer, _, used) {
+    auth_throttle.verify_token_text(_, token, policy.tokens) returned :valid(employer)
+      and identical(used, policy)
+  }
+
+  // **Privacy.** Nothing that's sent here depends on the subscribers, but for `publish`'s replies.
+  claim never uses Shared except [publish]
+
   name = match auth_throttle.verify_token_text(connection.socket, token, policy.tokens) {
     :valid(owner) => owner
     :invalid => return connection.send("bye wrong token\n")
@@ -38,15 +47,27 @@ pub fn serve(edit connection: listener.Connection, token: Str, policy: Policy) {
 
 // Returns the reply.
 fn publish(name: Str, text: Str, policy: Policy) -> Text {
+  // The subscribers are consulted at most once, after any refusal, and that gives the whole reply.
+  claim never uses Shared except [submit]
+  claim submit.calls.size <= 1
+  claim every submit(_, _, _) returned receipt { result == protocol.format_receipt(receipt) }
+  claim before submit(employer, _, min_group) {
+    employer == name and min_group == policy.min_group and rate.spend(_, name, 1) returned true
+  }
+
   advert = protocol.parse_advert(text) catch e { return "error {e.reason}\n" }
 
   // Every report says a little about the subscribers, so an employer can't have them without end.
   quota = rate.Rate { name: "postings", n: policy.daily_postings, per: 24h }
   if not rate.spend(quota, name, 1) { return "error daily quota reached\n" }
 
-  receipt = shared_state.change(
-    Shared,
-    (state, tx) => state.publish(edit tx, name, advert, policy.min_group),
-  )
-  protocol.format_receipt(receipt)
+  protocol.format_receipt(submit(name, advert, policy.min_group))
+}
+
+fn submit(name: Str, advert: Advert, min_group: MinGroup) -> Receipt {
+  claim any Broker.publish(_, _, employer, asked, minimum) returned receipt {
+    employer == name and asked == advert and minimum == min_group and identical(result, receipt)
+  }
+
+  shared_state.change(Shared, (state, tx) => state.publish(edit tx, name, advert, min_group))
 }

@@ -11,7 +11,12 @@ import ./broker { Shared }
 import ./employer
 import ./fields
 import ./report { MinGroup }
+import ./seeker
 import ./talk
+
+// Only a seeker's own connection and an employer's advert ever reach the subscribers.
+claim never uses Shared except [seeker.serve, employer.submit]
+claim never uses broker.Broker.publish except [employer.submit]
 
 data Options is cli.Cli {
   listen: net.Address,      // where clients connect
