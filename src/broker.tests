@@ -1,22 +1,27 @@
 // Compares the broker with a plain model, which is written from SPEC.md and README.md and calls
-// none of the code's rules. Each term has few values, so that seekers and jobs often nearly match.
+// none of the code's rules. In one run each term has few values, so that seekers and jobs often
+// nearly match.
 import random
 import ./protocol
 
-const min_group = 2
 const all_skills: List<Text> = ["rust", "sql"]
 const all_places: List<Text> = ["york", "leeds"]
+const max_cents = 1_000_000_000_00
+
+// Hours are in hundredths. Every job's week, and each end of a seeker's range, is 0 or one of
+// these.
+const all_weeks: List<Int> = [1, 7_25, 19_99, 20_00, 37_50, 37_51, 40_00, 168_00]
 
 // `cents` are per year if `is_yearly`, and otherwise per hour.
 data Wage { cents: Int, is_yearly: Bool }
 
+// A field that's none is left out of the request.
 data Seeker {
-  skills: List<Text>,
-  wage: Wage,
-  least: Int,
-  most: Int,
-  places: List<Text>,
-  travel: Int,
+  skills: List<Text>?,
+  wage: Wage?,
+  hours: (Int, Int)?,
+  places: List<Text>?,
+  travel: Int?,
 }
 
 data Job {
@@ -27,36 +32,39 @@ data Job {
   place: Text,
   is_remote: Bool,
   travel: Int,
+  raise: Int,
 }
 
 // ## The model
 
-// Tries every week that the job allows.
 fn suits(job: Job, seeker: Seeker) -> Bool {
-  var has_good_week = false
-  for hours in 1..=job.hours {
-    is_allowed = job.is_part_time or hours == job.hours
-    if is_allowed and seeker.least <= hours <= seeker.most and pays(job, hours, seeker.wage) {
-      has_good_week = true
-    }
-  }
-
-  has_good_week
-    and job.skills.all(skill => seeker.skills.has(skill))
-    and (job.is_remote or seeker.places.has(job.place))
-    and job.travel <= seeker.travel
+  all_weeks.any(hours => suits_for(hours, job, seeker))
+    and job.skills.all(skill => seeker.skills is some(skills) and skills.has(skill))
+    and (job.is_remote or (seeker.places?.has(job.place) else true))
+    and (seeker.travel.map(limit => job.travel <= limit) else true)
 }
 
-// Compares a year's earnings. What's wanted is whole cents, so rounding down changes nothing.
+fn suits_for(hours: Int, job: Job, seeker: Seeker) -> Bool {
+  (hours == job.hours or (job.is_part_time and hours < job.hours))
+    and (seeker.hours.map(((least, most)) => least <= hours <= most) else true)
+    and (seeker.wage.map(wanted => pays(job, hours, wanted)) else true)
+}
+
+// Compares a year's earnings, in hundredths of a cent. What's wanted is a whole number of those, so
+// rounding down changes nothing.
 fn pays(job: Job, hours: Int, wanted: Wage) -> Bool {
   cents = job.wage.cents
-  earned = if job.wage.is_yearly { cents * hours / job.hours } else { cents * hours * 52 }
-  earned >= if wanted.is_yearly { wanted.cents } else { wanted.cents * hours * 52 }
+  earned = if job.wage.is_yearly { cents * 100 * hours / job.hours } else { cents * hours * 52 }
+  earned >= if wanted.is_yearly { wanted.cents * 100 } else { wanted.cents * hours * 52 }
+}
+
+fn Wage.with_raise(self, percent: Int) -> Wage {
+  Wage { ..self, cents: @cents + (@cents * percent + 99) / 100 }
 }
 
 // Each concession's name in a report, and the job with just that change.
 fn variations(job: Job) -> List<(Text, Job)> {
-  wage = Wage { ..job.wage, cents: job.wage.cents * 11 / 10 }
+  wage = job.wage.with_raise(job.raise)
   var changed: List<(Text, Job)> = [
     ("pay={wage.words()}", Job { ..job, wage }),
     ("part-time=yes", Job { ..job, is_part_time: true }),
@@ -67,10 +75,10 @@ fn variations(job: Job) -> List<(Text, Job)> {
     changed.push(("drop-skill={skill}", Job { ..job, skills: job.skills.filter(s => s != skill) }))
   }
 
-  changed.filter(((_, other)) => other != job)
+  changed.filter(((_, other)) => other != job and other.wage.cents <= max_cents)
 }
 
-fn expected_reply(id: Int, job: Job, seekers: [Seeker]) -> Text {
+fn expected_reply(id: Int, job: Job, seekers: [Seeker], min_group: Int) -> Text {
   reach = seekers.count(seeker => suits(job, seeker))
   gains =
     variations(job).map(((name, other)) => (name, seekers.count(s => suits(other, s)) - reach))
@@ -86,63 +94,124 @@ fn expected_reply(id: Int, job: Job, seekers: [Seeker]) -> Text {
   reply + "end\n"
 }
 
+fn expected_posting(id: Int, job: Job) -> Text {
+  "posting {id} from=acme {job.terms().join(" ")} | Job\n"
+}
+
 // ## Inputs
+
+// The few values that one run draws from.
+data Market { hourly_cents: Int, weeks: List<Int>, raise: Int }
 
 fn pick<T: Copy + Owned>(edit rng: random.Rng, choices: [T]) -> T {
   choices[rng.below(choices.size)]
 }
 
-// These are equal in pairs, for a week of 20 or 40 hours, or after a raise of 10%.
-fn random_wage(edit rng: random.Rng) -> Wage {
-  cents = pick(edit rng, [2000, 2200, 2500, 20_800_00, 41_600_00, 45_760_00, 52_000_00])
-  Wage { cents, is_yearly: cents > 2500 }
+fn usually<T: Owned>(edit rng: random.Rng, take value: T) -> T? {
+  if rng.below(4) > 0 { some(value) } else { none }
 }
 
-fn random_seeker(edit rng: random.Rng) -> Seeker {
-  (least, most) = pick(edit rng, [(0, 20), (20, 30), (20, 40), (30, 50), (0, 168)])
-  Seeker {
-    skills: all_skills.filter(_ => rng.below(4) > 0),
-    wage: random_wage(edit rng),
-    least,
-    most,
-    places: all_places.filter(_ => rng.below(3) > 0),
-    travel: pick(edit rng, [0, 10, 100]),
+fn random_market(edit rng: random.Rng) -> Market {
+  Market {
+    hourly_cents: pick(edit rng, [0, 1, 10_01, 25_00, rng.below(100_00), max_cents / 2]),
+    weeks: List.filled_by(3, _ => pick(edit rng, all_weeks)),
+    raise: pick(edit rng, [0, 10, 10, 100, rng.below(101), rng.below(101)]),
   }
 }
 
-fn random_job(edit rng: random.Rng) -> Job {
+// This is within a cent of the going rate or of the salary that it comes to, and may have the
+// raise.
+fn random_wage(edit rng: random.Rng, market: Market) -> Wage {
+  salary = market.hourly_cents * pick(edit rng, market.weeks) * 52 / 100
+  is_yearly = rng.below(2) == 0
+  going = Wage { cents: if is_yearly { salary } else { market.hourly_cents }, is_yearly }
+  cents = going.with_raise(pick(edit rng, [0, market.raise])).cents + pick(edit rng, [-1, 0, 0, 1])
+  Wage { cents: cents.clamp(0, max_cents), is_yearly }
+}
+
+fn random_seeker(edit rng: random.Rng, market: Market) -> Seeker {
+  most = pick(edit rng, market.weeks + [168_00])
+  least = pick(edit rng, (market.weeks + [0, 0]).filter(hours => hours <= most))
+  skills = all_skills.filter(_ => rng.below(4) > 0)
+  wage = random_wage(edit rng, market)
+  places = all_places.filter(_ => rng.below(3) > 0)
+  travel = pick(edit rng, [0, 10, 99, 100])
+  Seeker {
+    skills: usually(edit rng, skills),
+    wage: usually(edit rng, wage),
+    hours: usually(edit rng, (least, most)),
+    places: usually(edit rng, places),
+    travel: usually(edit rng, travel),
+  }
+}
+
+fn random_job(edit rng: random.Rng, market: Market) -> Job {
+  var skills = all_skills.filter(_ => rng.below(2) == 0)
+  rng.shuffle(edit skills)
   Job {
-    skills: all_skills.filter(_ => rng.below(2) == 0),
-    wage: random_wage(edit rng),
-    hours: pick(edit rng, [20, 30, 40]),
+    skills,
+    wage: random_wage(edit rng, market),
+    hours: pick(edit rng, market.weeks),
     is_part_time: rng.below(3) == 0,
     place: pick(edit rng, all_places),
     is_remote: rng.below(3) == 0,
-    travel: pick(edit rng, [0, 10, 50]),
+    travel: pick(edit rng, [0, 10, 11, 100]),
+    raise: market.raise,
   }
 }
 
+// ## Requests
+
+fn two_places(hundredths: Int) -> Text { "{hundredths / 100}.{(hundredths % 100).zero_pad(2)}" }
+
 fn Wage.words(self) -> Text {
-  "{@cents / 100}.{(@cents % 100).zero_pad(2)}/{if @is_yearly { "year" } else { "hour" }}"
+  "{two_places(@cents)}/{if @is_yearly { "year" } else { "hour" }}"
 }
 
 fn Seeker.words(self) -> Text {
-  "skills={@skills.join(",")} pay={@wage.words()} hours={@least}-{@most} "
-    + "places={@places.join(",")} travel={@travel}"
+  fields = [
+    @skills.map(skills => "skills={skills.join(",")}"),
+    @wage.map(wage => "pay={wage.words()}"),
+    @hours.map(((least, most)) => "hours={two_places(least)}-{two_places(most)}"),
+    @places.map(places => "places={places.join(",")}"),
+    @travel.map(travel => "travel={travel}"),
+  ]
+  fields.filter_map(field => field).join(" ")
 }
 
-fn Job.words(self) -> Text {
-  "skills={@skills.join(",")} pay={@wage.words()} hours={@hours} place={@place} travel={@travel} "
-    + "part-time={if @is_part_time { "yes" } else { "no" }} "
-    + "remote={if @is_remote { "yes" } else { "no" }} | Job"
+// The fields as a posting shows them.
+fn Job.terms(self) -> List<Text> {
+  [
+    "pay={@wage.words()}",
+    "hours={two_places(@hours).trim_suffix("0").trim_suffix(".0")}",
+    "part-time={if @is_part_time { "yes" } else { "no" }}",
+    "place={@place}",
+    "remote={if @is_remote { "yes" } else { "no" }}",
+    "travel={@travel}",
+    "skills={@skills.join(",")}",
+  ]
 }
 
-test "deliveries and reports agree with the model, as seekers come and go" (seed: u32) {
+// The fields come in any order, and one that has its default value may be left out.
+fn Job.words(self, edit rng: random.Rng) -> Text {
+  defaults: List<Text> = ["part-time=no", "remote=no", "travel=0", "skills=", "raise=10"]
+  var fields = @terms() + ["raise={@raise}"]
+  fields.retain(field => not defaults.has(field) or rng.below(2) == 0)
+  rng.shuffle(edit fields)
+  "{fields.join(" ")} | Job"
+}
+
+// ## Tests
+
+// Returns all that the employer was told.
+fn compare_with_model(seed: u32) -> Text {
   var rng = random.new(seed), state = Broker {}, tx = Tx.for_test()
-  var seekers = Map<SeekerId, Seeker>()
+  var seekers = Map<SeekerId, Seeker>(), owed = Map<SeekerId, Text>(), replies = ""
+  market = random_market(edit rng)
+  min_group = pick(edit rng, [2, 2, 3, 5, 8])
   for posting_id in 1..=8 {
     for _ in 0..rng.below(20) {
-      seeker = random_seeker(edit rng)
+      seeker = random_seeker(edit rng, market)
       seekers[state.subscribe(protocol.parse_profile(seeker.words()))] = seeker
     }
 
@@ -151,12 +220,34 @@ test "deliveries and reports agree with the model, as seekers come and go" (seed
       seekers.swap_remove(id)
     }
 
-    job = random_job(edit rng)
-    receipt = state.publish(edit tx, "acme", protocol.parse_advert(job.words()), min_group)
-    expect protocol.format_receipt(receipt) == expected_reply(posting_id, job, seekers.values())
+    job = random_job(edit rng, market)
+    advert = protocol.parse_advert(job.words(edit rng))
+    reply = protocol.format_receipt(state.publish(edit tx, "acme", advert, min_group))
+    expect reply == expected_reply(posting_id, job, seekers.values(), min_group)
+    replies.add(reply)
+
+    // Some seekers let their postings pile up until a later round.
     for id, seeker in seekers {
-      received = state.take_pending(id).postings.map(posting => posting.id)
-      expect received == if suits(job, seeker) { [posting_id] } else { [] }
+      edit lines = owed.get_or_insert(id, "")
+      if suits(job, seeker) { lines.add(expected_posting(posting_id, job)) }
+      if posting_id < 8 and rng.below(3) == 0 { continue }
+      expect state.take_pending(id).postings.map(protocol.format_posting).join("") == lines
+      lines.clear()
     }
+  }
+
+  replies
+}
+
+test "deliveries and reports agree with the model, as seekers come and go" (seed: u32) {
+  _ = compare_with_model(seed)
+}
+
+// A withheld figure would agree with the model even if its count were wrong.
+test "the model's runs show a figure for every kind of concession" {
+  lines = List.filled_by(20, seed => compare_with_model(u32(seed))).join("").lines()
+  shown = lines.filter(line => line.starts_with("gain ") and not line.contains("withheld"))
+  for kind in ["/hour", "/year", "part-time", "remote", "travel", "drop-skill"] {
+    expect shown.count(line => line.contains(kind)) >= 3
   }
 }
