@@ -29,7 +29,8 @@
   connection also ends a subscription.
 - Each subscribed connection counts as one person, and is reached once the posting is queued for it.
 - A seeker who falls 1,000 postings behind gets those, then `bye too far behind`, and isn't counted
-  for later ones. One who reads nothing for a minute while postings wait is disconnected.
+  for later ones. One who reads nothing for a minute while postings wait is disconnected. That
+  minute starts once the network's buffers are full.
 - A remote job's trips still count against a seeker's limit on travel.
 - A seeker's yearly minimum is for the hours that they'd really work, and isn't scaled to full time.
 - Pay is in one currency, in whole cents, and at most 1,000,000,000. Hours have up to two decimals.
@@ -39,5 +40,6 @@
   order pay, part time, remote, travel, skills.
 - An unknown or repeated field is refused, so that a misspelled condition can't be ignored.
 - A refused advert doesn't use the quota. An employer who is silent for ten minutes is disconnected,
-  and so is a client who hasn't subscribed or signed in and is silent for one.
+  and so is a client who hasn't subscribed or signed in and is silent for one. So is anyone, even a
+  seeker or an employer, who stops for a minute partway through a line.
 - A restart ends all subscriptions, resets the quotas, and numbers postings from 1 again.

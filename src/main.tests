@@ -1,6 +1,8 @@
 // These tests run the real main on a simulated network and clock.
+import net
 import tasks
-import server/scenarios { checkpoint, close, send_sigterm, wait, write_bytes }
+import server/listener
+import server/scenarios { checkpoint, close, kill, send_sigterm, start, wait, write_bytes }
 
 with scenarios
 
@@ -226,5 +228,128 @@ test "an employer's connections share one quota, even when they publish at once"
     replies = simulate(only: [], () => tasks.map_index(3, i => send("acme-{i}", request)))
     expect replies.count(reply => reply == "welcome acme\nerror daily quota reached\n") == 1
     expect received_ids("ann") == [1, 2]
+  })
+}
+
+// ## Time limits
+
+// Expects the connection to stay open until just before `limit` from now, and to be closed by then.
+fn expect_idle_limit(connection: Str, limit: Duration) {
+  wait(limit - 3s)
+  early = write_bytes(connection, "", 1s)
+  expect early.bytes() == "" and not early.is_closed()
+
+  late = write_bytes(connection, "", 3s)
+  expect late.bytes() == "bye idle too long\n" and late.is_closed()
+}
+
+test "a client who hasn't subscribed or signed in may be silent for a minute" {
+  with_server(() => {
+    expect receive("mute") == ""
+    expect_idle_limit("mute", 59s)
+
+    for _ in 0..2 {
+      wait(50s)
+      expect send("ann", "subscribe skils=sql") == "error unknown field skils\n"
+    }
+
+    expect_idle_limit("ann", 1m)
+  })
+}
+
+test "an employer may be silent for ten minutes after each line" {
+  with_server(() => {
+    sign_in("acme")
+    if each(false, true) {
+      wait(9m)
+      expect publish("acme", "{job} | Clerk") == 1
+    }
+
+    expect_idle_limit("acme", 10m)
+  })
+}
+
+test "anyone who stops partway through a line has a minute to go on" {
+  with_server(() => {
+    greeting = each("", "subscribe\n", "employer acme-0123456789abcdef\n")
+    _ = write_bytes("slow", greeting, 1s)
+    expect write_bytes("slow", "pub", 1s).bytes() == ""
+    expect_idle_limit("slow", 59s)
+  })
+}
+
+test "a seeker who has been silent for a month still gets postings" {
+  with_server(() => {
+    subscribe("ann", "")
+    wait(24h * 30, jumps: 10)
+    sign_in("acme")
+    expect publish("acme", "{job} | Clerk") == 1
+    expect received_ids("ann") == [1]
+  })
+}
+
+test "a seeker who reads nothing for a minute while postings wait is disconnected" {
+  with_server(settings: ["--min-group", "2"], () => {
+    for seeker in ["stalled", "keen-0", "keen-1"] { subscribe(seeker, "") }
+    sign_in("acme")
+
+    // This is more than the network holds for a seeker, and far fewer than would cut one off.
+    batch = List.filled(50, "publish {job} | {"x".repeat(2000)}").join("\n")
+    expect send("acme", batch).count("reach 3\n") == 50
+    for seeker in ["keen-0", "keen-1"] { expect received_ids(seeker).size == 50 }
+
+    wait(57s)
+    expect send("acme", "publish {job} | Clerk").lines()[1] == "reach 3"
+    wait(5s)
+    expect send("acme", "publish {job} | Clerk").lines()[1] == "reach 2"
+    expect write_bytes("stalled", "", 1s).is_closed()
+  })
+}
+
+test "the quota is 200 by default, and lasts for a whole day" {
+  with_server(() => {
+    sign_in("acme")
+    replies = send("acme", List.filled(201, "publish {job} | Clerk").join("\n"))
+    expect replies.count("published ") == 200
+    expect replies.ends_with("end\nerror daily quota reached\n")
+
+    close("acme")
+    wait(24h - 1m, jumps: 10)
+    sign_in("acme")
+    expect send("acme", "publish {job} | Clerk") == "error daily quota reached\n"
+  })
+}
+
+// ## Endings
+
+test "closing just the sending side ends a subscription" {
+  with_server(() => {
+    subscribe_group("local", 5, "")
+    sign_in("acme")
+    var ann = listener.wrap_outgoing(net.connect("127.0.0.1", 8090).into_id(), 5s)
+    ann.send("subscribe\n")
+    expect ann.read_line(100) == "subscribed"
+    expect send("acme", "publish {job} | Clerk").lines()[1] == "reach 6"
+    expect ann.read_line(200).starts_with("posting 1 ")
+
+    Net.shutdown(ann.socket)
+    wait(1s)
+    expect send("acme", "publish {job} | Clerk").lines()[1] == "reach 5"
+    expect ann.read_line(200) fails :closed
+  })
+}
+
+test "a restart ends subscriptions, resets the quotas and numbers postings from 1" {
+  with_server(settings: ["--min-group", "2", "--daily-postings", "1"], () => {
+    subscribe_group("local", 2, "")
+    sign_in("acme")
+    expect send("acme", "publish {job} | Clerk").starts_with("published 1\nreach 2\n")
+
+    if each(false, true) { kill() } else { send_sigterm() }
+    start(["--listen", "127.0.0.1:8090", "--min-group", "2", "--daily-postings", "1"])
+    expect write_bytes("local-0", "", 1s).is_closed()
+    close("acme")
+    sign_in("acme")
+    expect send("acme", "publish {job} | Clerk").starts_with("published 1\nreach withheld\n")
   })
 }
