@@ -231,6 +231,60 @@ test "an employer's connections share one quota, even when they publish at once"
   })
 }
 
+test "the server won't start with a minimum group of 1, which would withhold nothing" {
+  with_server(() => {
+    send_sigterm()
+    refusal = scenarios.run_command("--listen 127.0.0.1:8090 --min-group 1")
+    expect refusal.exit_code == 2 and refusal.stderr.contains("--min-group")
+  })
+}
+
+test "small groups change nothing that's sent to an employer, or to their made-up seeker" {
+  with_server(() => {
+    subscribe_group("distant", 5, "places=leeds")
+    subscribe_group("local", each(0, 3), "skills=sql")
+    subscribe_group("pricey", each(0, 4), "pay=26/hour")
+    subscribe_group("parent", each(0, 2), "hours=0-20")
+    subscribe("made-up", "")
+    sign_in("acme")
+    expect send("acme", "publish | Clerk\npublish {job} | Clerk\nlist").lines() == [
+      "error pay is required",
+      "published 1",
+      "reach withheld",
+      "gain 5 remote=yes",
+      "gain withheld pay=27.50/hour",
+      "gain withheld part-time=yes",
+      "end",
+      "bye unknown command",
+    ]
+    expect receive("made-up")
+      == "posting 1 from=acme pay=25.00/hour hours=40 part-time=no place=york remote=no travel=0 skills= | Clerk\n"
+  })
+}
+
+test "each of 1,200 seekers is sent the posting that they were counted for" {
+  with_server(() => {
+    subscribe_group("local", 1200, "")
+    sign_in("acme")
+    expect send("acme", "publish {job} | Clerk").lines()[1] == "reach 1200"
+    for i in 0..1200 { expect received_ids("local-{i}") == [1] }
+  })
+}
+
+test "seekers who subscribe during a posting are counted exactly if they get it" {
+  with_server(settings: ["--min-group", "2"], () => {
+    subscribe_group("early", 2, "")
+    sign_in("acme")
+    replies = simulate(only: [], () => tasks.map_index(4, i => {
+      if i == 0 { send("acme", "publish {job} | Clerk") } else { send("late-{i}", "subscribe") }
+    }))
+
+    expect replies[1..].all(reply => reply.starts_with("subscribed\n"))
+    reached = replies[1..].sum(reply => reply.count("posting 1 "))
+    expect replies[0].lines()[1] == "reach {2 + reached}"
+  })
+}
+
 // ## Time limits
 
 // Expects the connection to stay open until just before `limit` from now, and to be closed by then.
