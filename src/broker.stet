@@ -155,6 +155,9 @@ fn Broker.audience(self) -> List<SeekerId> {
 fn Broker.profiles_of(self, ids: [SeekerId]) -> List<Frozen<Profile>> {
   proved require every id in ids { @subscribers.has(id) }
 
+  claim result.size == ids.size
+  claim every at, id in ids { identical(result[at], @subscribers.at(id).profile) }
+
   ids.map(id => @subscribers.at(id).profile)
 }
 
