@@ -87,23 +87,44 @@ rules, and says what an employer could still infer from many reports.
   its trips, and there's a working week whose hours and pay suit both sides.
 - Pay is compared without rounding. An offer matches the same people whether it gives an hourly rate
   or the salary that it comes to, and nobody matches a job that pays less than they asked.
-- A posting that's tried on a subscriber is queued for them exactly when it matches, and nothing that
-  doesn't match is ever in their queue.
-- For the profiles that a report is made from, each gain is the audience with just that change, less
-  the audience without it. A gain or the reach is withheld exactly when it's under the minimum.
-- A report has a concession for each requirement, with the largest gain first. No concession loses a
-  reader, and nobody is won by two of them, so its figures count separate groups.
+- Publishing queues the posting once for every subscriber that it matches, and for nobody else. The
+  exception is a seeker who has been cut off, which happens just when their queue reaches 1,000.
+- Subscribing, leaving and taking one's postings affect no other seeker. Taking them gives the whole
+  queue, in order, and empties it.
+- The reach is the number of seekers that the posting was queued for. Each gain is the number of
+  subscribers, not cut off, who would match with just that change, less the reach. A gain or the
+  reach is withheld exactly when it's under the minimum.
+- A concession changes just the term that it names. A raise is the given percentage, rounded up to a
+  cent, and is left out only if it's no raise at all or goes over the limit on pay.
+- A report lists each concession once, with the largest gain first and the withheld ones last. Ties
+  are in an order that depends only on the offer. No concession loses a reader, and nobody is won by
+  two of them, so a report's figures count separate groups.
+- The reply to an advert depends on the subscribers only through the figures that it shows: any two
+  sets of subscribers with the same figures get the employer the same text. No other code of an
+  employer's connection can reach the subscribers.
+- Nothing is published until the server library has accepted the token and charged its owner's quota.
+
+These proofs start at parsed profiles and offers, and end at a seeker's queue and at the text of an
+employer's reply. They're about calls that return, so they don't rule out a panic, such as when
+memory runs out, which ends that connection. They rely on Stet's libraries, including
+`shared_state`, to run changes one at a time and to keep each one's result.
+
+The proof of privacy is about one advert. It doesn't cover how long a reply takes, a `bye server
+full`, or what can be worked out by comparing reports (see NOTES.md).
 
 ## What's only tested
 
-- That each posting is tried once on every current subscriber, and that the report is made from those
-  same subscribers. This is compared with a plain model, from request text to report text.
-- That a concession changes just the term that it names, the size of a raise, and that the order of
-  the withheld gains gives nothing away.
-- Reading and writing lines, sign-in, the quota, cutting off slow seekers, and shutting down.
+- Reading requests, with the defaults for missing fields, and writing postings and reports. These are
+  compared with a plain model, from request text to reply text.
+- That a seeker's connection subscribes with their profile, wakes and sends what's queued, and sends
+  nothing about other seekers. That they're unsubscribed when it ends, even if only its sending side
+  is closed.
+- That the order for ties is pay, part time, remote, travel, skills.
+- Which tokens are accepted, the size and length of the quota, and the operator's settings.
+- The time limits, saying goodbye to a seeker who was cut off, shutting down and restarting.
 
-Profiles are kept from employers by the program's structure: they're private to src/broker.stet, and
-all that it returns to an employer is a posting's id and its report.
+The limits on pay, hours, percentages and the minimum group are checked at run time, as each value
+is read.
 
 With 10,000 seekers, a posting that reaches them all took about 0.15 s. With the largest profiles
 and offer, a report took about 0.5 s, during which other clients wait.
