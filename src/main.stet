@@ -14,9 +14,9 @@ import ./report { MinGroup }
 import ./seeker
 import ./talk
 
-// Only a seeker's own connection and an employer's advert ever reach the subscribers.
-claim never uses Shared except [seeker.serve, employer.submit]
-claim never uses broker.Broker.publish except [employer.submit]
+// Only these two reach the subscribers, so nothing can get round the claims of `employer.serve`.
+claim never uses Shared except [seeker.serve, employer.serve]
+claim never uses broker.Broker.publish except [employer.serve]
 
 data Options is cli.Cli {
   listen: net.Address,      // where clients connect
