@@ -407,3 +407,17 @@ test "a restart ends subscriptions, resets the quotas and numbers postings from 
     expect send("acme", "publish {job} | Clerk").starts_with("published 1\nreach withheld\n")
   })
 }
+
+test "a shutdown during a run of adverts sends every posting that was reported as reached" {
+  with_server(settings: ["--min-group", "2"], () => {
+    subscribe_group("local", 2, "")
+    sign_in("acme")
+    batch = List.filled(50, "publish {job} | Clerk").join("\n")
+    (reply, _) = tasks.all(() => send("acme", batch), () => send_sigterm())
+    for seeker in ["local-0", "local-1"] {
+      received = receive(seeker)
+      expect received.count("posting ") == reply.count("reach 2\n")
+      expect received.ends_with("bye shutting down\n")
+    }
+  })
+}
