@@ -421,3 +421,66 @@ test "a shutdown during a run of adverts sends every posting that was reported a
     }
   })
 }
+
+// A connection whose writes don't wait for a reply, so that several can arrive together.
+fn connect(greeting: Str) -> listener.Connection {
+  var client = listener.wrap_outgoing(net.connect("127.0.0.1", 8090).into_id(), 5s)
+  client.send("{greeting}\n")
+  expect client.read_line(100).utf8_lossy() is "subscribed" | "welcome acme"
+  client
+}
+
+fn read_until_closed(edit client: listener.Connection) -> List<Text> {
+  var lines = List<Text>()
+  loop {
+    line = client.read_line(4_000) catch :closed { return lines }
+    lines.push(line.utf8_lossy())
+  }
+}
+
+fn pass_turns(count: Int) {
+  for _ in 0..count { _ = tasks.sleep(0s) }
+}
+
+// The ways that a subscription can end while the seeker is still reading.
+type Ending = shutdown | half_close | long_line
+
+// Ends one of three subscriptions, or all of them, `delay` turns into a run of adverts. Returns the
+// lines that the employer was sent, and those that each seeker was.
+fn end_during_adverts(ending: Ending, delay: Int) -> (List<Text>, List<List<Text>>) {
+  var seekers = List<listener.Connection>()
+  for _ in 0..3 { seekers.push(connect("subscribe")) }
+  var employer = connect("employer acme-0123456789abcdef")
+
+  employer.send("publish {job} | Clerk\n".repeat(20))
+  pass_turns(delay)
+  match ending {
+    :shutdown => {}
+    :half_close => Net.shutdown(seekers[0].socket)
+    :long_line => seekers[0].send("x".repeat(20_000))
+  }
+
+  if ending is not :shutdown { wait(1s) }
+  send_sigterm()
+
+  var received = List<List<Text>>()
+  for edit seeker in seekers { received.push(read_until_closed(edit seeker)) }
+  (read_until_closed(edit employer), received)
+}
+
+test "however and whenever a subscription ends, the reach is the number who are sent the posting" {
+  with_server(settings: ["--min-group", "2"], () => {
+    ending = each(Ending.all)
+    delay = each(0..12)
+    (replies, received) = simulate(only: [], () => end_during_adverts(ending, delay))
+    reaches = replies.filter(line => line.starts_with("reach "))
+    for id in 1..=20 {
+      sent = received.sum(lines => lines.count(line => line.starts_with("posting {id} ")))
+      if id > reaches.size {
+        expect sent == 0
+      } else {
+        expect reaches[id - 1] == if sent < 2 { "reach withheld" } else { "reach {sent}" }
+      }
+    }
+  })
+}
