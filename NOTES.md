@@ -28,6 +28,8 @@
 - A seeker only gets what's published while they're subscribed. Closing just the sending side of the
   connection also ends a subscription.
 - Each subscribed connection counts as one person, and is reached once the posting is queued for it.
+  However a subscription ends, what's queued is sent first, unless the connection has broken or
+  stalled. A shutdown allows about three seconds for that.
 - A seeker who falls 1,000 postings behind gets those, then `bye too far behind`, and isn't counted
   for later ones. One who reads nothing for a minute while postings wait is disconnected. That
   minute starts once the network's buffers are full.

@@ -96,10 +96,19 @@ pub fn Broker.subscribe(edit self, take profile: Profile) -> SeekerId {
   id
 }
 
-pub fn Broker.unsubscribe(edit self, id: SeekerId) {
+// Returns the postings that were still queued, which the seeker has been counted for.
+pub fn Broker.unsubscribe(edit self, id: SeekerId) -> List<Frozen<Posting>> {
   claim not @subscribers.has(id) and changes_only(id, old self, self)
+  claim if (old @subscribers).get(id) is some(before) {
+    identical(result, before.outbox.postings)
+  } else {
+    result.is_empty()
+  }
 
+  subscriber = @subscribers.get(id) else return []
+  postings = subscriber.outbox.postings
   @subscribers.remove(id)
+  postings
 }
 
 // This is woken whenever a posting is queued for the seeker.

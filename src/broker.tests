@@ -216,7 +216,7 @@ fn compare_with_model(seed: u32) -> Text {
     }
 
     for id in seekers.keys().filter(_ => rng.below(10) == 0) {
-      state.unsubscribe(id)
+      expect state.unsubscribe(id).map(protocol.format_posting).join("") == (owed.get(id) else "")
       seekers.swap_remove(id)
     }
 

@@ -1,14 +1,14 @@
 // A job seeker's connection, from the moment that they subscribe.
 import shared_state
 import server/listener
-import ./broker { SeekerId, Shared }
+import ./broker { Posting, SeekerId, Shared }
 import ./matching { Profile }
 import ./protocol
 
 // However the connection ends, this is dropped, and the broker forgets the profile.
 unique type Subscription { id: SeekerId } cleanup unsubscribe(id)
 
-fn unsubscribe(id: SeekerId) {
+fn unsubscribe(id: SeekerId) -> List<Frozen<Posting>> {
   shared_state.change(Shared, (state, _) => state.unsubscribe(id))
 }
 
@@ -17,13 +17,29 @@ pub fn serve(edit connection: listener.Connection, profile: Profile) {
   subscription = Subscription { id }
   connection.send("subscribed\n")
 
+  push_postings(edit connection, subscription.id) catch reason {
+    // Employers were told that these had reached the seeker, who may well be reading still. A
+    // shutdown has canceled this task, so it can only send as a cleanup.
+    owed = unsubscribe(subscription.id)
+    if reason is not :aborted { as_cleanup(() => send_postings(edit connection, owed)) }
+    fail reason
+  }
+}
+
+fn send_postings(edit connection: listener.Connection, postings: [Frozen<Posting>]) {
+  for posting in postings { connection.send(protocol.format_posting(posting)) }
+  connection.flush()
+  connection.mark_idle()
+}
+
+// Sends each posting as it's queued, and only returns if the seeker is cut off.
+fn push_postings(edit connection: listener.Connection, id: SeekerId) {
   connection.idle_timeout = forever  // A seeker only listens. TCP keepalive drops a dead one.
   loop {
-    outbox = shared_state.change(Shared, (state, _) => state.take_pending(subscription.id))
-    for posting in outbox.postings { connection.send(protocol.format_posting(posting)) }
+    outbox = shared_state.change(Shared, (state, _) => state.take_pending(id))
+    send_postings(edit connection, outbox.postings)
     if outbox.is_cut_off { return connection.send("bye too far behind\n") }
 
-    connection.mark_idle()
     line = connection.read_line_or(
       protocol.max_line_size,
       broker.news_for(id),
