@@ -484,3 +484,14 @@ test "however and whenever a subscription ends, the reach is the number who are 
     }
   })
 }
+
+test "a shutdown during a run of adverts accepts none once the seekers have been sent away" {
+  with_server(settings: ["--min-group", "2"], () => {
+    subscribe_group("local", 2, "")
+    sign_in("acme")
+    batch = List.filled(50, "publish {job} | Clerk").join("\n")
+    (reply, _) =
+      simulate(only: [], () => tasks.all(() => send("acme", batch), () => send_sigterm()))
+    expect reply.count("reach 2\n") == reply.count("published ")
+  })
+}
