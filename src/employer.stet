@@ -55,6 +55,9 @@ fn publish(name: Str, text: Str, policy: Policy) -> Text {
     employer == name and min_group == policy.min_group and rate.spend(_, name, 1) returned true
   }
 
+  // **Harm.** A shutdown sends the seekers away, so an advert must never be accepted during one.
+  claim before submit(_, _, _) { last listener.is_stopping() returned false }
+
   advert = protocol.parse_advert(text) catch e { return "error {e.reason}\n" }
 
   // Every report says a little about the subscribers, so an employer can't have them without end.
