@@ -58,6 +58,7 @@ fn publish(name: Str, text: Str, policy: Policy) -> Text {
   // **Harm.** A shutdown sends the seekers away, so an advert must never be accepted during one.
   claim before submit(_, _, _) { last listener.is_stopping() returned false }
 
+  if listener.is_stopping() { return "error shutting down\n" }
   advert = protocol.parse_advert(text) catch e { return "error {e.reason}\n" }
 
   // Every report says a little about the subscribers, so an employer can't have them without end.

@@ -493,5 +493,6 @@ test "a shutdown during a run of adverts accepts none once the seekers have been
     (reply, _) =
       simulate(only: [], () => tasks.all(() => send("acme", batch), () => send_sigterm()))
     expect reply.count("reach 2\n") == reply.count("published ")
+    expect reply.ends_with("bye shutting down\n")
   })
 }
