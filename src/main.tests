@@ -35,6 +35,14 @@ fn subscribe_group(name: Str, count: Size, fields: Str) {
   for i in 0..count { subscribe("{name}-{i}", fields) }
 }
 
+// A connection whose writes don't wait for a reply, so that several can arrive together.
+fn connect(greeting: Str) -> listener.Connection {
+  var client = listener.wrap_outgoing(net.connect("127.0.0.1", 8090).into_id(), 5s)
+  client.send("{greeting}\n")
+  expect client.read_line(100).utf8_lossy() is "subscribed" | "welcome acme"
+  client
+}
+
 // Returns the posting's id.
 fn publish(employer: Str, advert: Str) -> Int {
   reply = send(employer, "publish {advert}")
@@ -285,6 +293,26 @@ test "seekers who subscribe during a posting are counted exactly if they get it"
   })
 }
 
+// Each of these connections sends its adverts at the same moment. Returns what the seeker gets.
+fn receive_burst(seeker: Str, connections: Size, adverts_each: Size) -> Text {
+  var employers = List<listener.Connection>()
+  for _ in 0..connections { employers.push(connect("employer acme-0123456789abcdef")) }
+  for edit employer in employers {
+    employer.send("publish {job} | Clerk\n".repeat(adverts_each))
+  }
+
+  receive(seeker)
+}
+
+test "a seeker who keeps reading isn't cut off when 1,100 connections publish at once" {
+  with_server(settings: ["--daily-postings", "3300"], () => {
+    subscribe("ann", "")
+    received = receive_burst("ann", 1100, 3)
+    expect not received.ends_with("bye too far behind\n")
+    expect received.count("posting ") == 3300
+  })
+}
+
 // ## Time limits
 
 // Expects the connection to stay open until just before `limit` from now, and to be closed by then.
@@ -420,14 +448,6 @@ test "a shutdown during a run of adverts sends every posting that was reported a
       expect received.ends_with("bye shutting down\n")
     }
   })
-}
-
-// A connection whose writes don't wait for a reply, so that several can arrive together.
-fn connect(greeting: Str) -> listener.Connection {
-  var client = listener.wrap_outgoing(net.connect("127.0.0.1", 8090).into_id(), 5s)
-  client.send("{greeting}\n")
-  expect client.read_line(100).utf8_lossy() is "subscribed" | "welcome acme"
-  client
 }
 
 fn read_until_closed(edit client: listener.Connection) -> List<Text> {
