@@ -313,6 +313,16 @@ test "a seeker who keeps reading isn't cut off when 1,100 connections publish at
   })
 }
 
+test "however a burst is spread over connections, a seeker who keeps reading gets it all in order" {
+  with_server(settings: ["--daily-postings", "3000"], () => {
+    subscribe("ann", "")
+    connections = each(10, 100, 500, 1500)
+    lines = receive_burst("ann", connections, 3000 / connections).lines()
+    expect lines.size == 3000
+    for i, line in lines { expect line.starts_with("posting {i + 1} ") }
+  })
+}
+
 // ## Time limits
 
 // Expects the connection to stay open until just before `limit` from now, and to be closed by then.
