@@ -44,5 +44,6 @@
 - A refused advert doesn't use the quota. An employer who is silent for ten minutes is disconnected,
   and so is a client who hasn't subscribed or signed in and is silent for one. So is anyone, even a
   seeker or an employer, who stops for a minute partway through a line.
-- Once a shutdown has begun, an advert gets `error shutting down`, and should be sent again later.
+- Once a shutdown has begun, no advert is accepted. One that gets `error shutting down`, or no reply
+  before the goodbye, should be sent again later.
 - A restart ends all subscriptions, resets the quotas, and numbers postings from 1 again.

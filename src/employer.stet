@@ -1,4 +1,5 @@
 // An employer's connection, from the moment that they present a token.
+import semaphore
 import shared_state
 import tasks
 import server/auth_throttle
@@ -13,6 +14,9 @@ pub type DailyPostings = Int where 1 <= it <= 1_000_000
 
 // What the operator has decided about employers.
 pub data Policy { tokens: config.Tokens, min_group: MinGroup, daily_postings: DailyPostings }
+
+// Has one permit, which all employers' connections share.
+pub shared port Turns = semaphore.Semaphore
 
 pub fn serve(edit connection: listener.Connection, token: Str, policy: Policy) {
   // Only the owner of a token can publish, and only under their own name.
@@ -38,10 +42,16 @@ pub fn serve(edit connection: listener.Connection, token: Str, policy: Policy) {
     (command, text) =
       protocol.split_command(line) else return connection.send("bye not printable text\n")
     if command != "publish" { return connection.send("bye unknown command\n") }
+    wait_for_turn()
     connection.send(publish(name, text, policy))
+  }
+}
 
-    // Let seekers send what's queued, or a burst of postings could cut off one who is keeping up.
-    _ = tasks.sleep(0s)
+// Lets seekers send what's queued between any two adverts, from whichever connections. Otherwise a
+// burst could cut off one who is keeping up.
+fn wait_for_turn() {
+  semaphore.with_permit(Turns, () => { _ = tasks.sleep(0s) }) catch _ {
+    fail listener.EndReason.draining  // Only a shutdown cancels a connection.
   }
 }
 

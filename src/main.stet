@@ -3,6 +3,7 @@
 // EMPLOYER_TOKENS lists who may publish, as in `acme:TOKEN,globex:TOKEN`.
 import cli
 import net
+import semaphore
 import tasks
 import server/config
 import server/listener
@@ -45,7 +46,9 @@ fn main() {
     daily_postings: options.daily_postings,
   }
 
-  with Shared = broker.new(), rate.Rates = rate.Meter.new() {
+  with Shared = broker.new(),
+      employer.Turns = semaphore.Semaphore.new(1),
+      rate.Rates = rate.Meter.new() {
     has_listened = listener.serve(
       options.listen.host,
       options.listen.port,
