@@ -92,19 +92,53 @@ fn check_burst(port: net.Port) {
   )
 }
 
-fn main() {
+// Subscribes seekers until one is turned away.
+fn fill_with_seekers(port: net.Port) -> List<listener.Connection> {
+  var seekers = List<listener.Connection>()
+  loop {
+    var seeker = listener.wrap_outgoing(net.connect("127.0.0.1", port).into_id(), 60s)
+    seeker.send("subscribe\n")
+    reply = read_line(edit seeker)
+    if reply == "bye server full" { return seekers }
+    if reply != "subscribed" { panic("expected subscribed, but got {reply}") }
+    seekers.push(seeker)
+  }
+}
+
+// Seekers may stay for good, so they mustn't be able to keep the employers out.
+fn check_full_server(port: net.Port) {
+  seekers = fill_with_seekers(port)
+  var employer = connect(port, "employer {token}", "welcome acme")
+  employer.send("publish pay=1/hour hours=1 place=a | x\n")
+  report = read_report(edit employer)
+  if report[1] != "reach {seekers.size}" { panic("wrong report: {report}") }
+}
+
+// The server's memory decides how many connections it takes.
+fn with_server<E>(memory: Setting, check: fn(net.Port) fails E) {
   program = Env.get("PROGRAM") else panic("PROGRAM isn't set")
   port = settings.port("PORT") else panic("PORT isn't set")
   arguments = ["--listen", "127.0.0.1:{port}", "--daily-postings", "{burst_size + 1}"]
   :started(server) = exec.start(exec.any_program(program, arguments), exec.Start {
-    settings: [exec.EnvVar { name: "EMPLOYER_TOKENS", value: "acme:{token}" }],
+    settings: [
+      exec.EnvVar { name: "EMPLOYER_TOKENS", value: "acme:{token}" },
+      exec.EnvVar { name: "STET_MEMORY", value: memory },
+    ],
     output: :pipe,
     error: :inherit,
   }) else panic("the server didn't start")
 
   if Exec.stream(server, :output)?.next() is none { panic("the server didn't start") }
 
-  check_largest_requests(port)
-  check_burst(port)
+  check(port)
   if exec.stop(server, :term, 10s) is not :exited(0) { panic("the server didn't stop cleanly") }
+}
+
+fn main() {
+  with_server("1G", port => {
+    check_largest_requests(port)
+    check_burst(port)
+  })
+
+  with_server("64M", check_full_server)
 }
