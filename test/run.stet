@@ -105,13 +105,31 @@ fn fill_with_seekers(port: net.Port) -> List<listener.Connection> {
   }
 }
 
-// Seekers may stay for good, so they mustn't be able to keep the employers out.
-fn check_full_server(port: net.Port) {
-  seekers = fill_with_seekers(port)
-  var employer = connect(port, "employer {token}", "welcome acme")
-  employer.send("publish pay=1/hour hours=1 place=a | x\n")
-  report = read_report(edit employer)
-  if report[1] != "reach {seekers.size}" { panic("wrong report: {report}") }
+// Seekers may stay for good, so they mustn't be able to keep the employers out. But they should get
+// nearly all of the connections, and be able to take over each other's.
+fn check_full_server(port: net.Port, connections: Int) {
+  var seekers = fill_with_seekers(port)
+  count = seekers.size
+  if count * 10 < connections * 9 { panic("only {count} seekers fit in {connections}") }
+
+  for _ in 0..2 {
+    var employer = connect(port, "employer {token}", "welcome acme")
+    employer.send("publish pay=1/hour hours=1 place=a | x\n")
+    report = read_report(edit employer)
+    if report[1] != "reach {count}" { panic("wrong report for {count} seekers: {report}") }
+
+    for edit seeker in seekers { expect_line(edit seeker, "posting ") }
+    for _ in 0..5 { leave(seekers.remove(0)) }
+    seekers.append(fill_with_seekers(port))
+  }
+}
+
+// Returns once the server has closed the connection too.
+fn leave(take seeker: listener.Connection) {
+  var leaving = seeker
+  Net.shutdown(leaving.socket)
+  _ = leaving.read_line(100) catch :closed { return }
+  panic("a seeker was sent a line after leaving")
 }
 
 // The server's memory decides how many connections it takes.
@@ -140,5 +158,7 @@ fn main() {
     check_burst(port)
   })
 
-  with_server("64M", check_full_server)
+  with_server("16M", port => check_full_server(port, 85))
+  with_server("64M", port => check_full_server(port, 341))
+  with_server("128M", port => check_full_server(port, 682))
 }
