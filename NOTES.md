@@ -30,6 +30,8 @@
 - Each subscribed connection counts as one person, and is reached once the posting is queued for it.
   However a subscription ends, what's queued is sent first, unless the connection has broken or
   stalled. A shutdown allows about three seconds for that.
+- Seekers may hold 15 of every 16 connections that fit in the server's memory and open files, and
+  the next one gets `bye server full`. The rest are kept so that employers can still sign in.
 - A seeker who falls 1,000 postings behind gets those, then `bye too far behind`, and isn't counted
   for later ones. One who reads nothing for a minute while postings wait is disconnected. That
   minute starts once the network's buffers are full.

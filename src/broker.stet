@@ -83,13 +83,22 @@ spec fn changes_only(id: SeekerId, before: Broker, after: Broker) -> Bool {
   }
 }
 
-pub fn Broker.subscribe(edit self, take profile: Profile) -> SeekerId {
-  claim not (old @subscribers).has(result) and changes_only(result, old self, self)
-  claim @subscribers.get(result) is some(added) and identical(added, Subscriber {
-    profile: Frozen.of(old profile),
-    outbox: Outbox { postings: [], is_cut_off: false },
-  })
+// Returns none if there's no room.
+pub fn Broker.subscribe(edit self, take profile: Profile, max_seekers: Int) -> SeekerId? {
+  claim (result is none) == ((old @subscribers).size() >= max_seekers)
+  claim if result is some(id) {
+    not (old @subscribers).has(id)
+      and changes_only(id, old self, self)
+      and @subscribers.get(id) is some(added)
+      and identical(added, Subscriber {
+        profile: Frozen.of(old profile),
+        outbox: Outbox { postings: [], is_cut_off: false },
+      })
+  } else {
+    identical(self, old self)
+  }
 
+  if @subscribers.size() >= max_seekers { return none }
   @last_seeker_id += 1
   id = SeekerId(@last_seeker_id)
   @subscribers.put(id, Subscriber { profile: Frozen.of(profile) })

@@ -209,10 +209,13 @@ fn compare_with_model(seed: u32) -> Text {
   var seekers = Map<SeekerId, Seeker>(), owed = Map<SeekerId, Text>(), replies = ""
   market = random_market(edit rng)
   min_group = pick(edit rng, [2, 2, 3, 5, 8])
+  max_seekers = pick(edit rng, [40, 1000, 1000, 1000])
   for posting_id in 1..=8 {
     for _ in 0..rng.below(20) {
       seeker = random_seeker(edit rng, market)
-      seekers[state.subscribe(protocol.parse_profile(seeker.words()))] = seeker
+      admitted = state.subscribe(protocol.parse_profile(seeker.words()), max_seekers)
+      expect (admitted is none) == (seekers.size == max_seekers)
+      if admitted is some(id) { seekers[id] = seeker }
     }
 
     for id in seekers.keys().filter(_ => rng.below(10) == 0) {

@@ -1,6 +1,7 @@
 // A job seeker's connection, from the moment that they subscribe.
 import shared_state
 import server/listener
+import server/rate
 import ./broker { Posting, SeekerId, Shared }
 import ./matching { Profile }
 import ./protocol
@@ -12,8 +13,9 @@ fn unsubscribe(id: SeekerId) -> List<Frozen<Posting>> {
   shared_state.change(Shared, (state, _) => state.unsubscribe(id))
 }
 
-pub fn serve(edit connection: listener.Connection, profile: Profile) {
-  id = shared_state.change(Shared, (state, _) => state.subscribe(profile))
+pub fn serve(edit connection: listener.Connection, profile: Profile, max_seekers: Int) {
+  id = shared_state.change(Shared, (state, _) => state.subscribe(profile, max_seekers))
+    else return turn_away(edit connection, max_seekers)
   subscription = Subscription { id }
   connection.send("subscribed\n")
 
@@ -24,6 +26,14 @@ pub fn serve(edit connection: listener.Connection, profile: Profile) {
     if reason is not :aborted { as_cleanup(() => send_postings(edit connection, owed)) }
     fail reason
   }
+}
+
+fn turn_away(edit connection: listener.Connection, max_seekers: Int) {
+  if rate.spend(rate.Rate { name: "full", n: 1, per: 1m }, "log", 1) {
+    Log.line("full at {max_seekers} seekers. For more, raise the limits on memory and open files")
+  }
+
+  connection.send("bye server full\n")
 }
 
 fn send_postings(edit connection: listener.Connection, postings: [Frozen<Posting>]) {

@@ -12,6 +12,12 @@ pub const options: listener.Options = listener.Options {
   memory_per_connection: 96 << 10,  // The largest profile takes about 80 KB in all.
 }
 
+// Seekers may stay for good, so a sixteenth of the connections is kept for employers and newcomers.
+fn max_seekers() -> Int {
+  connections = options.effective_max_connections()
+  connections - connections.ceil_div(16)
+}
+
 pub fn handle_connection(edit connection: listener.Connection, policy: employer.Policy) {
   loop {
     connection.mark_idle()
@@ -23,7 +29,7 @@ pub fn handle_connection(edit connection: listener.Connection, policy: employer.
           continue
         }
 
-        return seeker.serve(edit connection, profile)
+        return seeker.serve(edit connection, profile, max_seekers())
       }
       some(("employer", token)) => return employer.serve(edit connection, token, policy)
 
