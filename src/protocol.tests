@@ -30,6 +30,10 @@ test "a profile has up to 100 skills of up to 64 bytes" {
     == "skills must be up to 100 names of 1 to 64 bytes, with commas between them"
 }
 
+test "two skills with a no-break or a wide space between them aren't taken for one" {
+  expect profile_error("skills=sql{each("\u{a0}", "\u{3000}")}rust").starts_with("skills must be ")
+}
+
 // The fields that every advert needs.
 const job = "pay=25/hour hours=40 place=york"
 
