@@ -98,6 +98,6 @@ fn parse_names(text: Str, max_count: Int) -> List<Name>? {
 
 pub fn parse_name(text: Str) -> Name? {
   name = unicode.name_key(text)
-  has_separator = name.bytes.any(byte => byte is ' ' | ',' | '=' | '|')
+  has_separator = name.chars.any(char => char.is_space() or char is ',' | '=' | '|')
   if 1 <= name.size <= max_name_size and not has_separator { name } else { none }
 }
