@@ -79,6 +79,7 @@ fn publish(name: Str, text: Str, policy: Policy) -> Text {
 }
 
 fn submit(name: Str, advert: Advert, min_group: MinGroup) -> Receipt {
+  claim shared_state.change.calls.size <= 1
   claim any Broker.publish(_, _, employer, asked, minimum) returned receipt {
     employer == name and asked == advert and minimum == min_group and identical(result, receipt)
   }
