@@ -518,11 +518,11 @@ test "however and whenever a subscription ends, the reach is the number who are 
 test "a shutdown during a run of adverts accepts none once the seekers have been sent away" {
   with_server(settings: ["--min-group", "2"], () => {
     subscribe_group("local", 2, "")
-    sign_in("acme")
-    batch = List.filled(50, "publish {job} | Clerk").join("\n")
-    (reply, _) =
-      simulate(only: [], () => tasks.all(() => send("acme", batch), () => send_sigterm()))
+    var employer = connect("employer acme-0123456789abcdef")
+    batch = "publish {job} | Clerk\n".repeat(50)
+    _ = simulate(only: [], () => tasks.all(() => employer.send(batch), () => send_sigterm()))
+    reply = read_until_closed(edit employer).join("\n")
     expect reply.count("reach 2\n") == reply.count("published ")
-    expect reply.ends_with("bye shutting down\n")
+    expect reply.ends_with("bye shutting down")
   })
 }
