@@ -3,7 +3,8 @@
 A job broker on TCP. Job seekers subscribe with their skills and their conditions on pay, hours and
 travel, and employers publish offers with requirements of their own. A posting is delivered only
 where both sides are satisfied. The employer is then told how many more people each single
-concession would have reached, without seeing anyone's profile.
+concession would have reached. A report shows nobody's profile, but a determined employer can work
+one out from many reports: see the first question in NOTES.md.
 
 ## Running it
 
@@ -14,7 +15,7 @@ concession would have reached, without seeing anyone's profile.
 | Setting | Meaning |
 |-|-|
 | `EMPLOYER_TOKENS` | Who may publish, as `name:token` pairs with commas between them |
-| `--listen HOST:PORT` | Where clients connect. There's no TLS, so put a TLS proxy before a public port |
+| `--listen HOST:PORT` | Where clients connect. There's no TLS, so put a TLS proxy before a public port, and have it limit each address's connections |
 | `--min-group N` | The fewest people that an employer is given a figure for: 5 by default, and at least 2 |
 | `--daily-postings N` | The most that one employer may publish in 24 hours: 200 by default |
 
@@ -77,9 +78,10 @@ and leaving out a condition means that anything will do.
 Pay is converted by the job's weekly hours and a year of 52 weeks. Skills and places are names of up
 to 64 bytes with no spaces, such as `new-york`, and case doesn't matter.
 
-A report lists the largest gain first, so the first `gain` line names the costliest requirement. Any
-figure under the minimum group size is `withheld`, including the reach. NOTES.md has the finer
-rules, and says what an employer could still infer from many reports.
+A report lists the largest gain first. Any figure under the minimum group size is `withheld`,
+including the reach, and the order of those says nothing. A report doesn't count people who'd need
+more hours, a larger raise or two changes at once, so the costliest requirement may not show in it.
+NOTES.md has the finer rules.
 
 ## What's proved
 
@@ -90,7 +92,8 @@ rules, and says what an employer could still infer from many reports.
 - Publishing queues the posting once for every subscriber that it matches, and for nobody else. The
   exception is a seeker who has been cut off, which happens just when their queue reaches 1,000.
 - Subscribing, leaving and taking one's postings affect no other seeker. Taking them gives the whole
-  queue, in order, and empties it.
+  queue, in order, and empties it. Leaving gives what was still in it. A seeker is turned away by the
+  broker exactly when it has as many as it's allowed.
 - The reach is the number of seekers that the posting was queued for. Each gain is the number of
   subscribers, not cut off, who would match with just that change, less the reach. A gain or the
   reach is withheld exactly when it's under the minimum.
@@ -102,7 +105,8 @@ rules, and says what an employer could still infer from many reports.
 - The reply to an advert depends on the subscribers only through the figures that it shows: any two
   sets of subscribers with the same figures get the employer the same text. No other code of an
   employer's connection can reach the subscribers.
-- Nothing is published until the server library has accepted the token and charged its owner's quota.
+- Nothing is published until the server library has accepted the token and charged its owner's quota,
+  or once it says that a shutdown has begun.
 
 These proofs start at parsed profiles and offers, and end at a seeker's queue and at the text of an
 employer's reply. They're about calls that return, so they don't rule out a panic, such as when
@@ -116,9 +120,12 @@ full`, or what can be worked out by comparing reports (see NOTES.md).
 
 - Reading requests, with the defaults for missing fields, and writing postings and reports. These are
   compared with a plain model, from request text to reply text.
+- That an employer's connection publishes each valid advert, once and as it was written.
 - That a seeker's connection subscribes with their profile, wakes and sends what's queued, and sends
   nothing about other seekers. That they're unsubscribed when it ends, even if only its sending side
-  is closed.
+  is closed, and are first sent what they were counted for.
+- That a burst of adverts doesn't cut off a seeker who keeps reading, and that a server that's full
+  of seekers still lets employers in.
 - That the order for ties is pay, part time, remote, travel, skills.
 - Which tokens are accepted, the size and length of the quota, and the operator's settings.
 - The time limits, saying goodbye to a seeker who was cut off, shutting down and restarting.
