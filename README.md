@@ -4,7 +4,7 @@ A job broker on TCP. Job seekers subscribe with their skills and their condition
 travel, and employers publish offers with requirements of their own. A posting is delivered only
 where both sides are satisfied. The employer is then told how many more people each single
 concession would have reached. A report shows nobody's profile, but a determined employer can work
-one out from many reports: see the first question in NOTES.md.
+one out from many reports: see [Limits](#limits).
 
 ## Running it
 
@@ -83,6 +83,22 @@ including the reach, and the order of those says nothing. A report doesn't count
 more hours, a larger raise or two changes at once, so the costliest requirement may not show in it.
 NOTES.md has the finer rules.
 
+## Limits
+
+**The promise of privacy is about one report. Comparing many can reveal one person's profile.** Gains
+are exact, so the figures for two nearly equal offers can be subtracted. Seekers don't sign in, so
+four made-up ones lift a real person over a minimum of five. In a trial, an employer who knew two
+rare skills of one person found their least pay to the cent, their hours and their limit on travel
+with 57 adverts, none of which that person was sent. An operator can limit this, though not rule it
+out, by admitting only known seekers at the proxy and by lowering `--daily-postings`.
+
+- **Reply times can give away a withheld reach.** A reply comes some 10 µs later for each seeker who
+  was reached. On the same machine, 60 adverts of each kind told a withheld 4 from a withheld 0.
+- **`bye server full` can give away the number of subscribers,** to whoever fills the server.
+- **Stopping strangers from filling the server is the proxy's job.** A stranger can take every
+  seeker's place, and with connections that never subscribe, the employers' places too. Behind a
+  proxy the server can't tell clients apart, so have the proxy limit each address's connections.
+
 ## What's proved
 
 - An offer matches a profile exactly when the seeker has all of its skills, can get to it, accepts
@@ -114,7 +130,7 @@ memory runs out, which ends that connection. They rely on Stet's libraries, incl
 `shared_state`, to run changes one at a time and to keep each one's result.
 
 The proof of privacy is about one advert. It doesn't cover how long a reply takes, a `bye server
-full`, or what can be worked out by comparing reports (see NOTES.md).
+full`, or what can be worked out by comparing reports (see [Limits](#limits)).
 
 ## What's only tested
 
