@@ -173,6 +173,25 @@ test "the employer learns what each concession would gain, and making it gains j
   })
 }
 
+test "the report shows when a job's week is too short" {
+  with_server(() => {
+    subscribe_group("full-timer", 50, "hours=35-40")
+    subscribe_group("distant", 5, "places=leeds")
+    sign_in("acme")
+    expect send("acme", "publish pay=25/hour hours=30 place=york | Clerk").lines() == [
+      "published 1",
+      "reach withheld",
+      "gain 50 max-hours=40",
+      "gain 5 remote=yes",
+      "gain withheld pay=27.50/hour",
+      "gain withheld part-time=yes",
+      "end",
+    ]
+    for i in 0..50 { expect receive("full-timer-{i}") == "" }
+    for i in 0..5 { expect receive("distant-{i}") == "" }
+  })
+}
+
 test "a seeker who has left is no longer counted" {
   with_server(() => {
     subscribe_group("local", 6, "")
