@@ -1,6 +1,6 @@
 // The single changes that an employer could make to an offer.
-import ./matching { Name, Offer, Percent, Profile, is_match }
-import ./pay { Amount, Pay }
+import ./matching { HoursRange, Name, Offer, Percent, Profile, is_match }
+import ./pay { Amount, Pay, WeeklyHours }
 
 pub type Concession =
   | raise_pay(Pay)
@@ -91,6 +91,40 @@ pub proof fn loses_nobody(offer: Offer, concession: Concession, profile: Profile
   require eases(concession, offer), is_match(offer, profile)
 
   claim is_match(apply(offer, concession), profile)
+}
+
+// **Harm.** No requirement costs readers in silence. If all that keeps someone from a job is its
+// place, its trips, one of its skills or its hours, one of the listed concessions wins them. For
+// hours, there has to be a week of up to 40 that they'd work at the job's rate of pay.
+pub proof fn no_obstacle_is_hidden(
+  offer: Offer,
+  raise: Percent,
+  profile: Profile,
+  lacking: Name,
+  week: WeeklyHours,
+) {
+  require not is_match(offer, profile)
+
+  spec possible = possible_for(offer, raise)
+  spec is_won = any concession in possible { is_match(apply(offer, concession), profile) }
+  claim if is_match(offer, Profile { ..profile, places: none }) { is_won }
+  claim if is_match(offer, Profile { ..profile, max_travel: 100 }) { is_won }
+
+  spec has_other_skills = every skill in offer.skills {
+    skill == lacking or profile.skills.has(skill)
+  }
+
+  claim if has_other_skills and is_match(Offer { ..offer, skills: [] }, profile) { is_won }
+
+  spec would_work_week = profile.hours.least <= week <= profile.hours.most
+    and pay.covers(offer.pay, offer.hours, week, profile.min_pay)
+  spec any_hours = Profile {
+    ..profile,
+    hours: HoursRange { least: 0, most: 168 },
+    min_pay: offer.pay,
+  }
+
+  claim if week <= 40 and would_work_week and is_match(offer, any_hours) { is_won }
 }
 
 // **Harm.** Nobody is won by two concessions. So the figures in a report count separate groups, and
