@@ -4,8 +4,8 @@
 None.
 
 ## Rules that must always hold
-1. I only get a posting if I have the skills it asks for, and it meets my conditions on pay, hours
-   and travel.
+1. I only get a posting if I have the skills it asks for, its place and trips suit me, and some week
+   that it offers suits me in both hours and pay.
 2. If a posting and I suit each other while I'm subscribed, I get it, once.
 3. It makes no difference whether pay is given by the hour or by the year. I'm never sent a job that
    pays a cent less than I asked.

@@ -68,15 +68,17 @@ and leaving out a condition means that anything will do.
 |-|-|-|
 | `pay=25/hour` or `pay=52000/year` | Required | `pay=27.50/hour` |
 | `raise=10` | The size of that concession, in percent (10 by default). Seekers don't see it | |
-| `hours=40` | Required: the hours in a week | |
+| `hours=30` | Required: the hours in a week | |
+| `max-hours=35` | The seeker may choose any week from `hours` up to this, for pay pro rata (`hours` by default, and never less) | |
 | `part-time=yes` | The seeker may work fewer hours, for pay pro rata (`no` by default) | `part-time=yes` |
 | `place=york` | Required | |
 | `remote=yes` | The job can be done from anywhere (`no` by default) | `remote=yes` |
 | `travel=20` | The share of time on trips, in percent (0 by default) | `travel=0` |
 | `skills=rust,sql` | The seeker needs all of these (up to 20) | `drop-skill=rust`, for each |
 
-Pay is converted by the job's weekly hours and a year of 52 weeks. Skills and places are names of up
-to 64 bytes with no spaces, such as `new-york`, and case doesn't matter.
+A yearly salary is the pay for `hours`, and pay is converted by those hours and a year of 52 weeks. A
+posting shows `max-hours` straight after `hours`, and only when it's more. Skills and places are
+names of up to 64 bytes with no spaces, such as `new-york`, and case doesn't matter.
 
 A report lists the largest gain first. Any figure under the minimum group size is `withheld`,
 including the reach, and the order of those says nothing. A report doesn't count people who'd need

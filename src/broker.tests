@@ -8,8 +8,7 @@ const all_skills: List<Text> = ["rust", "sql"]
 const all_places: List<Text> = ["york", "leeds"]
 const max_cents = 1_000_000_000_00
 
-// Hours are in hundredths. Every job's week, and each end of a seeker's range, is 0 or one of
-// these.
+// Hours are in hundredths. Each end of a job's range, and of a seeker's, is 0 or one of these.
 const all_weeks: List<Int> = [1, 7_25, 19_99, 20_00, 37_50, 37_51, 40_00, 168_00]
 
 // `cents` are per year if `is_yearly`, and otherwise per hour.
@@ -28,6 +27,7 @@ data Job {
   skills: List<Text>,
   wage: Wage,
   hours: Int,
+  max_hours: Int,
   is_part_time: Bool,
   place: Text,
   is_remote: Bool,
@@ -45,7 +45,7 @@ fn suits(job: Job, seeker: Seeker) -> Bool {
 }
 
 fn suits_for(hours: Int, job: Job, seeker: Seeker) -> Bool {
-  (hours == job.hours or (job.is_part_time and hours < job.hours))
+  (job.hours <= hours <= job.max_hours or (job.is_part_time and hours < job.hours))
     and (seeker.hours.map(((least, most)) => least <= hours <= most) else true)
     and (seeker.wage.map(wanted => pays(job, hours, wanted)) else true)
 }
@@ -148,10 +148,13 @@ fn random_seeker(edit rng: random.Rng, market: Market) -> Seeker {
 fn random_job(edit rng: random.Rng, market: Market) -> Job {
   var skills = all_skills.filter(_ => rng.below(2) == 0)
   rng.shuffle(edit skills)
+  hours = pick(edit rng, market.weeks)
+  longest = pick(edit rng, market.weeks.filter(week => week >= hours))
   Job {
     skills,
     wage: random_wage(edit rng, market),
-    hours: pick(edit rng, market.weeks),
+    hours,
+    max_hours: pick(edit rng, [hours, longest]),
     is_part_time: rng.below(3) == 0,
     place: pick(edit rng, all_places),
     is_remote: rng.below(3) == 0,
@@ -163,6 +166,8 @@ fn random_job(edit rng: random.Rng, market: Market) -> Job {
 // ## Requests
 
 fn two_places(hundredths: Int) -> Text { "{hundredths / 100}.{(hundredths % 100).zero_pad(2)}" }
+
+fn shortest(hundredths: Int) -> Text { two_places(hundredths).trim_suffix("0").trim_suffix(".0") }
 
 fn Wage.words(self) -> Text {
   "{two_places(@cents)}/{if @is_yearly { "year" } else { "hour" }}"
@@ -181,15 +186,18 @@ fn Seeker.words(self) -> Text {
 
 // The fields as a posting shows them.
 fn Job.terms(self) -> List<Text> {
-  [
+  var terms: List<Text> = [
     "pay={@wage.words()}",
-    "hours={two_places(@hours).trim_suffix("0").trim_suffix(".0")}",
+    "hours={shortest(@hours)}",
     "part-time={if @is_part_time { "yes" } else { "no" }}",
     "place={@place}",
     "remote={if @is_remote { "yes" } else { "no" }}",
     "travel={@travel}",
     "skills={@skills.join(",")}",
   ]
+  if @max_hours > @hours { terms.insert(2, "max-hours={shortest(@max_hours)}") }
+
+  terms
 }
 
 // The fields come in any order, and one that has its default value may be left out.
@@ -197,6 +205,7 @@ fn Job.words(self, edit rng: random.Rng) -> Text {
   defaults: List<Text> = ["part-time=no", "remote=no", "travel=0", "skills=", "raise=10"]
   var fields = @terms() + ["raise={@raise}"]
   fields.retain(field => not defaults.has(field) or rng.below(2) == 0)
+  if @max_hours == @hours and rng.below(2) == 0 { fields.push("max-hours={two_places(@hours)}") }
   rng.shuffle(edit fields)
   "{fields.join(" ")} | Job"
 }

@@ -70,6 +70,7 @@ pub fn apply(offer: Offer, concession: Concession) -> Offer {
   claim result.allows_remote == (offer.allows_remote or concession is :allow_remote)
   claim result.travel == if concession is :end_travel { 0 } else { offer.travel }
   claim result.hours == offer.hours and result.place == offer.place
+  claim result.max_hours == offer.max_hours
   claim every skill: Name {
     result.skills.has(skill) == (offer.skills.has(skill) and concession != :drop_skill(skill))
   }

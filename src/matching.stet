@@ -21,16 +21,17 @@ pub data Profile {
 pub data Offer {
   skills: List<Name>,
   pay: Pay,
-  hours: WeeklyHours,
+  hours: WeeklyHours,      // The week that a salary is for.
+  max_hours: WeeklyHours,  // The seeker may choose a longer week, up to this, with pay pro rata.
   allows_part_time: Bool,  // Whether the seeker may choose fewer hours, with pay pro rata.
   place: Name,
   allows_remote: Bool,
   travel: Percent,  // The share of working time that's spent on trips, even by a remote worker.
-}
+} where hours <= max_hours
 
 // Both sides would agree to a week of this length, at the pay that it brings.
 pub spec fn is_good_week(offer: Offer, profile: Profile, hours: WeeklyHours) -> Bool {
-  (hours == offer.hours or (offer.allows_part_time and hours < offer.hours))
+  (offer.hours <= hours <= offer.max_hours or (offer.allows_part_time and hours < offer.hours))
     and profile.hours.least <= hours <= profile.hours.most
     and pay.covers(offer.pay, offer.hours, hours, profile.min_pay)
 }
@@ -55,9 +56,10 @@ fn has_hours_and_pay(offer: Offer, profile: Profile) -> Bool {
   claim result == any week: WeeklyHours { is_good_week(offer, profile, week) }
 
   // Given a choice, the longest week that suits both sides is the one that pays best.
-  hours = if offer.allows_part_time { min(offer.hours, profile.hours.most) } else { offer.hours }
+  hours = min(offer.max_hours, profile.hours.most)
 
-  profile.hours.least <= hours <= profile.hours.most
+  (hours >= offer.hours or offer.allows_part_time)
+    and hours >= profile.hours.least
     and pay.is_enough(offer.pay, offer.hours, hours, profile.min_pay)
 }
 
@@ -70,12 +72,13 @@ fn is_in_reach(offer: Offer, profile: Profile) -> Bool {
   offer.allows_remote or places.has(offer.place)
 }
 
-// **Harm.** Nobody who asks for a yearly sum is sent a job that couldn't pay it even at full hours,
-// and nobody who asks for an hourly rate is sent one that works out at less.
+// **Harm.** Nobody who asks for a yearly sum is sent a job that couldn't pay it even for its
+// longest week, and nobody who asks for an hourly rate is sent one that works out at less.
 pub proof fn nobody_is_underpaid(offer: Offer, profile: Profile) {
   require is_match(offer, profile)
 
-  claim pay.per_year(offer.pay, offer.hours) >= pay.per_year(profile.min_pay, offer.hours)
+  claim pay.per_year(offer.pay, offer.hours) * offer.max_hours.units
+    >= pay.per_year(profile.min_pay, offer.max_hours) * offer.hours.units
 }
 
 // An hourly rate and the salary that it comes to reach the very same people.

@@ -64,3 +64,23 @@ test "part time allows fewer hours but not more, and pays pro rata" {
   expect matches(job, "hours=10-60 pay=52000/year")
   expect not matches(job, each("hours=10-60 pay=52000.01/year", "hours=41-60"))
 }
+
+test "max-hours allows any longer week up to it, and a salary is still the pay for hours" {
+  part_time = each("no", "yes")
+  job = "place=york hours=20 max-hours=30 part-time={part_time} pay={each("26000/year", "25/hour")}"
+  for seeker in ["pay=39000/year", "pay=25/hour hours=30-40", "pay=32500/year hours=10-25"] {
+    expect matches(job, seeker)
+  }
+
+  for seeker in ["pay=39000.01/year", "pay=25.01/hour", "pay=32500.01/year hours=10-25"] {
+    expect not matches(job, seeker)
+  }
+
+  expect not matches(job, "hours=30.01-40")
+  expect matches(job, "hours=10-19") == (part_time == "yes")
+}
+
+test "the largest pay doesn't overflow when the shortest week may become the longest" {
+  job = "place=york hours=0.01 max-hours=168 pay=1000000000/{each("hour", "year")}"
+  expect matches(job, "hours=168-168 pay=1000000000/{each("hour", "year")}")
+}

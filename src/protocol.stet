@@ -43,10 +43,17 @@ pub fn parse_advert(text: Str) -> Advert fails Invalid {
   }
 
   var given = Fields.parse(terms)
+  skills = given.names("skills", max_offer_skills) else []
+  rate = given.pay("pay") else fail fields.missing("pay")
+  hours = given.hours("hours") else fail fields.missing("hours")
+  max_hours = given.hours("max-hours") else hours
+  if max_hours < hours { fail Invalid { reason: "max-hours must be at least hours" } }
+
   offer = Offer {
-    skills: given.names("skills", max_offer_skills) else [],
-    pay: given.pay("pay") else fail fields.missing("pay"),
-    hours: given.hours("hours") else fail fields.missing("hours"),
+    skills,
+    pay: rate,
+    hours,
+    max_hours,
     allows_part_time: given.yes_or_no("part-time") else false,
     place: given.name("place") else fail fields.missing("place"),
     allows_remote: given.yes_or_no("remote") else false,
@@ -66,7 +73,7 @@ pub fn format_posting(posting: Posting) -> Text {
 fn format_offer(offer: Offer) -> Text {
   words = [
     "pay={format_pay(offer.pay)}",
-    "hours={offer.hours.text().without_trailing_zeros()}",
+    format_hours(offer),
     "part-time={yes_or_no(offer.allows_part_time)}",
     "place={offer.place}",
     "remote={yes_or_no(offer.allows_remote)}",
@@ -74,6 +81,12 @@ fn format_offer(offer: Offer) -> Text {
     "skills={offer.skills.join(",")}",
   ]
   words.join(" ")
+}
+
+fn format_hours(offer: Offer) -> Text {
+  hours = "hours={offer.hours.text().without_trailing_zeros()}"
+  if offer.max_hours == offer.hours { return hours }
+  "{hours} max-hours={offer.max_hours.text().without_trailing_zeros()}"
 }
 
 pub fn format_receipt(receipt: Receipt) -> Text {

@@ -79,6 +79,20 @@ test "hours have to fit in a week" {
   expect advert_error("pay=25/hour place=york | Job") == "hours is required"
 }
 
+test "max-hours is written as hours is, and is at least hours" {
+  expect advert_error("{job} max-hours={each("40", "40.01", "168")} | Job") == "accepted"
+  expect advert_error("{job} max-hours=39.99 | Job") == "max-hours must be at least hours"
+  expect advert_error("{job} max-hours={each("", "0", "168.01", "40.001", "40-50")} | Job")
+    == "max-hours must be a number like 37.5, over 0 and up to 168"
+}
+
+test "a posting shows max-hours straight after hours, and only if it's more" {
+  expect format_offer(parse_advert("max-hours=42.50 {job} | Job").offer)
+    .contains(" hours=40 max-hours=42.5 part-time=no ")
+  expect format_offer(parse_advert("{job} {each("", "max-hours=40")} | Job").offer)
+    .contains(" hours=40 part-time=no ")
+}
+
 test "a posting shows the seeker the very terms that were matched" (terms: Offer) {
   offer = Offer { ..terms, place: "york", skills: ["rust", "c++"] }
   expect parse_advert("{format_offer(offer)} | Job").offer == offer
