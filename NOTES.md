@@ -10,12 +10,14 @@ None.
 3. It makes no difference whether pay is given by the hour or by the year. I'm never sent a job that
    pays a cent less than I asked.
 4. If I'm told that a concession would reach 7 more people, then making just that change reaches
-   exactly 7 more.
+   exactly 7 more, and loses nobody.
 5. No employer is ever sent my profile, and it's never written to disk.
 6. No employer is given a figure for a group smaller than the minimum, or can work one out from the
    other figures in the report or from their order. This promise is about one report. Gains stay
    exact and seekers don't sign in, so comparing reports, timing replies or filling the server can
    reveal more. README.md lists those under Limits.
+7. No two concessions win the same person, except that the raise and the longer week may both win
+   someone with a yearly minimum.
 
 ## Other rules
 - A subscription ends with its connection, so a seeker only gets what's published while they're
@@ -36,7 +38,8 @@ None.
 - The employer picks the size of the raise, which is rounded up to a cent. A report has no pay
   concession if that would be no raise at all, or would go over the limit on pay.
 - The minimum group is 5 by default, and a gain of 0 is withheld like any other small one. Equal
-  gains, and withheld ones, are listed in the order pay, part time, remote, travel, skills.
+  gains, and withheld ones, are listed in the order pay, part time, max-hours, remote, travel,
+  skills.
 - Names are compared by Unicode's default rules for case, so `İstanbul` isn't `istanbul`.
 - A tab or a mark that changes the direction of text isn't printable, so one ends the connection,
   even in a description.

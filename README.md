@@ -69,7 +69,7 @@ and leaving out a condition means that anything will do.
 | `pay=25/hour` or `pay=52000/year` | Required | `pay=27.50/hour` |
 | `raise=10` | The size of that concession, in percent (10 by default). Seekers don't see it | |
 | `hours=30` | Required: the hours in a week | |
-| `max-hours=35` | The seeker may choose any week from `hours` up to this, for pay pro rata (`hours` by default, and never less) | |
+| `max-hours=35` | The seeker may choose any week from `hours` up to this, for pay pro rata (`hours` by default, and never less) | `max-hours=40`, if it's under 40 |
 | `part-time=yes` | The seeker may work fewer hours, for pay pro rata (`no` by default) | `part-time=yes` |
 | `place=york` | Required | |
 | `remote=yes` | The job can be done from anywhere (`no` by default) | `remote=yes` |
@@ -81,9 +81,11 @@ posting shows `max-hours` straight after `hours`, and only when it's more. Skill
 names of up to 64 bytes with no spaces, such as `new-york`, and case doesn't matter.
 
 A report lists the largest gain first. Any figure under the minimum group size is `withheld`,
-including the reach, and the order of those says nothing. A report doesn't count people who'd need
-more hours, a larger raise or two changes at once, so the costliest requirement may not show in it.
-NOTES.md has the finer rules.
+including the reach, and the order of those says nothing. Someone with a yearly minimum may be won by
+either the raise or the longer week, and counts in both, so **those two gains can't be added up.** No
+other two count the same person. A report doesn't count people who'd need over 40 hours, a larger
+raise or two changes at once, so the costliest requirement may not show in it. NOTES.md has the finer
+rules.
 
 ## Limits
 
@@ -118,8 +120,11 @@ out, by admitting only known seekers at the proxy and by lowering `--daily-posti
 - A concession changes just the term that it names. A raise is the given percentage, rounded up to a
   cent, and is left out only if it's no raise at all or goes over the limit on pay.
 - A report lists each concession once, with the largest gain first and the withheld ones last. Ties
-  are in an order that depends only on the offer. No concession loses a reader, and nobody is won by
-  two of them, so a report's figures count separate groups.
+  are in an order that depends only on the offer. No concession loses a reader. Nobody is won by two
+  of them, except that the raise and the longer week may both win someone with a yearly minimum.
+- If all that keeps someone from a job is its place, its trips or one of its skills, one of the
+  report's concessions wins them. The same goes for its hours, if there's a week of up to 40 that
+  they'd work at its rate of pay.
 - The reply to an advert depends on the subscribers only through the figures that it shows: any two
   sets of subscribers with the same figures get the employer the same text. No other code of an
   employer's connection can reach the subscribers.
@@ -144,7 +149,7 @@ full`, or what can be worked out by comparing reports (see [Limits](#limits)).
   is closed, and are first sent what they were counted for.
 - That a burst of adverts doesn't cut off a seeker who keeps reading, and that a server that's full
   of seekers still lets employers in.
-- That the order for ties is pay, part time, remote, travel, skills.
+- That the order for ties is pay, part time, max-hours, remote, travel, skills.
 - Which tokens are accepted, the size and length of the quota, and the operator's settings.
 - The time limits, saying goodbye to a seeker who was cut off, shutting down and restarting.
 

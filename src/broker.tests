@@ -9,7 +9,7 @@ const all_places: List<Text> = ["york", "leeds"]
 const max_cents = 1_000_000_000_00
 
 // Hours are in hundredths. Each end of a job's range, and of a seeker's, is 0 or one of these.
-const all_weeks: List<Int> = [1, 7_25, 19_99, 20_00, 37_50, 37_51, 40_00, 168_00]
+const all_weeks: List<Int> = [1, 7_25, 19_99, 20_00, 37_50, 37_51, 39_99, 40_00, 40_01, 168_00]
 
 // `cents` are per year if `is_yearly`, and otherwise per hour.
 data Wage { cents: Int, is_yearly: Bool }
@@ -68,6 +68,10 @@ fn variations(job: Job) -> List<(Text, Job)> {
   var changed: List<(Text, Job)> = [
     ("pay={wage.words()}", Job { ..job, wage }),
     ("part-time=yes", Job { ..job, is_part_time: true }),
+    (
+      "max-hours=40",
+      Job { ..job, max_hours: if job.max_hours < 40_00 { 40_00 } else { job.max_hours } },
+    ),
     ("remote=yes", Job { ..job, is_remote: true }),
     ("travel=0", Job { ..job, travel: 0 }),
   ]
@@ -259,7 +263,7 @@ test "deliveries and reports agree with the model, as seekers come and go" (seed
 test "the model's runs show a figure for every kind of concession" {
   lines = List.filled_by(20, seed => compare_with_model(u32(seed))).join("").lines()
   shown = lines.filter(line => line.starts_with("gain ") and not line.contains("withheld"))
-  for kind in ["/hour", "/year", "part-time", "remote", "travel", "drop-skill"] {
+  for kind in ["/hour", "/year", "part-time", "max-hours", "remote", "travel", "drop-skill"] {
     expect shown.count(line => line.contains(kind)) >= 3
   }
 }

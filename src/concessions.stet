@@ -2,9 +2,12 @@
 import ./matching { HoursRange, Name, Offer, Percent, Profile, is_match }
 import ./pay { Amount, Pay, WeeklyHours }
 
+pub const full_time: WeeklyHours = 40
+
 pub type Concession =
   | raise_pay(Pay)
   | allow_part_time
+  | allow_full_time
   | allow_remote
   | end_travel
   | drop_skill(Name)
@@ -14,6 +17,7 @@ pub spec fn eases(concession: Concession, offer: Offer) -> Bool {
   match concession {
     :raise_pay(higher) => higher.per == offer.pay.per and higher.amount > offer.pay.amount
     :allow_part_time => not offer.allows_part_time
+    :allow_full_time => offer.max_hours < 40
     :allow_remote => not offer.allows_remote
     :end_travel => offer.travel > 0
     :drop_skill(skill) => offer.skills.has(skill)
@@ -34,6 +38,7 @@ pub fn possible_for(offer: Offer, raise: Percent) -> List<Concession> {
   claim result.all_distinct(concession => concession)
   claim if raised(offer.pay, raise) is some(higher) { result.has(:raise_pay(higher)) }
   claim offer.allows_part_time or result.has(:allow_part_time)
+  claim offer.max_hours >= 40 or result.has(:allow_full_time)
   claim offer.allows_remote or result.has(:allow_remote)
   claim offer.travel == 0 or result.has(:end_travel)
   claim every skill in offer.skills { result.has(:drop_skill(skill)) }
@@ -41,6 +46,7 @@ pub fn possible_for(offer: Offer, raise: Percent) -> List<Concession> {
   var possible = List<Concession>()
   if raised(offer.pay, raise) is some(higher) { possible.push(:raise_pay(higher)) }
   if not offer.allows_part_time { possible.push(:allow_part_time) }
+  if offer.max_hours < full_time { possible.push(:allow_full_time) }
   if not offer.allows_remote { possible.push(:allow_remote) }
   if offer.travel > 0 { possible.push(:end_travel) }
   for skill in offer.skills { possible.push_unique(:drop_skill(skill)) }
@@ -67,10 +73,11 @@ pub fn apply(offer: Offer, concession: Concession) -> Offer {
   // **Just that change.** Each term stays as it was, unless the concession names it.
   claim result.pay == if concession is :raise_pay(higher) { higher } else { offer.pay }
   claim result.allows_part_time == (offer.allows_part_time or concession is :allow_part_time)
+  claim result.max_hours
+    == if concession is :allow_full_time and offer.max_hours < 40 { 40 } else { offer.max_hours }
   claim result.allows_remote == (offer.allows_remote or concession is :allow_remote)
   claim result.travel == if concession is :end_travel { 0 } else { offer.travel }
   claim result.hours == offer.hours and result.place == offer.place
-  claim result.max_hours == offer.max_hours
   claim every skill: Name {
     result.skills.has(skill) == (offer.skills.has(skill) and concession != :drop_skill(skill))
   }
@@ -78,6 +85,7 @@ pub fn apply(offer: Offer, concession: Concession) -> Offer {
   match concession {
     :raise_pay(higher) => Offer { ..offer, pay: higher }
     :allow_part_time => Offer { ..offer, allows_part_time: true }
+    :allow_full_time => Offer { ..offer, max_hours: max(offer.max_hours, full_time) }
     :allow_remote => Offer { ..offer, allows_remote: true }
     :end_travel => Offer { ..offer, travel: 0 }
     :drop_skill(dropped) => Offer {
@@ -128,11 +136,20 @@ pub proof fn no_obstacle_is_hidden(
   claim if week <= 40 and would_work_week and is_match(offer, any_hours) { is_won }
 }
 
-// **Harm.** Nobody is won by two concessions. So the figures in a report count separate groups, and
-// subtracting one from another doesn't single anybody out.
-pub proof fn gains_never_overlap(offer: Offer, a: Concession, b: Concession, profile: Profile) {
+// **Harm.** Nobody is won by two concessions, except that a raise and a longer week may each meet a
+// yearly minimum. So the other figures in a report count separate groups, and subtracting one from
+// another doesn't single anybody out.
+pub proof fn gains_overlap_only_on_yearly_pay(
+  offer: Offer,
+  a: Concession,
+  b: Concession,
+  profile: Profile,
+) {
   require eases(a, offer), eases(b, offer), a != b, not (a is :raise_pay(_) and b is :raise_pay(_))
   require not is_match(offer, profile)
 
-  claim not (is_match(apply(offer, a), profile) and is_match(apply(offer, b), profile))
+  claim if is_match(apply(offer, a), profile) and is_match(apply(offer, b), profile) {
+    profile.min_pay.per is :year
+      and (a, b) is (:raise_pay(_), :allow_full_time) | (:allow_full_time, :raise_pay(_))
+  }
 }

@@ -21,6 +21,15 @@ test "what an offer already gives isn't a concession" {
   expect possible_for(offer("pay=25/hour part-time=yes remote=yes"), 0) == []
 }
 
+test "a longer week is a concession just when max-hours is under 40" {
+  short = protocol.parse_advert("pay=25/hour hours=30 max-hours=39.99 place=york | Job").offer
+  expect possible_for(short, 0) == [:allow_part_time, :allow_full_time, :allow_remote]
+
+  eased = apply(short, :allow_full_time)
+  expect eased == Offer { ..short, max_hours: 40 }
+  expect possible_for(eased, 0) == [:allow_part_time, :allow_remote]
+}
+
 test "a raise is rounded up to a cent, and has to be one that could be published" {
   expect raised(hourly(10.01), 10) == hourly(11.02)
   expect raised(hourly(500_000_000), 100) == hourly(1_000_000_000)

@@ -173,7 +173,7 @@ test "the employer learns what each concession would gain, and making it gains j
   })
 }
 
-test "the report shows when a job's week is too short" {
+test "the report shows when a job's week is too short, and a longer one gains just that" {
   with_server(() => {
     subscribe_group("full-timer", 50, "hours=35-40")
     subscribe_group("distant", 5, "places=leeds")
@@ -189,6 +189,60 @@ test "the report shows when a job's week is too short" {
     ]
     for i in 0..50 { expect receive("full-timer-{i}") == "" }
     for i in 0..5 { expect receive("distant-{i}") == "" }
+
+    expect send("acme", "publish pay=25/hour hours=30 max-hours=40 place=york | Clerk").lines() == [
+      "published 2",
+      "reach 50",
+      "gain 5 remote=yes",
+      "gain withheld pay=27.50/hour",
+      "gain withheld part-time=yes",
+      "end",
+    ]
+    for i in 0..50 {
+      expect receive("full-timer-{i}")
+        == "posting 2 from=acme pay=25.00/hour hours=30 max-hours=40 part-time=no place=york remote=no travel=0 skills= | Clerk\n"
+    }
+  })
+}
+
+test "someone with a yearly minimum counts toward both a raise and a longer week" {
+  with_server(() => {
+    subscribe_group("salaried", 5, "pay=28000/year")
+    sign_in("acme")
+    expect send("acme", "publish pay=25/hour hours=20 place=york | Clerk").lines() == [
+      "published 1",
+      "reach withheld",
+      "gain 5 pay=27.50/hour",
+      "gain 5 max-hours=40",
+      "gain withheld part-time=yes",
+      "gain withheld remote=yes",
+      "end",
+    ]
+  })
+}
+
+test "max-hours can't be under hours, and a report only suggests it while it's under 40" {
+  with_server(() => {
+    subscribe("ann", "")
+    sign_in("acme")
+    expect send("acme", "publish pay=25/hour hours=30 max-hours=29.99 place=york | Clerk")
+      == "error max-hours must be at least hours\n"
+    expect send("acme", "publish pay=25/hour hours=30 max-hours=30 place=york | Clerk").lines() == [
+      "published 1",
+      "reach withheld",
+      "gain withheld pay=27.50/hour",
+      "gain withheld part-time=yes",
+      "gain withheld max-hours=40",
+      "gain withheld remote=yes",
+      "end",
+    ]
+    expect receive("ann")
+      == "posting 1 from=acme pay=25.00/hour hours=30 part-time=no place=york remote=no travel=0 skills= | Clerk\n"
+
+    for hours in ["hours=30 max-hours=45", "hours=40"] {
+      reply = send("acme", "publish pay=25/hour {hours} place=york | Clerk")
+      expect reply.starts_with("published ") and not reply.contains("max-hours")
+    }
   })
 }
 

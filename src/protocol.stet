@@ -109,6 +109,7 @@ fn format_concession(concession: Concession) -> Text {
   match concession {
     :raise_pay(higher) => "pay={format_pay(higher)}"
     :allow_part_time => "part-time=yes"
+    :allow_full_time => "max-hours={concessions.full_time.text().without_trailing_zeros()}"
     :allow_remote => "remote=yes"
     :end_travel => "travel=0"
     :drop_skill(skill) => "drop-skill={skill}"
