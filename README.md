@@ -122,6 +122,8 @@ out, by admitting only known seekers at the proxy and by lowering `--daily-posti
 - A report lists each concession once, with the largest gain first and the withheld ones last. Ties
   are in an order that depends only on the offer. No concession loses a reader. Nobody is won by two
   of them, except that the raise and the longer week may both win someone with a yearly minimum.
+  Each of those two can also win someone whom the other doesn't, so neither group has to lie within
+  the other, where subtracting would give away the rest.
 - If all that keeps someone from a job is its place, its trips or one of its skills, one of the
   report's concessions wins them. The same goes for its hours, if there's a week of up to 40 that
   they'd work at its rate of pay.

@@ -153,3 +153,27 @@ pub proof fn gains_overlap_only_on_yearly_pay(
       and (a, b) is (:raise_pay(_), :allow_full_time) | (:allow_full_time, :raise_pay(_))
   }
 }
+
+// **Harm.** Those two gains don't give away a small group either. Whatever the offer, each can win
+// someone whom the other doesn't, so one person who counts in both looks just like two who don't.
+pub proof fn overlap_stays_hidden(offer: Offer, higher: Pay, profile: Profile) {
+  require eases(:raise_pay(higher), offer), eases(:allow_full_time, offer)
+  require is_match(apply(offer, :raise_pay(higher)), profile)
+
+  spec better_paid = apply(offer, :raise_pay(higher))
+  spec longer = apply(offer, :allow_full_time)
+  spec wants_pay = Profile {
+    ..profile,
+    min_pay: higher,
+    hours: HoursRange { least: 0, most: offer.hours },
+  }
+
+  spec wants_hours = Profile {
+    ..profile,
+    min_pay: offer.pay,
+    hours: HoursRange { least: 40, most: 40 },
+  }
+
+  claim is_match(better_paid, wants_pay) and not is_match(longer, wants_pay)
+  claim is_match(longer, wants_hours) and not is_match(better_paid, wants_hours)
+}

@@ -1,8 +1,8 @@
 import ./protocol
 
 // Each group is a number of seekers and the profile that they share. The minimum group is 3.
-fn report_on(terms: Str, groups: [(Size, Str)]) -> Report {
-  offer = protocol.parse_advert("pay=25/hour hours=40 place=york {terms} | Job").offer
+fn report_on(terms: Str, groups: [(Size, Str)], hours: Int = 40) -> Report {
+  offer = protocol.parse_advert("pay=25/hour hours={hours} place=york {terms} | Job").offer
   profiles = groups.flat_map(
     ((count, fields)) => List.filled(count, Frozen.of(protocol.parse_profile(fields)))
   )
@@ -37,4 +37,16 @@ test "a figure is shown from the minimum group size up" {
 test "small groups leave no trace, even in the order of the gains" {
   small_groups = [(Size(each(0..3)), "places="), (Size(each(0..3)), "hours=0-20")]
   expect report_on("", small_groups) == report_on("", [])
+}
+
+test "a report doesn't show how many people count toward both the raise and the longer week" {
+  both = each(0..=3)
+  groups = [
+    (Size(both), "pay=28000/year"),
+    (Size(4 - both), "pay=26/hour"),
+    (Size(3 - both), "hours=35-40"),
+  ]
+  report = report_on("", groups, hours: 20)
+  expect report.gains.map(gain => gain.figure) == [:shown(4), :shown(3), :withheld, :withheld]
+  expect report == report_on("", [(4, "pay=26/hour"), (3, "hours=35-40")], hours: 20)
 }
