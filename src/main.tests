@@ -66,6 +66,18 @@ test "a seeker can correct a refused subscription, and subscribes once" {
   })
 }
 
+test "pay of 52.000 a year is refused from either side, and isn't taken as 52" {
+  with_server(() => {
+    refusal = "error pay must be like 25.50/hour or 52000/year, up to 1000000000\n"
+    expect send("ann", "subscribe pay=52.000/year") == refusal
+    expect send("ann", "subscribe pay=52.500/year") == refusal
+    sign_in("acme")
+    expect send("acme", "publish pay=52.000/year hours=40 place=york | Clerk") == refusal
+    subscribe("ann", "pay=52000.00/year")
+    subscribe("bo", "pay=25.5/hour")
+  })
+}
+
 test "a line that isn't a command closes the connection, and the lines after it aren't run" {
   with_server(() => {
     reply = write_bytes("stranger", "hello\nsubscribe\n", 1s)
