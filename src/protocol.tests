@@ -71,6 +71,38 @@ test "pay needs a period, and whole cents within the limit" {
   expect advert_error("hours=40 place=york | Job") == "pay is required"
 }
 
+// What a seeker and an employer are each taken to mean by this pay, in cents, or none if it's
+// refused.
+fn cents_read(rate: Str) -> (Int?, Int?) {
+  wanted = some(parse_profile("pay={rate}").min_pay.amount.units) catch _ { none }
+  offered = some(
+    parse_advert("pay={rate} hours=40 place=york | Job").offer.pay.amount.units
+  ) catch _ {
+    none
+  }
+
+  (wanted, offered)
+}
+
+type Whole = Int where 0 <= it < 1_000_000_000
+
+test "however pay's digits are grouped, it's refused or taken as what was meant" (drawn: Whole) {
+  whole = drawn - drawn % each(1, 10, 100, 1000)
+  amount = whole.with_commas().replace(",", each(".", ",", "'", "_", "\u{a0}"))
+  read = cents_read("{amount}/{each("hour", "year")}")
+  expect read == (none, none) or read == (some(whole * 100), some(whole * 100))
+}
+
+test "pay is read exactly with up to two digits after its point, and refused with more" (
+  whole: Whole,
+  cents: u8,
+) {
+  places = each(0..=5)
+  decimals = "{(cents % 100).zero_pad(2)}000"[..places]
+  meant = if places <= 2 { "{whole}{decimals.pad_end(2, '0')}".to_int() } else { none }
+  expect cents_read("{whole}.{decimals}/{each("hour", "year")}") == (meant, meant)
+}
+
 test "hours have to fit in a week" {
   expect profile_error("hours={each("40", "40-20", "0-0", "-5-20", "20-168.01", "20-")}")
     == "hours must be a range like 20-37.5, within 0-168"
