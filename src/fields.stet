@@ -4,6 +4,7 @@ import ./matching { HoursRange, Name, Percent }
 import ./pay { Amount, Hours, Money, Pay, Period, WeeklyHours }
 
 const max_name_size = 64
+const digits = ascii_set("0123456789")
 
 // Why a request was refused, in words for the client.
 pub data Invalid { reason: Text }
@@ -56,8 +57,15 @@ pub fn Fields.percent(edit self, key: Str) -> Percent? fails Invalid {
 pub fn Fields.pay(edit self, key: Str) -> Pay? fails Invalid {
   @optional(key, "like 25.50/hour or 52000/year, up to {pay.max_amount}", text => {
     (amount, period) = text.cut('/')
-    Pay { amount: try Amount.of(try Money.read(amount)), per: try Period.from_name(try period) }
+    Pay { amount: try parse_amount(amount), per: try Period.from_name(try period) }
   })
+}
+
+// `Money.read` allows zeros past the cents, but whoever writes 52.000 may well mean 52000.
+fn parse_amount(text: Str) -> Amount? {
+  (_, after_point) = text.cut('.')
+  if (after_point else "").skip(0, digits) > 2 { return none }
+  Amount.of(try Money.read(text))
 }
 
 pub fn Fields.hours(edit self, key: Str) -> WeeklyHours? fails Invalid {

@@ -103,6 +103,11 @@ test "pay is read exactly with up to two digits after its point, and refused wit
   expect cents_read("{whole}.{decimals}/{each("hour", "year")}") == (meant, meant)
 }
 
+test "an exponent doesn't count as digits after pay's point, or excuse them" {
+  expect cents_read("5.25e4/year") == (some(52_500_00), some(52_500_00))
+  expect cents_read("52.000e0/year") == (none, none)
+}
+
 test "hours have to fit in a week" {
   expect profile_error("hours={each("40", "40-20", "0-0", "-5-20", "20-168.01", "20-")}")
     == "hours must be a range like 20-37.5, within 0-168"
