@@ -143,6 +143,17 @@ test "a refused advert goes to nobody, and the employer can try again" {
   })
 }
 
+test "an advert with a tab in its description is refused, and the next one is published" {
+  with_server(settings: ["--daily-postings", "1"], () => {
+    subscribe("ann", "")
+    sign_in("acme")
+    expect send("acme", "publish {job} | Duties:\tfiling\npublish {job} | Clerk")
+      .starts_with("error not printable text\npublished 1\n")
+    expect receive("ann")
+      == "posting 1 from=acme pay=25.00/hour hours=40 part-time=no place=york remote=no travel=0 skills= | Clerk\n"
+  })
+}
+
 test "when employers publish at once, each seeker gets every posting once and in order" {
   with_server(() => {
     employers = ["acme", "globex"]
