@@ -154,6 +154,38 @@ test "an advert with a tab in its description is refused, and the next one is pu
   })
 }
 
+// Control characters, a line separator, a change of direction, and bytes that aren't UTF-8.
+fn unprintables() -> List<List<u8>> {
+  characters = ["\t", "\r", "\u{0}", "\u{1b}", "\u{7f}", "\u{85}", "\u{2028}", "\u{202e}"]
+  characters.map(text => copy text.bytes) + [[0xff], [0xc3], [0xed, 0xa0, 0x80]]
+}
+
+test "whatever spoils an employer's line, and wherever, it costs them just that line" (at: u8) {
+  with_server(settings: ["--daily-postings", "2"], () => {
+    subscribe("ann", "")
+    sign_in("acme")
+    line = "publish {job} | Spoiled"
+    split = Int(at) % line.size
+    spoiled = concat([line[..split], each(unprintables()), line[split..], "\n"])
+    batch = concat([spoiled, "publish {job} | One\n", spoiled, "publish {job} | Two\n", spoiled])
+
+    reply = write_bytes("acme", batch, 1s)
+    refusal = "error not printable text"
+    expect reply.bytes().utf8_lossy().lines().filter(sent => not sent.contains("withheld"))
+      == [refusal, "published 1", "end", refusal, "published 2", "end", refusal]
+    expect not reply.is_closed()
+    expect received_ids("ann") == [1, 2]
+  })
+}
+
+test "before sign-in, a line that isn't printable ends the connection" {
+  with_server(() => {
+    greeting = "employer acme-0123456789abcdef\n"
+    reply = write_bytes("typist", concat(["employer ", each(unprintables()), "x\n", greeting]), 1s)
+    expect reply.bytes() == "bye not printable text\n" and reply.is_closed()
+  })
+}
+
 test "when employers publish at once, each seeker gets every posting once and in order" {
   with_server(() => {
     employers = ["acme", "globex"]
