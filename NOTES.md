@@ -42,8 +42,7 @@ None.
   gains, and withheld ones, are listed in the order pay, part time, max-hours, remote, travel,
   skills.
 - Names are compared by Unicode's default rules for case, so `İstanbul` isn't `istanbul`.
-- A tab or a mark that changes the direction of text isn't printable, so one ends the connection,
-  even in a description.
+- A tab or a mark that changes the direction of text isn't printable, even in a description.
 - An unknown or repeated field is refused, so that a misspelled condition can't be ignored.
 - A refused advert doesn't use the quota. An employer who is silent for ten minutes is disconnected,
   and so is a client who hasn't subscribed or signed in and is silent for one. So is anyone, even a

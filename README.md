@@ -47,7 +47,9 @@ After four lines of `subscribed`, it prints the employer's report, and what the 
 ## The protocol
 
 A request is a line of printable UTF-8, of up to 16 KB. `error REASON` refuses it and changes
-nothing. After `bye REASON`, the server closes the connection.
+nothing. After `bye REASON`, the server closes the connection. A line that isn't printable, such as
+one with a tab in it, gets `error not printable text` once an employer has signed in, and ends the
+connection before that.
 
 **A seeker** sends `subscribe FIELDS`, gets `subscribed`, and then gets a `posting` line for each
 match until they close the connection. To change a profile, connect again. Every field is optional,
@@ -145,7 +147,9 @@ full`, or what can be worked out by comparing reports (see [Limits](#limits)).
 
 - Reading requests, with the defaults for missing fields, and writing postings and reports. These are
   compared with a plain model, from request text to reply text.
-- That an employer's connection publishes each valid advert, once and as it was written.
+- That pay with more than two digits after its point is refused.
+- That an employer's connection publishes each valid advert, once and as it was written, and that a
+  line that isn't printable costs them just that line.
 - That a seeker's connection subscribes with their profile, wakes and sends what's queued, and sends
   nothing about other seekers. That they're unsubscribed when it ends, even if only its sending side
   is closed, and are first sent what they were counted for.

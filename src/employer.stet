@@ -39,8 +39,11 @@ pub fn serve(edit connection: listener.Connection, token: Str, policy: Policy) {
   loop {
     connection.mark_idle()
     line = connection.read_line(protocol.max_line_size)
-    (command, text) =
-      protocol.split_command(line) else return connection.send("bye not printable text\n")
+    (command, text) = protocol.split_command(line) else {
+      connection.send("error not printable text\n")
+      continue
+    }
+
     if command != "publish" { return connection.send("bye unknown command\n") }
     wait_for_turn()
     connection.send(publish(name, text, policy))

@@ -138,7 +138,7 @@ test "a refused advert goes to nobody, and the employer can try again" {
     expect send("acme", "publish {job} skils=sql | Clerk") == "error unknown field skils\n"
     expect publish("acme", "{job} | Clerk") == 1
     expect send("acme", "publish {job} | Clerk\rposting 9 from=globex")
-      == "bye not printable text\n"
+      == "error not printable text\n"
     expect received_ids("ann") == [1]
   })
 }
