@@ -33,9 +33,9 @@ None.
   minute starts once the network's buffers are full.
 - A remote job's trips still count against a seeker's limit on travel.
 - A seeker's yearly minimum is for the hours that they'd really work, and isn't scaled to full time.
-- Pay is in one currency, in whole cents, and at most 1,000,000,000. Hours have up to two decimals.
-  Pay with more than two digits after its point is refused, even if they're zeros, so neither
-  `52.000/year` nor `52,000/year` is accepted.
+- Pay is in one currency, in whole cents, and at most 1,000,000,000. It's refused if it has more
+  than two digits after its point, even zeros, as in `52.000/year`, or a comma, as in `52,000/year`.
+- Hours have up to two decimals, though zeros may follow those, as in `37.500`.
 - The employer picks the size of the raise, which is rounded up to a cent. A report has no pay
   concession if that would be no raise at all, or would go over the limit on pay.
 - The minimum group is 5 by default, and a gain of 0 is withheld like any other small one. Equal
