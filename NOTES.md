@@ -6,11 +6,14 @@ None.
 ## Rules that must always hold
 1. I only get a posting if I have the skills it asks for, its place and trips suit me, and some week
    that it offers suits me in both hours and pay.
-2. If a posting and I suit each other while I'm subscribed, I get it, once.
+2. If a one-off posting and I suit each other while I'm subscribed, I get it, once. Those aside, once
+   I've read what I was sent, I hold exactly the open postings that suit me, on their current terms.
+   I never get `posting N` twice without `closed N` between.
 3. It makes no difference whether pay is given by the hour or by the year. I'm never sent a job that
    pays a cent less than I asked.
 4. If I'm told that a concession would reach 7 more people, then making just that change reaches
-   exactly 7 more, and loses nobody.
+   exactly 7 more, and loses nobody. As a revision, it sends exactly 7 a new posting, and closes it
+   for nobody.
 5. No employer is ever sent my profile, and it's never written to disk.
 6. No employer is given a figure for a group smaller than the minimum, or can work one out from the
    other figures in the report or from their order. This promise is about one report. Gains stay
@@ -18,19 +21,32 @@ None.
    reveal more. README.md lists those under Limits.
 7. No two concessions win the same person, except that the raise and the longer week may both win
    someone with a yearly minimum.
+8. No other employer can revise, close or get a report on my posting.
+9. If I keep reading I'm never cut off, however many postings are open or close at once.
+10. With `--data`, whatever an employer was told is published, revised or closed stays so after a
+    restart or a crash, and no posting number is used twice. Seekers are sent nothing of a change
+    that can't be saved.
 
 ## Other rules
-- A subscription ends with its connection, so a seeker only gets what's published while they're
-  connected. Closing just the sending side of the connection also ends it.
+- A subscription ends with its connection, so a seeker only gets the one-off postings that are
+  published while they're connected. Closing just the sending side of the connection also ends it.
 - Each subscribed connection counts as one person, and is reached once the posting is queued for it.
   However a subscription ends, what's queued is sent first, unless the connection has broken or
   stalled. A shutdown allows about three seconds for that.
 - Seekers may hold 15 of every 16 connections that fit in the server's memory and open files, and
   the next one gets `bye server full`. The rest are kept so that employers can still sign in.
   Stopping strangers from filling the server is the proxy's job.
-- A seeker who falls 1,000 postings behind gets those, then `bye too far behind`, and isn't counted
-  for later ones. One who reads nothing for a minute while postings wait is disconnected. That
-  minute starts once the network's buffers are full.
+- A seeker who falls 1,000 postings or revisions behind gets those, then `bye too far behind`, and
+  isn't counted for later ones. The postings that were open when they subscribed don't count, and nor
+  does `closed N`. A longer queue is sent 1,000 lines at a time, and the count starts again with each
+  batch. One who reads nothing for a minute while lines wait is disconnected. That minute starts once
+  the network's buffers are full.
+- A posting closes exactly `open` after it was accepted, by the machine's clock, and `list` shows that
+  time rounded down to a second. Postings that close together are closed lowest number first.
+- A revision that only changes `raise` or `open` sends seekers nothing. One that lists the same skills
+  in another order changes the line, so it's sent.
+- Refusals come in the order shutting down, no such open posting, fields, too many open postings,
+  quota, not saved. `report`, `close` and `list` take no fields, and refuse any that they're given.
 - A remote job's trips still count against a seeker's limit on travel.
 - A seeker's yearly minimum is for the hours that they'd really work, and isn't scaled to full time.
 - Pay is in one currency, in whole cents, and at most 1,000,000,000. It's refused if it has more
@@ -44,9 +60,16 @@ None.
 - Names are compared by Unicode's default rules for case, so `İstanbul` isn't `istanbul`.
 - A tab or a mark that changes the direction of text isn't printable, even in a description.
 - An unknown or repeated field is refused, so that a misspelled condition can't be ignored.
-- A refused advert doesn't use the quota. An employer who is silent for ten minutes is disconnected,
-  and so is a client who hasn't subscribed or signed in and is silent for one. So is anyone, even a
-  seeker or an employer, who stops for a minute partway through a line.
+- A refused request doesn't use the quota or a posting number, even if it's refused as `not saved`.
+- An employer who is silent for ten minutes is disconnected, and so is a client who hasn't subscribed
+  or signed in and is silent for one. So is anyone, even a seeker or an employer, who stops for a
+  minute partway through a line.
 - Once a shutdown has begun, no advert is accepted. One that gets `error shutting down`, or no reply
   before the goodbye, should be sent again later.
-- A restart ends all subscriptions, resets the quotas, and numbers postings from 1 again.
+- A restart ends all subscriptions and resets the quotas. Without `--data`, it also forgets the open
+  postings, and numbers postings from 1 again.
+- With `--data`, a one-off posting's number is saved too, so it can also get `error not saved`. A
+  request that a crash leaves with no reply may have taken effect, which `list` shows.
+- A posting belongs to a name in `EMPLOYER_TOKENS`, exactly as it's spelled, so a new token keeps it
+  and a new name closes it for good. The server won't start if it can't save those closings, or if
+  its folder is damaged or in use.
