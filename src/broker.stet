@@ -1,19 +1,15 @@
 // The state that all connections share. Profiles go in, and no public function gives one back.
 import shared_state { SharedState, Table, Tx, Visitor }
 import tasks
-import ./matching { Offer, Percent, Profile }
+import ./board { Board, Posting }
+import ./matching { Profile }
 import ./report { MinGroup, Report }
 
 const max_pending = 1_000  // A seeker who falls this many postings behind is cut off.
+pub const max_batch_size = 1_000
 const posting_queued = tasks.Notify.new()
 
 pub type SeekerId = distinct Int
-
-// What an employer asks to have published. `raise` is the pay rise that they want a gain for, and
-// seekers aren't shown it.
-pub data Advert { offer: Offer, description: Text, raise: Percent }
-
-pub data Posting { id: Int, employer: Text, offer: Offer, description: Text }
 
 pub data Receipt { posting_id: Int, report: Report }
 
@@ -21,7 +17,9 @@ pub data Receipt { posting_id: Int, report: Report }
 // get what they were counted for, but they aren't sent or counted for anything more.
 pub data Outbox { postings: List<Frozen<Posting>> = [], is_cut_off: Bool = false }
 
-type Subscriber { profile: Frozen<Profile>, outbox: Outbox = Outbox {} }
+// `behind` counts the postings that have been published to them since their connection last took a
+// batch. Those that were open when they subscribed aren't counted, since there may be any number.
+type Subscriber { profile: Frozen<Profile>, outbox: Outbox, behind: Int = 0 }
   // **Harm.** Nothing is ever waiting to go to a seeker whom it doesn't match.
   claim every posting in @outbox.postings { matching.is_match(posting.offer, @profile) }
 
@@ -30,10 +28,10 @@ type Subscriber { profile: Frozen<Profile>, outbox: Outbox = Outbox {} }
 spec fn was_tried(posting: Posting, before: Subscriber, after: Subscriber) -> Bool {
   if not matching.is_match(posting.offer, before.profile) { return identical(after, before) }
 
-  queued = after.outbox.postings
   identical(after.profile, before.profile)
-    and queued == before.outbox.postings + [Frozen.of(posting)]
-    and after.outbox.is_cut_off == (before.outbox.is_cut_off or queued.size >= 1_000)
+    and after.outbox.postings == before.outbox.postings + [Frozen.of(posting)]
+    and after.behind == before.behind + 1
+    and after.outbox.is_cut_off == (before.outbox.is_cut_off or after.behind >= 1_000)
 }
 
 // Returns whether the posting was queued.
@@ -43,20 +41,31 @@ fn Subscriber.queue_if_match(edit self, posting: Frozen<Posting>) -> Bool {
 
   if not matching.is_match(posting.offer, @profile) { return false }
   @outbox.postings.push(posting)
-  if @outbox.postings.size >= max_pending { @outbox.is_cut_off = true }
+  @behind += 1
+  if @behind >= max_pending { @outbox.is_cut_off = true }
   true
 }
 
-spec fn was_emptied(before: Subscriber, after: Subscriber) -> Bool {
-  after.outbox.postings.is_empty()
+// The batch is the first 1,000 of the queue, or all of it, and the rest stays. A seeker isn't told
+// that they're cut off until they have everything.
+spec fn was_taken(batch: Outbox, before: Subscriber, after: Subscriber) -> Bool {
+  identical(batch.postings + after.outbox.postings, before.outbox.postings)
+    and batch.postings.size == min(before.outbox.postings.size, 1_000)
+    and batch.is_cut_off == (before.outbox.is_cut_off and after.outbox.postings.is_empty())
+    and after.behind == 0
     and after.outbox.is_cut_off == before.outbox.is_cut_off
     and identical(after.profile, before.profile)
 }
 
+// A long queue goes in batches, so that reading one that's long from the start counts as keeping
+// up.
 fn Subscriber.take_pending(edit self) -> Outbox {
-  claim identical(result, old @outbox) and was_emptied(old self, self)
+  claim was_taken(result, old self, self)
 
-  Outbox { postings: replace(edit @outbox.postings, []), is_cut_off: @outbox.is_cut_off }
+  rest = @outbox.postings.split_off(min(@outbox.postings.size, max_batch_size))
+  @behind = 0
+  is_cut_off = @outbox.is_cut_off and rest.is_empty()
+  Outbox { postings: replace(edit @outbox.postings, rest), is_cut_off }
 }
 
 pub shared port Shared = SharedState<Broker>
@@ -64,36 +73,39 @@ pub shared port Shared = SharedState<Broker>
 pub type Broker {
   subscribers: Table<SeekerId, Subscriber> = Table(),
   last_seeker_id: Int = 0,
-  last_posting_id: Int = 0,
+  pub readonly board: Board = Board(),
 }
   // **Harm.** A newcomer is never given an id that's in use, which would take over someone's queue.
   claim every id: SeekerId {
     if @subscribers.has(id) { Int(id) <= @last_seeker_id }
   }
 
-fn Broker.visit_tables(edit self, edit visitor: Visitor) { @subscribers.visit(edit visitor) }
+fn Broker.visit_tables(edit self, edit visitor: Visitor) {
+  @subscribers.visit(edit visitor)
+  @board.visit_tables(edit visitor)
+}
 
 pub fn new() -> SharedState<Broker> { shared_state.new(Broker {}, Broker.visit_tables) }
 
 // ## Seekers
 
 spec fn changes_only(id: SeekerId, before: Broker, after: Broker) -> Bool {
-  after.last_posting_id == before.last_posting_id and every other: SeekerId {
+  identical(after.board, before.board) and every other: SeekerId {
     other == id or identical(after.subscribers.get(other), before.subscribers.get(other))
   }
 }
 
-// Returns none if there's no room.
+// Queues the open postings that suit the seeker. Returns none if there's no room.
 pub fn Broker.subscribe(edit self, take profile: Profile, max_seekers: Int) -> SeekerId? {
   claim (result is none) == ((old @subscribers).size() >= max_seekers)
   claim if result is some(id) {
     not (old @subscribers).has(id)
       and changes_only(id, old self, self)
       and @subscribers.get(id) is some(added)
-      and identical(added, Subscriber {
-        profile: Frozen.of(old profile),
-        outbox: Outbox { postings: [], is_cut_off: false },
-      })
+      and identical(added.profile, Frozen.of(old profile))
+      and identical(added.outbox.postings, @open_to(old profile))
+      and added.behind == 0
+      and not added.outbox.is_cut_off
   } else {
     identical(self, old self)
   }
@@ -101,8 +113,13 @@ pub fn Broker.subscribe(edit self, take profile: Profile, max_seekers: Int) -> S
   if @subscribers.size() >= max_seekers { return none }
   @last_seeker_id += 1
   id = SeekerId(@last_seeker_id)
-  @subscribers.put(id, Subscriber { profile: Frozen.of(profile) })
+  outbox = Outbox { postings: @open_to(profile) }
+  @subscribers.put(id, Subscriber { profile: Frozen.of(profile), outbox })
   id
+}
+
+fn Broker.open_to(self, profile: Profile) -> List<Frozen<Posting>> {
+  @board.postings_where(posting => matching.is_match(posting.offer, profile))
 }
 
 // Returns the postings that were still queued, which the seeker has been counted for.
@@ -136,11 +153,10 @@ pub fn Broker.has_pending(self, id: SeekerId) -> Bool {
 }
 
 pub fn Broker.take_pending(edit self, id: SeekerId) -> Outbox {
-  // A seeker gets their own queue, all of it, and can't get any of it again.
+  // A seeker gets their own queue, in order, and can't get any of it again.
   claim (old @subscribers).get(id) is some(before)
     and @subscribers.get(id) is some(after)
-    and was_emptied(before, after)
-    and identical(result, before.outbox)
+    and was_taken(result, before, after)
   claim changes_only(id, old self, self)
 
   @subscribers.at_to_edit(id).take_pending()
@@ -183,23 +199,15 @@ fn Broker.profiles_of(self, ids: [SeekerId]) -> List<Frozen<Profile>> {
 pub fn Broker.publish(
   edit self,
   edit tx: Tx,
-  employer: Str,
-  advert: Advert,
+  posting: Frozen<Posting>,
   min_group: MinGroup,
 ) -> Receipt {
-  claim result.posting_id == @last_posting_id == old @last_posting_id + 1
+  claim result.posting_id == posting.id and board.was_put(posting, old @board, @board)
 
   // **Delivery.** The advert is tried once on everyone in the audience, and nobody else is touched.
-  spec published = Posting {
-    id: old @last_posting_id + 1,
-    employer,
-    offer: advert.offer,
-    description: advert.description,
-  }
-
   claim every id: SeekerId {
     if (old self).is_in_audience(id) {
-      @subscribers.get(id) is some(after) and was_tried(published, (old @subscribers).at(id), after)
+      @subscribers.get(id) is some(after) and was_tried(posting, (old @subscribers).at(id), after)
     } else {
       identical(@subscribers.get(id), (old @subscribers).get(id))
     }
@@ -208,14 +216,14 @@ pub fn Broker.publish(
   // Each seeker's connection is woken to send it.
   claim if succeeds {
     every id in (old self).audience() {
-      if matching.is_match(advert.offer, (old @subscribers).at(id).profile) { wake(_, id) called }
+      if matching.is_match(posting.offer, (old @subscribers).at(id).profile) { wake(_, id) called }
     }
   }
 
   // The report is about that same audience.
   claim result.report == report.make(
-    advert.offer,
-    advert.raise,
+    posting.offer,
+    posting.raise,
     (old self).profiles_of((old self).audience()),
     min_group,
   )
@@ -227,11 +235,10 @@ pub fn Broker.publish(
     min_group,
   )
 
-  Advert { offer, description, raise } = advert
+  Posting { offer, raise, .. } = posting
   audience = @audience()
   profiles = @profiles_of(audience)
-  @last_posting_id += 1
-  posting = Frozen.of(Posting { id: @last_posting_id, employer, offer, description })
+  @board.put(posting)
   for at, id in audience {
     invariant every other: SeekerId {
       if audience[..at].has(other) {
@@ -252,16 +259,15 @@ pub fn Broker.publish(
   Receipt { posting_id: posting.id, report: report.make(offer, raise, profiles, min_group) }
 }
 
-// Two brokers have published as many postings, and would show the same figures for this advert.
-spec fn have_same_figures(a: Broker, b: Broker, advert: Advert, min_group: MinGroup) -> Bool {
-  a.last_posting_id == b.last_posting_id
-    and report.have_same_figures(
-      advert.offer,
-      advert.raise,
-      a.profiles_of(a.audience()),
-      b.profiles_of(b.audience()),
-      min_group,
-    )
+// Two brokers would show the same figures for this posting.
+spec fn have_same_figures(a: Broker, b: Broker, posting: Posting, min_group: MinGroup) -> Bool {
+  report.have_same_figures(
+    posting.offer,
+    posting.raise,
+    a.profiles_of(a.audience()),
+    b.profiles_of(b.audience()),
+    min_group,
+  )
 }
 
 // **Harm.** Whoever is subscribed, the same figures give the employer the very same receipt.
@@ -270,19 +276,20 @@ pub fn keeps_profiles_secret(
   edit a: Broker,
   edit b: Broker,
   edit tx: Tx,
-  employer: Str,
-  advert: Advert,
+  posting: Frozen<Posting>,
   min_group: MinGroup,
 ) -> ProofOnly<Bool> fails nothing {
   claim result
 
-  first = a.publish(edit tx, employer, advert, min_group)
-  second = b.publish(edit tx, employer, advert, min_group)
+  first = a.publish(edit tx, posting, min_group)
+  second = b.publish(edit tx, posting, min_group)
   spec profiles_a = (old a).profiles_of((old a).audience())
   spec profiles_b = (old b).profiles_of((old b).audience())
-  prove if have_same_figures(old a, old b, advert, min_group) { first.report == second.report } by {
-    report.tells_only_its_figures(advert.offer, advert.raise, profiles_a, profiles_b, min_group)
+  prove if have_same_figures(old a, old b, posting, min_group) {
+    first.report == second.report
+  } by {
+    report.tells_only_its_figures(posting.offer, posting.raise, profiles_a, profiles_b, min_group)
   }
 
-  proof_only(if have_same_figures(old a, old b, advert, min_group) { identical(first, second) })
+  proof_only(if have_same_figures(old a, old b, posting, min_group) { identical(first, second) })
 }

@@ -6,7 +6,8 @@ import server/auth_throttle
 import server/config
 import server/listener
 import server/rate
-import ./broker { Advert, Broker, Receipt, Shared }
+import ./board { Board, Posting }
+import ./broker { Broker, Receipt, Shared }
 import ./protocol
 import ./report { MinGroup }
 
@@ -61,31 +62,40 @@ fn wait_for_turn() {
 // Returns the reply.
 fn publish(name: Str, text: Str, policy: Policy) -> Text {
   // The subscribers are consulted at most once, after any refusal, and that gives the whole reply.
-  claim never uses Shared except [submit]
+  claim never uses Shared except [submit, read_board]
   claim submit.calls.size <= 1
-  claim every submit(_, _, _) returned receipt { result == protocol.format_receipt(receipt) }
-  claim before submit(employer, _, min_group) {
-    employer == name and min_group == policy.min_group and rate.spend(_, name, 1) returned true
+  claim every submit(_, _) returned receipt { result == protocol.format_receipt(receipt) }
+  claim before submit(posting, min_group) {
+    posting.employer == name
+      and min_group == policy.min_group
+      and rate.spend(_, name, 1) returned true
   }
 
   // **Harm.** A shutdown sends the seekers away, so an advert must never be accepted during one.
-  claim before submit(_, _, _) { last listener.is_stopping() returned false }
+  claim before submit(_, _) { last listener.is_stopping() returned false }
 
   if listener.is_stopping() { return "error shutting down\n" }
   advert = protocol.parse_advert(text) catch e { return "error {e.reason}\n" }
+  now = Clock.now()
+  posting = read_board(postings => postings.draft(name, advert, now))
 
   // Every report says a little about the subscribers, so an employer can't have them without end.
   quota = rate.Rate { name: "postings", n: policy.daily_postings, per: 24h }
   if not rate.spend(quota, name, 1) { return "error daily quota reached\n" }
 
-  protocol.format_receipt(submit(name, advert, policy.min_group))
+  protocol.format_receipt(submit(Frozen.of(posting), policy.min_group))
 }
 
-fn submit(name: Str, advert: Advert, min_group: MinGroup) -> Receipt {
+// `f` is given just the board, so what it returns can't depend on the subscribers.
+fn read_board<T: Owned>(f: pure fn(Board) -> T) -> T {
+  shared_state.read(Shared, state => f(state.board))
+}
+
+fn submit(posting: Frozen<Posting>, min_group: MinGroup) -> Receipt {
   claim shared_state.change.calls.size <= 1
-  claim any Broker.publish(_, _, employer, asked, minimum) returned receipt {
-    employer == name and asked == advert and minimum == min_group and identical(result, receipt)
+  claim any Broker.publish(_, _, asked, minimum) returned receipt {
+    asked == posting and minimum == min_group and identical(result, receipt)
   }
 
-  shared_state.change(Shared, (state, tx) => state.publish(edit tx, name, advert, min_group))
+  shared_state.change(Shared, (state, tx) => state.publish(edit tx, posting, min_group))
 }

@@ -4,6 +4,7 @@ import ./matching { HoursRange, Name, Percent }
 import ./pay { Amount, Hours, Money, Pay, Period, WeeklyHours }
 
 const max_name_size = 64
+const max_days_open = 90
 const digits = ascii_set("0123456789")
 
 // Why a request was refused, in words for the client.
@@ -82,6 +83,23 @@ pub fn Fields.hours_range(edit self, key: Str) -> HoursRange? fails Invalid {
 }
 
 fn parse_weekly_hours(text: Str) -> WeeklyHours? { WeeklyHours.of(try Hours.read(text)) }
+
+pub fn Fields.time_open(edit self, key: Str) -> Duration? fails Invalid {
+  @optional(key, "like 30d, 12h, 5m or 10s, up to {max_days_open}d", text => {
+    number_size = text.skip(0, digits)
+    unit = try time_unit(text[number_size..])
+    count = try text[..number_size].parse_digits(10)
+    if 1 <= count <= 24h * max_days_open / unit { some(unit * count) } else { none }
+  })
+}
+
+table time_unit(letter: Str) -> Duration? {
+  "s"  => 1s
+  "m"  => 1m
+  "h"  => 1h
+  "d"  => 24h
+  else => none
+}
 
 pub fn Fields.name(edit self, key: Str) -> Name? fails Invalid {
   @optional(key, "a name of 1 to {max_name_size} bytes", parse_name)

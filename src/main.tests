@@ -654,3 +654,88 @@ test "a shutdown during a run of adverts accepts none once the seekers have been
     expect reply.ends_with("bye shutting down")
   })
 }
+
+// ## Open postings
+
+// How a posting shows `job`.
+const terms = "pay=25.00/hour hours=40 part-time=no place=york remote=no travel=0 skills="
+
+// Subscribes a seeker, and returns the lines that come straight after `subscribed`.
+fn find(seeker: Str, fields: Str = "") -> List<Text> {
+  lines = send(seeker, "subscribe {fields}").lines()
+  expect lines.first() == "subscribed"
+  lines[1..].map(line => copy line)
+}
+
+// Sends each request, a hundred at a time so that the replies fit in the network's buffers.
+fn send_all(employer: Str, requests: [Text]) -> Text {
+  var replies = ""
+  for batch in requests.chunks(100) { replies.add(send(employer, batch.join("\n"))) }
+  replies
+}
+
+fn publish_many(employer: Str, count: Size, advert: Str) {
+  expect send_all(employer, List.filled(count, "publish {advert}")).count("published ") == count
+}
+
+test "a seeker who subscribes later gets the open postings that suit them, and no one-off" {
+  with_server(() => {
+    sign_in("acme")
+    expect publish("acme", "{job} open=30d | Clerk") == 1
+    expect publish("acme", "{job} | Temp") == 2
+    expect publish("acme", "pay=30/hour hours=40 place=leeds open=1h | Analyst") == 3
+
+    analyst: Text = "posting 3 from=acme pay=30.00/hour hours=40 part-time=no place=leeds remote=no travel=0 skills= | Analyst"
+    expect find("ann") == ["posting 1 from=acme {terms} | Clerk", analyst]
+    expect find("bo", "pay=26/hour") == [analyst]
+  })
+}
+
+// Opens 1,000 large postings for each employer, which is far more than the network holds.
+fn with_full_board(scenario: fn()) {
+  with_server(settings: ["--min-group", "2", "--daily-postings", "4000"], () => {
+    for employer in ["acme", "globex"] {
+      sign_in(employer)
+      publish_many(employer, 1000, "{job} open=1d | {"x".repeat(200)}")
+    }
+
+    scenario()
+  })
+}
+
+fn expect_lines(edit seeker: listener.Connection, word: Str, first: Int, last: Int) {
+  for id in first..=last {
+    expect "{seeker.read_line(400).utf8_lossy()} ".starts_with("{word} {id} ")
+  }
+}
+
+test "a seeker who is still reading the open postings keeps up with as many new ones" {
+  with_full_board(() => {
+    var ann = connect("subscribe")
+    for round in 0..3 {
+      publish_many("acme", 700, "{job} | Temp")
+      expect_lines(edit ann, "posting", round * 1000 + 1, round * 1000 + 1000)
+    }
+
+    expect_lines(edit ann, "posting", 3001, 4100)
+    ann.send("subscribe\n")
+    expect ann.read_line(100) == "error already subscribed"
+  })
+}
+
+test "a seeker who stops reading the open postings is cut off 1,000 later, and gets them all" {
+  with_full_board(() => {
+    var ann = connect("subscribe")
+    publish_many("acme", 1100, "{job} | Temp")
+    expect_lines(edit ann, "posting", 1, 3000)
+    expect ann.read_line(100) == "bye too far behind"
+  })
+}
+
+test "all of the open postings come before the answer to a seeker's next line" {
+  with_full_board(() => {
+    var ann = connect("subscribe\nsubscribe")
+    expect_lines(edit ann, "posting", 1, 2000)
+    expect ann.read_line(100) == "error already subscribed"
+  })
+}

@@ -1,5 +1,6 @@
 // Turns lines into values and back. README.md describes the protocol.
-import ./broker { Advert, Posting, Receipt }
+import ./board { Advert, Posting }
+import ./broker { Receipt }
 import ./concessions { Concession }
 import ./fields { Fields, Invalid }
 import ./matching { HoursRange, Offer, Profile }
@@ -61,12 +62,13 @@ pub fn parse_advert(text: Str) -> Advert fails Invalid {
   }
 
   raise = given.percent("raise") else default_raise
+  open_for = given.time_open("open")
   given.check_all_read()
-  Advert { offer, description, raise }
+  Advert { offer, description, raise, open_for }
 }
 
 pub fn format_posting(posting: Posting) -> Text {
-  Posting { id, employer, offer, description } = posting
+  Posting { id, employer, offer, description, .. } = posting
   "posting {id} from={employer} {format_offer(offer)} | {description}\n"
 }
 

@@ -64,6 +64,24 @@ test "an advert's place, remote work and travel are checked" {
     == "travel must be a whole percentage, from 0 to 100"
 }
 
+test "open is a whole number of seconds, minutes, hours or days, from 1s to 90d" {
+  expect parse_advert("{job} | Job").open_for is none
+  for (given, time) in [("1s", 1s), ("5m", 5m), ("12h", 12h), ("030d", 720h)] {
+    expect parse_advert("{job} open={given} | Job").open_for == time
+  }
+
+  expect parse_advert("{job} open={each("90d", "2160h", "129600m", "7776000s")} | Job").open_for
+    == 2160h
+}
+
+test "any other value of open is refused" {
+  out_of_range = ["0s", "0d", "91d", "2161h", "129601m", "7776001s", "9223372036854775807d"]
+  malformed = ["", "d", "30", "1.5h", "-1d", "+1d", "1D", "1w", "10ms", "1d1h", "1e1s", "1\u{e9}"]
+  given = if each(false, true) { each(out_of_range) } else { each(malformed) }
+  expect advert_error("{job} open={given} | Job")
+    == "open must be like 30d, 12h, 5m or 10s, up to 90d"
+}
+
 test "pay needs a period, and whole cents within the limit" {
   given = each("25", "25/day", "/hour", "-1/hour", "25.001/hour", "1000000000.01/year", "1e99/year")
   expect profile_error("pay={given}")

@@ -2,7 +2,8 @@
 import shared_state
 import server/listener
 import server/rate
-import ./broker { Posting, SeekerId, Shared }
+import ./board { Posting }
+import ./broker { SeekerId, Shared }
 import ./matching { Profile }
 import ./protocol
 
@@ -49,6 +50,9 @@ fn push_postings(edit connection: listener.Connection, id: SeekerId) {
     outbox = shared_state.change(Shared, (state, _) => state.take_pending(id))
     send_postings(edit connection, outbox.postings)
     if outbox.is_cut_off { return connection.send("bye too far behind\n") }
+
+    // The rest goes before any reply.
+    if outbox.postings.size == broker.max_batch_size { continue }
 
     line = connection.read_line_or(
       protocol.max_line_size,

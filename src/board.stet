@@ -1,0 +1,71 @@
+// The postings that are open. Nothing here knows of the subscribers.
+import shared_state { Table, Visitor }
+import ./matching { Offer, Percent }
+
+// What an employer asks to have published. `raise` is the pay rise that they want a gain for.
+pub data Advert { offer: Offer, description: Text, raise: Percent, open_for: Duration? }
+
+// An advert that has been given a number. Seekers aren't shown its last two fields.
+pub data Posting {
+  id: Int,
+  employer: Text,
+  offer: Offer,
+  description: Text,
+  raise: Percent,
+  closes_at: Moment?,  // A one-off posting has none, and is never open.
+}
+
+pub type Board {
+  pub readonly open: Table<Int, Frozen<Posting>> = Table(),
+  pub readonly last_id: Int = 0,
+}
+  claim every id: Int {
+    if @open.get(id) is some(posting) {
+      posting.id == id and id <= @last_id and posting.closes_at is not none
+    }
+  }
+
+pub fn Board.new() -> Board { Board {} }
+
+pub fn Board.visit_tables(edit self, edit visitor: Visitor) { @open.visit(edit visitor) }
+
+// Returns the posting that an advert would be, if it were the next to be published.
+pub fn Board.draft(self, employer: Str, advert: Advert, now: Moment) -> Posting {
+  claim result.id == @last_id + 1 and result.employer == employer and has_terms(result, advert)
+  claim result.closes_at == advert.open_for.map(time => now + time)
+
+  Advert { offer, description, raise, open_for } = advert
+  closes_at = open_for.map(time => now + time)
+  Posting { id: @last_id + 1, employer, offer, description, raise, closes_at }
+}
+
+spec fn has_terms(posting: Posting, advert: Advert) -> Bool {
+  posting.offer == advert.offer
+    and posting.description == advert.description
+    and posting.raise == advert.raise
+}
+
+// The posting's number is used up, and it's on the board unless it's one-off. No other has changed.
+pub spec fn was_put(posting: Frozen<Posting>, before: Board, after: Board) -> Bool {
+  after.last_id == max(before.last_id, posting.id) and every id: Int {
+    if id != posting.id {
+      identical(after.open.get(id), before.open.get(id))
+    } else if posting.closes_at is none {
+      not after.open.has(id)
+    } else {
+      identical(after.open.get(id), some(posting))
+    }
+  }
+}
+
+pub fn Board.put(edit self, posting: Frozen<Posting>) {
+  claim was_put(posting, old self, self)
+
+  @last_id = max(@last_id, posting.id)
+  if posting.closes_at is none { @open.remove(posting.id) } else { @open.put(posting.id, posting) }
+}
+
+// Lists the open postings that pass a test, lowest number first.
+pub fn Board.postings_where(self, test: pure fn(Posting) -> Bool) -> List<Frozen<Posting>> {
+  @open.keys_where((_, posting) => test(posting)).sorted().map(id => @open.at(id))
+}
