@@ -2,6 +2,8 @@
 import shared_state { Table, Visitor }
 import ./matching { Offer, Percent }
 
+const max_open = 1_000  // for each employer
+
 // What an employer asks to have published. `raise` is the pay rise that they want a gain for.
 pub data Advert { offer: Offer, description: Text, raise: Percent, open_for: Duration? }
 
@@ -29,12 +31,19 @@ pub fn Board.new() -> Board { Board {} }
 
 pub fn Board.visit_tables(edit self, edit visitor: Visitor) { @open.visit(edit visitor) }
 
-// Returns the posting that an advert would be, if it were the next to be published.
-pub fn Board.draft(self, employer: Str, advert: Advert, now: Moment) -> Posting {
-  claim result.id == @last_id + 1 and result.employer == employer and has_terms(result, advert)
-  claim result.closes_at == advert.open_for.map(time => now + time)
+// Returns the posting that an advert would be, if it were the next to be published, or none if it
+// would give the employer too many open.
+pub fn Board.draft(self, employer: Str, advert: Advert, now: Moment) -> Posting? {
+  claim (result is none) == (advert.open_for is not none and @owned_by(employer).size >= 1_000)
+  claim if result is some(posting) {
+    posting.id == @last_id + 1
+      and posting.employer == employer
+      and has_terms(posting, advert)
+      and posting.closes_at == advert.open_for.map(time => now + time)
+  }
 
   Advert { offer, description, raise, open_for } = advert
+  if open_for is not none and @owned_by(employer).size >= max_open { return none }
   closes_at = open_for.map(time => now + time)
   Posting { id: @last_id + 1, employer, offer, description, raise, closes_at }
 }
@@ -68,4 +77,8 @@ pub fn Board.put(edit self, posting: Frozen<Posting>) {
 // Lists the open postings that pass a test, lowest number first.
 pub fn Board.postings_where(self, test: pure fn(Posting) -> Bool) -> List<Frozen<Posting>> {
   @open.keys_where((_, posting) => test(posting)).sorted().map(id => @open.at(id))
+}
+
+pub fn Board.owned_by(self, employer: Str) -> List<Frozen<Posting>> {
+  @postings_where(posting => posting.employer == employer)
 }

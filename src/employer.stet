@@ -8,6 +8,7 @@ import server/listener
 import server/rate
 import ./board { Board, Posting }
 import ./broker { Broker, Receipt, Shared }
+import ./fields { Invalid }
 import ./protocol
 import ./report { MinGroup }
 
@@ -19,15 +20,17 @@ pub data Policy { tokens: config.Tokens, min_group: MinGroup, daily_postings: Da
 // Has one permit, which all employers' connections share.
 pub shared port Turns = semaphore.Semaphore
 
+type Command = publish | list
+
 pub fn serve(edit connection: listener.Connection, token: Str, policy: Policy) {
-  // Only the owner of a token can publish, and only under their own name.
-  claim before publish(employer, _, used) {
+  // Only the owner of a token can do anything, and only under their own name.
+  claim before answer(_, employer, _, _, used) {
     auth_throttle.verify_token_text(_, token, policy.tokens) returned :valid(employer)
       and identical(used, policy)
   }
 
-  // **Privacy.** Nothing that's sent here depends on the subscribers, but for `publish`'s replies.
-  claim never uses Shared except [publish]
+  // **Privacy.** Nothing that's sent here depends on the subscribers, but for `answer`'s replies.
+  claim never uses Shared except [answer]
 
   name = match auth_throttle.verify_token_text(connection.socket, token, policy.tokens) {
     :valid(owner) => owner
@@ -40,14 +43,16 @@ pub fn serve(edit connection: listener.Connection, token: Str, policy: Policy) {
   loop {
     connection.mark_idle()
     line = connection.read_line(protocol.max_line_size)
-    (command, text) = protocol.split_command(line) else {
+    (word, text) = protocol.split_command(line) else {
       connection.send("error not printable text\n")
       continue
     }
 
-    if command != "publish" { return connection.send("bye unknown command\n") }
+    command = Command.from_name(word) else return connection.send("bye unknown command\n")
     wait_for_turn()
-    connection.send(publish(name, text, policy))
+    answer(edit connection, name, command, text, policy) catch Invalid(refusal) {
+      connection.send("error {refusal.reason}\n")
+    }
   }
 }
 
@@ -59,31 +64,62 @@ fn wait_for_turn() {
   }
 }
 
+// Sends the reply, or fails with the reason for refusing.
+fn answer(
+  edit connection: listener.Connection,
+  name: Str,
+  command: Command,
+  text: Str,
+  policy: Policy,
+) {
+  claim before publish(employer, _, used, _) { employer == name and identical(used, policy) }
+  claim never uses Shared except [publish, read_board]
+
+  // **Harm.** A shutdown sends the seekers away, so an advert must never be accepted during one.
+  claim before submit(_, _) { last listener.is_stopping() returned false }
+
+  if listener.is_stopping() { fail Invalid { reason: "shutting down" } }
+  now = Clock.now()
+  match command {
+    :publish => connection.send(publish(name, text, policy, now))
+    :list => list(edit connection, name, text)
+  }
+}
+
 // Returns the reply.
-fn publish(name: Str, text: Str, policy: Policy) -> Text {
+fn publish(name: Str, text: Str, policy: Policy, now: Moment) -> Text {
   // The subscribers are consulted at most once, after any refusal, and that gives the whole reply.
   claim never uses Shared except [submit, read_board]
   claim submit.calls.size <= 1
-  claim every submit(_, _) returned receipt { result == protocol.format_receipt(receipt) }
+  claim every submit(_, _) returned receipt {
+    succeeds and result == protocol.format_receipt(receipt)
+  }
+
   claim before submit(posting, min_group) {
     posting.employer == name
       and min_group == policy.min_group
       and rate.spend(_, name, 1) returned true
   }
 
-  // **Harm.** A shutdown sends the seekers away, so an advert must never be accepted during one.
-  claim before submit(_, _) { last listener.is_stopping() returned false }
-
-  if listener.is_stopping() { return "error shutting down\n" }
-  advert = protocol.parse_advert(text) catch e { return "error {e.reason}\n" }
-  now = Clock.now()
+  advert = protocol.parse_advert(text)
   posting = read_board(postings => postings.draft(name, advert, now))
+    else fail Invalid { reason: "too many open postings" }
 
   // Every report says a little about the subscribers, so an employer can't have them without end.
   quota = rate.Rate { name: "postings", n: policy.daily_postings, per: 24h }
-  if not rate.spend(quota, name, 1) { return "error daily quota reached\n" }
+  if not rate.spend(quota, name, 1) { fail Invalid { reason: "daily quota reached" } }
 
   protocol.format_receipt(submit(Frozen.of(posting), policy.min_group))
+}
+
+// The whole list can take megabytes, so it's sent a line at a time.
+fn list(edit connection: listener.Connection, name: Str, text: Str) {
+  protocol.check_no_fields(text)
+  for posting in read_board(postings => postings.owned_by(name)) {
+    connection.send(protocol.format_listed(posting))
+  }
+
+  connection.send("end\n")
 }
 
 // `f` is given just the board, so what it returns can't depend on the subscribers.

@@ -1,8 +1,11 @@
 // These tests run the real main on a simulated network and clock.
 import net
 import tasks
+import time
 import server/listener
-import server/scenarios { checkpoint, close, kill, send_sigterm, start, wait, write_bytes }
+import server/scenarios {
+  checkpoint, close, kill, move_clock, send_sigterm, start, wait, write_bytes,
+}
 
 with scenarios
 
@@ -383,13 +386,14 @@ test "small groups change nothing that's sent to an employer, or to their made-u
     subscribe_group("parent", each(0, 2), "hours=0-20")
     subscribe("made-up", "")
     sign_in("acme")
-    expect send("acme", "publish | Clerk\npublish {job} | Clerk\nlist").lines() == [
+    expect send("acme", "publish | Clerk\npublish {job} | Clerk\nlist\nwho").lines() == [
       "error pay is required",
       "published 1",
       "reach withheld",
       "gain 5 remote=yes",
       "gain withheld pay=27.50/hour",
       "gain withheld part-time=yes",
+      "end",
       "end",
       "bye unknown command",
     ]
@@ -688,6 +692,58 @@ test "a seeker who subscribes later gets the open postings that suit them, and n
     analyst: Text = "posting 3 from=acme pay=30.00/hour hours=40 part-time=no place=leeds remote=no travel=0 skills= | Analyst"
     expect find("ann") == ["posting 1 from=acme {terms} | Clerk", analyst]
     expect find("bo", "pay=26/hour") == [analyst]
+  })
+}
+
+fn set_clock(to: Str) {
+  moment = time.parse(to) else panic("not a time: {to}")
+  move_clock(moment - Clock.now())
+}
+
+test "list gives an employer's own open postings, with their closing times" {
+  with_server(() => {
+    for employer in ["acme", "globex"] { sign_in(employer) }
+    expect send("acme", "list") == "end\n"
+
+    set_clock("2027-01-09T10:00:00.250Z")
+    expect publish("acme", "{job} open=30d | Clerk") == 1
+    expect publish("acme", "{job} | Temp") == 2
+    expect publish("acme", "pay=30/hour hours=40 place=leeds open=1h | Analyst") == 3
+    expect publish("globex", "{job} open=5m | Porter") == 4
+    expect send("acme", "list").lines() == [
+      "open 1 closes=2027-02-08T10:00:00Z {terms} | Clerk",
+      "open 3 closes=2027-01-09T11:00:00Z pay=30.00/hour hours=40 part-time=no place=leeds remote=no travel=0 skills= | Analyst",
+      "end",
+    ]
+    expect send("globex", "list") == "open 4 closes=2027-01-09T10:05:00Z {terms} | Porter\nend\n"
+    expect send("globex", "list from=acme") == "error unknown field from\n"
+  })
+}
+
+test "an employer may have 1,000 postings open, and a newcomer gets every employer's" {
+  with_server(settings: ["--daily-postings", "2000"], () => {
+    for employer in ["acme", "globex"] {
+      sign_in(employer)
+      publish_many(employer, 1000, "{job} open=1d | Clerk")
+    }
+
+    expect send("acme", "publish {job} open=1d | Clerk") == "error too many open postings\n"
+    expect publish("acme", "{job} | Temp") == 2001
+    expect find("ann") == List.filled_by(
+      2000,
+      i => "posting {i + 1} from={if i < 1000 { "acme" } else { "globex" }} {terms} | Clerk",
+    )
+  })
+}
+
+test "an employer's connections share the limit of 1,000, even when they publish at once" {
+  with_server(settings: ["--daily-postings", "2000"], () => {
+    sign_in("acme")
+    publish_many("acme", 998, "{job} open=1d | Clerk")
+    request = "employer acme-0123456789abcdef\npublish {job} open=1d | Clerk"
+    replies = tasks.map_index(5, i => send("acme-{i}", request))
+    expect replies.count(reply => reply == "welcome acme\nerror too many open postings\n") == 3
+    expect send("acme", "list").count("open ") == 1000
   })
 }
 

@@ -1,4 +1,5 @@
 // Turns lines into values and back. README.md describes the protocol.
+import time
 import ./board { Advert, Posting }
 import ./broker { Receipt }
 import ./concessions { Concession }
@@ -67,9 +68,18 @@ pub fn parse_advert(text: Str) -> Advert fails Invalid {
   Advert { offer, description, raise, open_for }
 }
 
+pub fn check_no_fields(text: Str) fails Invalid { Fields.parse(text).check_all_read() }
+
 pub fn format_posting(posting: Posting) -> Text {
   Posting { id, employer, offer, description, .. } = posting
   "posting {id} from={employer} {format_offer(offer)} | {description}\n"
+}
+
+// An open posting, as its employer sees it.
+pub fn format_listed(posting: Posting) -> Text {
+  closes_at = posting.closes_at else panic("a one-off posting is never open")
+  closes = time.Timestamp.of(closes_at.round_down(1s))
+  "open {posting.id} closes={closes} {format_offer(posting.offer)} | {posting.description}\n"
 }
 
 fn format_offer(offer: Offer) -> Text {
