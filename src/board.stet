@@ -74,6 +74,31 @@ pub fn Board.put(edit self, posting: Frozen<Posting>) {
   if posting.closes_at is none { @open.remove(posting.id) } else { @open.put(posting.id, posting) }
 }
 
+pub spec fn were_removed(ids: [Int], before: Board, after: Board) -> Bool {
+  after.last_id == before.last_id and every id: Int {
+    if ids.has(id) {
+      not after.open.has(id)
+    } else {
+      identical(after.open.get(id), before.open.get(id))
+    }
+  }
+}
+
+pub fn Board.remove(edit self, ids: [Int]) {
+  claim were_removed(ids, old self, self)
+
+  for id in ids { @open.remove(id) }
+}
+
+// Returns none unless the posting is open, and is this employer's.
+pub fn Board.find(self, employer: Str, id: Int) -> Frozen<Posting>? {
+  claim (result is not none) == (@open.get(id) is some(posting) and posting.employer == employer)
+  claim if result is some(found) { found.id == id and identical(@open.get(id), some(found)) }
+
+  posting = try @open.get(id)
+  if posting.employer == employer { posting } else { none }
+}
+
 // Lists the open postings that pass a test, lowest number first.
 pub fn Board.postings_where(self, test: pure fn(Posting) -> Bool) -> List<Frozen<Posting>> {
   @open.keys_where((_, posting) => test(posting)).sorted().map(id => @open.at(id))

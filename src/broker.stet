@@ -3,11 +3,12 @@ import shared_state { SharedState, Table, Tx, Visitor }
 import tasks
 import ./board { Board, Posting }
 import ./matching { Profile }
+import ./notices { Change, Notice }
 import ./report { MinGroup, Report }
 
 const max_pending = 1_000  // A seeker who falls this many postings behind is cut off.
 pub const max_batch_size = 1_000
-const posting_queued = tasks.Notify.new()
+const notice_queued = tasks.Notify.new()
 
 pub type SeekerId = distinct Int
 
@@ -15,43 +16,49 @@ pub data Receipt { posting_id: Int, report: Report }
 
 // What a seeker's connection has yet to send, oldest first. Once a seeker is cut off, they still
 // get what they were counted for, but they aren't sent or counted for anything more.
-pub data Outbox { postings: List<Frozen<Posting>> = [], is_cut_off: Bool = false }
+pub data Outbox { notices: List<Notice> = [], is_cut_off: Bool = false }
 
-// `behind` counts the postings that have been published to them since their connection last took a
-// batch. Those that were open when they subscribed aren't counted, since there may be any number.
+// `behind` counts what has been queued since their connection last took a batch. It leaves out the
+// postings that were open when they subscribed, and closings, since any number of those may come at
+// once. Each closing follows a posting, so they can't pile up without end.
 type Subscriber { profile: Frozen<Profile>, outbox: Outbox, behind: Int = 0 }
-  // **Harm.** Nothing is ever waiting to go to a seeker whom it doesn't match.
-  claim every posting in @outbox.postings { matching.is_match(posting.offer, @profile) }
+  // **Harm.** No job is ever waiting to go to a seeker whom it doesn't match.
+  claim every notice in @outbox.notices {
+    if notice is :posting(posting) { matching.is_match(posting.offer, @profile) }
+  }
 
-// A subscriber before and after a posting is tried on them. If it matches, it joins the end of
-// their queue, and they're cut off if that puts them 1,000 behind. Nothing else changes.
-spec fn was_tried(posting: Posting, before: Subscriber, after: Subscriber) -> Bool {
-  if not matching.is_match(posting.offer, before.profile) { return identical(after, before) }
+spec fn news_of(changes: [Change], profile: Profile) -> [Notice] {
+  changes.filter_map(change => notices.notice_of(change, profile))
+}
 
+// A subscriber before and after they're told of some changes. The notices join the end of their
+// queue, and they're cut off if that puts them 1,000 behind. Nothing else changes.
+spec fn was_told(changes: [Change], before: Subscriber, after: Subscriber) -> Bool {
+  news = news_of(changes, before.profile)
   identical(after.profile, before.profile)
-    and after.outbox.postings == before.outbox.postings + [Frozen.of(posting)]
-    and after.behind == before.behind + 1
+    and after.outbox.notices == before.outbox.notices + news
+    and after.behind == before.behind + news.count(notice => notice is not :closed(_))
     and after.outbox.is_cut_off == (before.outbox.is_cut_off or after.behind >= 1_000)
 }
 
-// Returns whether the posting was queued.
-fn Subscriber.queue_if_match(edit self, posting: Frozen<Posting>) -> Bool {
-  claim result == matching.is_match(posting.offer, @profile)
-  claim was_tried(posting, old self, self)
+// Returns whether anything was queued.
+fn Subscriber.tell(edit self, changes: [Change]) -> Bool {
+  claim result == not news_of(changes, @profile).is_empty()
+  claim was_told(changes, old self, self)
 
-  if not matching.is_match(posting.offer, @profile) { return false }
-  @outbox.postings.push(posting)
-  @behind += 1
+  news = changes.filter_map(change => notices.notice_of(change, @profile))
+  @outbox.notices.extend(news)
+  @behind += news.count(notice => notice is not :closed(_))
   if @behind >= max_pending { @outbox.is_cut_off = true }
-  true
+  not news.is_empty()
 }
 
 // The batch is the first 1,000 of the queue, or all of it, and the rest stays. A seeker isn't told
 // that they're cut off until they have everything.
 spec fn was_taken(batch: Outbox, before: Subscriber, after: Subscriber) -> Bool {
-  identical(batch.postings + after.outbox.postings, before.outbox.postings)
-    and batch.postings.size == min(before.outbox.postings.size, 1_000)
-    and batch.is_cut_off == (before.outbox.is_cut_off and after.outbox.postings.is_empty())
+  identical(batch.notices + after.outbox.notices, before.outbox.notices)
+    and batch.notices.size == min(before.outbox.notices.size, 1_000)
+    and batch.is_cut_off == (before.outbox.is_cut_off and after.outbox.notices.is_empty())
     and after.behind == 0
     and after.outbox.is_cut_off == before.outbox.is_cut_off
     and identical(after.profile, before.profile)
@@ -62,10 +69,10 @@ spec fn was_taken(batch: Outbox, before: Subscriber, after: Subscriber) -> Bool 
 fn Subscriber.take_pending(edit self) -> Outbox {
   claim was_taken(result, old self, self)
 
-  rest = @outbox.postings.split_off(min(@outbox.postings.size, max_batch_size))
+  rest = @outbox.notices.split_off(min(@outbox.notices.size, max_batch_size))
   @behind = 0
   is_cut_off = @outbox.is_cut_off and rest.is_empty()
-  Outbox { postings: replace(edit @outbox.postings, rest), is_cut_off }
+  Outbox { notices: replace(edit @outbox.notices, rest), is_cut_off }
 }
 
 pub shared port Shared = SharedState<Broker>
@@ -103,7 +110,7 @@ pub fn Broker.subscribe(edit self, take profile: Profile, max_seekers: Int) -> S
       and changes_only(id, old self, self)
       and @subscribers.get(id) is some(added)
       and identical(added.profile, Frozen.of(old profile))
-      and identical(added.outbox.postings, @open_to(old profile))
+      and identical(added.outbox.notices, @open_to(old profile))
       and added.behind == 0
       and not added.outbox.is_cut_off
   } else {
@@ -113,43 +120,44 @@ pub fn Broker.subscribe(edit self, take profile: Profile, max_seekers: Int) -> S
   if @subscribers.size() >= max_seekers { return none }
   @last_seeker_id += 1
   id = SeekerId(@last_seeker_id)
-  outbox = Outbox { postings: @open_to(profile) }
+  outbox = Outbox { notices: @open_to(profile) }
   @subscribers.put(id, Subscriber { profile: Frozen.of(profile), outbox })
   id
 }
 
-fn Broker.open_to(self, profile: Profile) -> List<Frozen<Posting>> {
-  @board.postings_where(posting => matching.is_match(posting.offer, profile))
+fn Broker.open_to(self, profile: Profile) -> List<Notice> {
+  suitable = @board.postings_where(posting => matching.is_match(posting.offer, profile))
+  suitable.map(posting => Notice.posting(posting))
 }
 
-// Returns the postings that were still queued, which the seeker has been counted for.
-pub fn Broker.unsubscribe(edit self, id: SeekerId) -> List<Frozen<Posting>> {
+// Returns what was still queued, which the seeker has been counted for.
+pub fn Broker.unsubscribe(edit self, id: SeekerId) -> List<Notice> {
   claim not @subscribers.has(id) and changes_only(id, old self, self)
   claim if (old @subscribers).get(id) is some(before) {
-    identical(result, before.outbox.postings)
+    identical(result, before.outbox.notices)
   } else {
     result.is_empty()
   }
 
   subscriber = @subscribers.get(id) else return []
-  postings = subscriber.outbox.postings
+  owed = subscriber.outbox.notices
   @subscribers.remove(id)
-  postings
+  owed
 }
 
-// This is woken whenever a posting is queued for the seeker.
-pub fn news_for(id: SeekerId) -> tasks.Notify { posting_queued.derive(Int(id)) }
+// This is woken whenever a notice is queued for the seeker.
+pub fn news_for(id: SeekerId) -> tasks.Notify { notice_queued.derive(Int(id)) }
 
 fn wake(edit tx: Tx, id: SeekerId) { tx.wake_all(news_for(id)) }
 
 spec fn Broker.backlog_size(self, id: SeekerId) -> Int {
-  if @subscribers.get(id) is some(subscriber) { subscriber.outbox.postings.size } else { 0 }
+  if @subscribers.get(id) is some(subscriber) { subscriber.outbox.notices.size } else { 0 }
 }
 
 pub fn Broker.has_pending(self, id: SeekerId) -> Bool {
   claim result == (@backlog_size(id) > 0)
 
-  not @subscribers.at(id).outbox.postings.is_empty()
+  not @subscribers.at(id).outbox.notices.is_empty()
 }
 
 pub fn Broker.take_pending(edit self, id: SeekerId) -> Outbox {
@@ -195,6 +203,57 @@ fn Broker.profiles_of(self, ids: [SeekerId]) -> List<Frozen<Profile>> {
   ids.map(id => @subscribers.at(id).profile)
 }
 
+// **Delivery.** Everyone in the audience is told of the changes once, and nobody else is touched.
+spec fn were_announced(changes: [Change], before: Broker, after: Broker) -> Bool {
+  every id: SeekerId {
+    if before.is_in_audience(id) {
+      after.subscribers.get(id) is some(told) and was_told(changes, before.subscribers.at(id), told)
+    } else {
+      identical(after.subscribers.get(id), before.subscribers.get(id))
+    }
+  }
+}
+
+fn Broker.announce(edit self, edit tx: Tx, changes: [Change]) {
+  claim were_announced(changes, old self, self) and identical(@board, old @board)
+
+  // The connection of each seeker who has news is woken to send it.
+  claim if succeeds {
+    every id in (old self).audience() {
+      news_of(changes, (old @subscribers).at(id).profile).is_empty() or wake(_, id) called
+    }
+  }
+
+  audience = @audience()
+  for at, id in audience {
+    invariant every other: SeekerId {
+      if audience[..at].has(other) {
+        @subscribers.get(other) is some(after)
+          and was_told(changes, (old @subscribers).at(other), after)
+      } else {
+        identical(@subscribers.get(other), (old @subscribers).get(other))
+      }
+    }
+
+    invariant every done in audience[..at] {
+      news_of(changes, (old @subscribers).at(done).profile).is_empty() or wake(_, done) called
+    }
+
+    if @subscribers.at_to_edit(id).tell(changes) { wake(edit tx, id) }
+  }
+}
+
+// Takes open postings off the board, and tells those who hold them.
+pub fn Broker.close(edit self, edit tx: Tx, ids: [Int]) {
+  require every id in ids { @board.open.has(id) }
+
+  claim board.were_removed(ids, old @board, @board)
+  claim were_announced(ids.map(id => Change.closed((old @board).open.at(id))), old self, self)
+
+  @announce(edit tx, ids.map(id => Change.closed(@board.open.at(id))))
+  @board.remove(ids)
+}
+
 // Queues a posting for every subscriber that it matches, and reports on those same subscribers.
 pub fn Broker.publish(
   edit self,
@@ -203,22 +262,7 @@ pub fn Broker.publish(
   min_group: MinGroup,
 ) -> Receipt {
   claim result.posting_id == posting.id and board.was_put(posting, old @board, @board)
-
-  // **Delivery.** The advert is tried once on everyone in the audience, and nobody else is touched.
-  claim every id: SeekerId {
-    if (old self).is_in_audience(id) {
-      @subscribers.get(id) is some(after) and was_tried(posting, (old @subscribers).at(id), after)
-    } else {
-      identical(@subscribers.get(id), (old @subscribers).get(id))
-    }
-  }
-
-  // Each seeker's connection is woken to send it.
-  claim if succeeds {
-    every id in (old self).audience() {
-      if matching.is_match(posting.offer, (old @subscribers).at(id).profile) { wake(_, id) called }
-    }
-  }
+  claim were_announced([Change.published(posting)], old self, self)
 
   // The report is about that same audience.
   claim result.report == report.make(
@@ -235,28 +279,13 @@ pub fn Broker.publish(
     min_group,
   )
 
-  Posting { offer, raise, .. } = posting
-  audience = @audience()
-  profiles = @profiles_of(audience)
+  profiles = @profiles_of(@audience())
+  @announce(edit tx, [Change.published(posting)])
   @board.put(posting)
-  for at, id in audience {
-    invariant every other: SeekerId {
-      if audience[..at].has(other) {
-        @subscribers.get(other) is some(after)
-          and was_tried(posting, (old @subscribers).at(other), after)
-      } else {
-        identical(@subscribers.get(other), (old @subscribers).get(other))
-      }
-    }
-
-    invariant every done in audience[..at] {
-      if matching.is_match(offer, (old @subscribers).at(done).profile) { wake(_, done) called }
-    }
-
-    if @subscribers.at_to_edit(id).queue_if_match(posting) { wake(edit tx, id) }
+  Receipt {
+    posting_id: posting.id,
+    report: report.make(posting.offer, posting.raise, profiles, min_group),
   }
-
-  Receipt { posting_id: posting.id, report: report.make(offer, raise, profiles, min_group) }
 }
 
 // Two brokers would show the same figures for this posting.

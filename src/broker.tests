@@ -232,7 +232,7 @@ fn compare_with_model(seed: u32) -> Text {
     }
 
     for id in seekers.keys().filter(_ => rng.below(10) == 0) {
-      expect state.unsubscribe(id).map(protocol.format_posting).join("") == (owed.get(id) else "")
+      expect state.unsubscribe(id).map(protocol.format_notice).join("") == (owed.get(id) else "")
       seekers.swap_remove(id)
     }
 
@@ -248,7 +248,7 @@ fn compare_with_model(seed: u32) -> Text {
       edit lines = owed.get_or_insert(id, "")
       if suits(job, seeker) { lines.add(expected_posting(posting_id, job)) }
       if posting_id < 8 and rng.below(3) == 0 { continue }
-      expect state.take_pending(id).postings.map(protocol.format_posting).join("") == lines
+      expect state.take_pending(id).notices.map(protocol.format_notice).join("") == lines
       lines.clear()
     }
   }

@@ -20,7 +20,7 @@ pub data Policy { tokens: config.Tokens, min_group: MinGroup, daily_postings: Da
 // Has one permit, which all employers' connections share.
 pub shared port Turns = semaphore.Semaphore
 
-type Command = publish | list
+type Command = publish | close | list
 
 pub fn serve(edit connection: listener.Connection, token: Str, policy: Policy) {
   // Only the owner of a token can do anything, and only under their own name.
@@ -73,7 +73,7 @@ fn answer(
   policy: Policy,
 ) {
   claim before publish(employer, _, used, _) { employer == name and identical(used, policy) }
-  claim never uses Shared except [publish, read_board]
+  claim never uses Shared except [publish, close, read_board]
 
   // **Harm.** A shutdown sends the seekers away, so an advert must never be accepted during one.
   claim before submit(_, _) { last listener.is_stopping() returned false }
@@ -82,6 +82,7 @@ fn answer(
   now = Clock.now()
   match command {
     :publish => connection.send(publish(name, text, policy, now))
+    :close => connection.send(close(name, text))
     :list => list(edit connection, name, text)
   }
 }
@@ -110,6 +111,23 @@ fn publish(name: Str, text: Str, policy: Policy, now: Moment) -> Text {
   if not rate.spend(quota, name, 1) { fail Invalid { reason: "daily quota reached" } }
 
   protocol.format_receipt(submit(Frozen.of(posting), policy.min_group))
+}
+
+fn close(name: Str, text: Str) -> Text {
+  (posting, rest) = find_own(name, text)
+  protocol.check_no_fields(rest)
+  shared_state.change(Shared, (state, tx) => state.close(edit tx, [posting.id]))
+  "closed {posting.id}\n"
+}
+
+// Returns the open posting that a request begins by naming, and the rest of the request.
+fn find_own(name: Str, text: Str) -> (Frozen<Posting>, Str) {
+  claim if succeeds { result.0.employer == name }
+
+  (id, rest) = protocol.split_id(text)
+  posting = read_board(postings => postings.find(name, try id))
+    else fail Invalid { reason: "no such open posting" }
+  (posting, rest)
 }
 
 // The whole list can take megabytes, so it's sent a line at a time.

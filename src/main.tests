@@ -733,6 +733,10 @@ test "an employer may have 1,000 postings open, and a newcomer gets every employ
       2000,
       i => "posting {i + 1} from={if i < 1000 { "acme" } else { "globex" }} {terms} | Clerk",
     )
+
+    expect send("acme", "close 1") == "closed 1\n"
+    expect publish("acme", "{job} open=1d | Typist") == 2002
+    expect receive("ann") == "closed 1\nposting 2002 from=acme {terms} | Typist\n"
   })
 }
 
@@ -744,6 +748,41 @@ test "an employer's connections share the limit of 1,000, even when they publish
     replies = tasks.map_index(5, i => send("acme-{i}", request))
     expect replies.count(reply => reply == "welcome acme\nerror too many open postings\n") == 3
     expect send("acme", "list").count("open ") == 1000
+  })
+}
+
+const no_such_posting = "error no such open posting\n"
+
+test "closing a posting tells those who hold it, and it can't be found or closed again" {
+  with_server(() => {
+    subscribe("early", "places=york")
+    subscribe("distant", "places=leeds")
+    sign_in("acme")
+    expect publish("acme", "{job} open=1d | Clerk") == 1
+    expect received_ids("early") == [1] and find("late").size == 1
+
+    expect send("acme", "close 1 now") == "error expected key=value, but found now\n"
+    expect send("acme", "close 1") == "closed 1\n"
+    expect send("acme", "close 1") == no_such_posting
+    for seeker in ["early", "late"] { expect receive(seeker) == "closed 1\n" }
+    expect receive("distant") == "" and find("new").is_empty()
+    expect send("acme", "list") == "end\n"
+  })
+}
+
+test "a request can only name one of the employer's own open postings" {
+  with_server(() => {
+    for employer in ["acme", "globex"] { sign_in(employer) }
+    expect publish("acme", "{job} open=1d | Clerk") == 1
+    expect publish("acme", "{job} | Temp") == 2
+    for request in ["close 1"] { expect send("globex", request) == no_such_posting }
+    expect send("globex", "list") == "end\n"
+    for request in ["close 2", "close one", "close", "close -1", "close {"9".repeat(30)}"] {
+      expect send("acme", request) == no_such_posting
+    }
+
+    expect find("ann") == ["posting 1 from=acme {terms} | Clerk"]
+    expect send("acme-2", "employer acme-0123456789abcdef\nclose 1") == "welcome acme\nclosed 1\n"
   })
 }
 
@@ -793,5 +832,17 @@ test "all of the open postings come before the answer to a seeker's next line" {
     var ann = connect("subscribe\nsubscribe")
     expect_lines(edit ann, "posting", 1, 2000)
     expect ann.read_line(100) == "error already subscribed"
+  })
+}
+
+test "closing every posting doesn't cut off a seeker who is still reading them" {
+  with_full_board(() => {
+    var ann = connect("subscribe")
+    _ = send_all("acme", List.filled_by(1000, i => "close {i + 1}"))
+    _ = send_all("globex", List.filled_by(1000, i => "close {i + 1001}"))
+    expect publish("acme", "{job} | Temp") == 2001
+    expect_lines(edit ann, "posting", 1, 2000)
+    expect_lines(edit ann, "closed", 1, 2000)
+    expect_lines(edit ann, "posting", 2001, 2001)
   })
 }

@@ -5,6 +5,7 @@ import ./broker { Receipt }
 import ./concessions { Concession }
 import ./fields { Fields, Invalid }
 import ./matching { HoursRange, Offer, Profile }
+import ./notices { Notice }
 import ./pay { Pay }
 import ./report { Figure }
 
@@ -68,9 +69,22 @@ pub fn parse_advert(text: Str) -> Advert fails Invalid {
   Advert { offer, description, raise, open_for }
 }
 
+// Splits off the posting's number that a request begins with, which is none if it isn't a number.
+pub fn split_id(text: Str) -> (Int?, Str) {
+  (number, rest) = text.cut(' ')
+  (number.parse_digits(10), rest else "")
+}
+
 pub fn check_no_fields(text: Str) fails Invalid { Fields.parse(text).check_all_read() }
 
-pub fn format_posting(posting: Posting) -> Text {
+pub fn format_notice(notice: Notice) -> Text {
+  match notice {
+    :posting(posting) => format_posting(posting)
+    :closed(id) => "closed {id}\n"
+  }
+}
+
+fn format_posting(posting: Posting) -> Text {
   Posting { id, employer, offer, description, .. } = posting
   "posting {id} from={employer} {format_offer(offer)} | {description}\n"
 }

@@ -2,15 +2,15 @@
 import shared_state
 import server/listener
 import server/rate
-import ./board { Posting }
 import ./broker { SeekerId, Shared }
 import ./matching { Profile }
+import ./notices { Notice }
 import ./protocol
 
 // However the connection ends, this is dropped, and the broker forgets the profile.
 unique type Subscription { id: SeekerId } cleanup unsubscribe(id)
 
-fn unsubscribe(id: SeekerId) -> List<Frozen<Posting>> {
+fn unsubscribe(id: SeekerId) -> List<Notice> {
   shared_state.change(Shared, (state, _) => state.unsubscribe(id))
 }
 
@@ -20,11 +20,11 @@ pub fn serve(edit connection: listener.Connection, profile: Profile, max_seekers
   subscription = Subscription { id }
   connection.send("subscribed\n")
 
-  push_postings(edit connection, subscription.id) catch reason {
+  push_notices(edit connection, subscription.id) catch reason {
     // Employers were told that these had reached the seeker, who may well be reading still. A
     // shutdown has canceled this task, so it can only send as a cleanup.
     owed = unsubscribe(subscription.id)
-    if reason is not :aborted { as_cleanup(() => send_postings(edit connection, owed)) }
+    if reason is not :aborted { as_cleanup(() => send_notices(edit connection, owed)) }
     fail reason
   }
 }
@@ -37,22 +37,22 @@ fn turn_away(edit connection: listener.Connection, max_seekers: Int) {
   connection.send("bye server full\n")
 }
 
-fn send_postings(edit connection: listener.Connection, postings: [Frozen<Posting>]) {
-  for posting in postings { connection.send(protocol.format_posting(posting)) }
+fn send_notices(edit connection: listener.Connection, batch: [Notice]) {
+  for notice in batch { connection.send(protocol.format_notice(notice)) }
   connection.flush()
   connection.mark_idle()
 }
 
-// Sends each posting as it's queued, and only returns if the seeker is cut off.
-fn push_postings(edit connection: listener.Connection, id: SeekerId) {
+// Sends each notice as it's queued, and only returns if the seeker is cut off.
+fn push_notices(edit connection: listener.Connection, id: SeekerId) {
   connection.idle_timeout = forever  // A seeker only listens. TCP keepalive drops a dead one.
   loop {
     outbox = shared_state.change(Shared, (state, _) => state.take_pending(id))
-    send_postings(edit connection, outbox.postings)
+    send_notices(edit connection, outbox.notices)
     if outbox.is_cut_off { return connection.send("bye too far behind\n") }
 
     // The rest goes before any reply.
-    if outbox.postings.size == broker.max_batch_size { continue }
+    if outbox.notices.size == broker.max_batch_size { continue }
 
     line = connection.read_line_or(
       protocol.max_line_size,
