@@ -107,3 +107,9 @@ pub fn Board.postings_where(self, test: pure fn(Posting) -> Bool) -> List<Frozen
 pub fn Board.owned_by(self, employer: Str) -> List<Frozen<Posting>> {
   @postings_where(posting => posting.employer == employer)
 }
+
+// Returns the numbers of the postings whose time is up.
+pub fn Board.expired(self, now: Moment) -> List<Int> {
+  @postings_where(posting => posting.closes_at is some(time) and time <= now)
+    .map(posting => posting.id)
+}

@@ -8,6 +8,7 @@ import server/listener
 import server/rate
 import ./board { Board, Posting }
 import ./broker { Broker, Receipt, Shared }
+import ./expiry
 import ./fields { Invalid }
 import ./protocol
 import ./report { MinGroup }
@@ -73,13 +74,13 @@ fn answer(
   policy: Policy,
 ) {
   claim before publish(employer, _, used, _) { employer == name and identical(used, policy) }
-  claim never uses Shared except [publish, close, read_board]
+  claim never uses Shared except [publish, close, read_board, expiry.close_expired]
 
   // **Harm.** A shutdown sends the seekers away, so an advert must never be accepted during one.
   claim before submit(_, _) { last listener.is_stopping() returned false }
 
+  now = expiry.close_expired()
   if listener.is_stopping() { fail Invalid { reason: "shutting down" } }
-  now = Clock.now()
   match command {
     :publish => connection.send(publish(name, text, policy, now))
     :close => connection.send(close(name, text))

@@ -10,13 +10,14 @@ import server/listener
 import server/rate
 import ./broker { Shared }
 import ./employer
+import ./expiry
 import ./fields
 import ./report { MinGroup }
 import ./seeker
 import ./talk
 
-// Only these two reach the subscribers, so nothing can get round the claims of `employer.serve`.
-claim never uses Shared except [seeker.serve, employer.serve]
+// Only these reach the subscribers, so nothing can get round the claims of `employer.serve`.
+claim never uses Shared except [seeker.serve, employer.serve, expiry.keep_closing]
 claim never uses broker.Broker.publish except [employer.serve]
 
 data Options is cli.Cli {
@@ -56,6 +57,7 @@ fn main() {
       port => Console.line("listening on {options.listen.line_with_port(port)}"),
       connection => talk.handle_connection(edit connection, policy),
       talk.send_goodbye,
+      background: expiry.keep_closing,
     )
     if not has_listened { tasks.quit(1) }
   }

@@ -786,6 +786,39 @@ test "a request can only name one of the employer's own open postings" {
   })
 }
 
+test "a posting closes when its time is up, with nobody sending anything" {
+  with_server(() => {
+    var ann = connect("subscribe")
+    subscribe("distant", "places=leeds")
+    sign_in("acme")
+    since = Clock.now()
+    expect publish("acme", "{job} open=3s | Clerk") == 1
+    expect publish("acme", "{job} open=1h | Temp") == 2
+    expect_lines(edit ann, "posting", 1, 2)
+    expect ann.read_line(100) == "closed 1"
+    expect 3s <= Clock.now() - since <= 5s
+
+    expect receive("distant") == ""
+    expect find("new") == ["posting 2 from=acme {terms} | Temp"]
+  })
+}
+
+test "from the moment that its time is up, no request finds a posting" {
+  with_server(() => {
+    subscribe("ann", "")
+    sign_in("acme")
+    expect publish("acme", "{job} open=1h | Clerk") == 1
+    move_clock(1h)
+    match each("subscribe", "list", "close") {
+      "subscribe" => expect send("bo", "subscribe") == "subscribed\n"
+      "list" => expect send("acme", "list") == "end\n"
+      else => expect send("acme", "close 1") == no_such_posting
+    }
+
+    expect receive("ann") == "posting 1 from=acme {terms} | Clerk\nclosed 1\n"
+  })
+}
+
 // Opens 1,000 large postings for each employer, which is far more than the network holds.
 fn with_full_board(scenario: fn()) {
   with_server(settings: ["--min-group", "2", "--daily-postings", "4000"], () => {
@@ -843,6 +876,20 @@ test "closing every posting doesn't cut off a seeker who is still reading them" 
     expect publish("acme", "{job} | Temp") == 2001
     expect_lines(edit ann, "posting", 1, 2000)
     expect_lines(edit ann, "closed", 1, 2000)
+    expect_lines(edit ann, "posting", 2001, 2001)
+  })
+}
+
+test "when 2,000 postings close at once, a seeker hears of each within two seconds, and stays" {
+  with_full_board(() => {
+    var ann = connect("subscribe")
+    expect_lines(edit ann, "posting", 1, 2000)
+    move_clock(24h)
+    since = Clock.now()
+    expect_lines(edit ann, "closed", 1, 2000)
+    expect Clock.now() - since <= 2s
+
+    expect publish("acme", "{job} open=1d | Typist") == 2001
     expect_lines(edit ann, "posting", 2001, 2001)
   })
 }

@@ -3,9 +3,12 @@ import shared_state
 import server/listener
 import server/rate
 import ./broker { SeekerId, Shared }
+import ./expiry
 import ./matching { Profile }
 import ./notices { Notice }
 import ./protocol
+
+const write_size = 8 << 10
 
 // However the connection ends, this is dropped, and the broker forgets the profile.
 unique type Subscription { id: SeekerId } cleanup unsubscribe(id)
@@ -15,6 +18,7 @@ fn unsubscribe(id: SeekerId) -> List<Notice> {
 }
 
 pub fn serve(edit connection: listener.Connection, profile: Profile, max_seekers: Int) {
+  _ = expiry.close_expired()
   id = shared_state.change(Shared, (state, _) => state.subscribe(profile, max_seekers))
     else return turn_away(edit connection, max_seekers)
   subscription = Subscription { id }
@@ -37,8 +41,14 @@ fn turn_away(edit connection: listener.Connection, max_seekers: Int) {
   connection.send("bye server full\n")
 }
 
+// Lines are gathered, since a write for each would make a long queue slow to send.
 fn send_notices(edit connection: listener.Connection, batch: [Notice]) {
-  for notice in batch { connection.send(protocol.format_notice(notice)) }
+  var lines = ""
+  for at, notice in batch {
+    lines.add(protocol.format_notice(notice))
+    if lines.size >= write_size or at == batch.size - 1 { connection.send(replace(edit lines, "")) }
+  }
+
   connection.flush()
   connection.mark_idle()
 }

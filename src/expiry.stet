@@ -1,0 +1,31 @@
+// Closes postings when their time is up.
+import shared_state
+import tasks
+import ./broker { Shared }
+
+const check_interval = 500ms
+const max_at_once = 1_000  // Seekers get to send in between, which keeps their queues short.
+
+// Returns a time at which every posting on the board is still open. Call this before using the
+// board, with no wait in between.
+pub fn close_expired() -> Moment {
+  loop {
+    now = Clock.now()
+    expired = shared_state.read(Shared, state => state.board.expired(now))
+    if expired.is_empty() { return now }
+
+    batch = expired.first_items(max_at_once)
+    shared_state.change(Shared, (state, tx) => state.close(edit tx, batch))
+    if batch.size == expired.size { return now }
+    _ = tasks.sleep(0s)
+  }
+}
+
+// Closes them even if nobody is sending anything. It polls, since the clock may be set at any time.
+pub fn keep_closing() {
+  while tasks.sleep(check_interval) is :woke {
+    tasks.isolated(() => { _ = close_expired() }) catch why {
+      Log.line("couldn't close the postings whose time is up: {why}")
+    }
+  }
+}
