@@ -203,6 +203,19 @@ fn Broker.profiles_of(self, ids: [SeekerId]) -> List<Frozen<Profile>> {
   ids.map(id => @subscribers.at(id).profile)
 }
 
+// Reports on everyone in the audience.
+pub fn Broker.report_on(self, posting: Posting, min_group: MinGroup) -> Receipt {
+  claim result.posting_id == posting.id
+  claim result.report
+    == report.make(posting.offer, posting.raise, @profiles_of(@audience()), min_group)
+
+  profiles = @profiles_of(@audience())
+  Receipt {
+    posting_id: posting.id,
+    report: report.make(posting.offer, posting.raise, profiles, min_group),
+  }
+}
+
 // **Delivery.** Everyone in the audience is told of the changes once, and nobody else is touched.
 spec fn were_announced(changes: [Change], before: Broker, after: Broker) -> Bool {
   every id: SeekerId {
@@ -279,13 +292,10 @@ pub fn Broker.publish(
     min_group,
   )
 
-  profiles = @profiles_of(@audience())
+  receipt = @report_on(posting, min_group)
   @announce(edit tx, [Change.published(posting)])
   @board.put(posting)
-  Receipt {
-    posting_id: posting.id,
-    report: report.make(posting.offer, posting.raise, profiles, min_group),
-  }
+  receipt
 }
 
 // Two brokers would show the same figures for this posting.

@@ -239,7 +239,7 @@ fn compare_with_model(seed: u32) -> Text {
     job = random_job(edit rng, market)
     advert = protocol.parse_advert(job.words(edit rng))
     posting = Frozen.of(state.board.draft("acme", advert, Moment.epoch()) else panic("no room"))
-    reply = protocol.format_receipt(state.publish(edit tx, posting, min_group))
+    reply = protocol.format_receipt("published", state.publish(edit tx, posting, min_group))
     expect reply == expected_reply(posting_id, job, seekers.values(), min_group)
     replies.add(reply)
 

@@ -21,7 +21,7 @@ pub data Policy { tokens: config.Tokens, min_group: MinGroup, daily_postings: Da
 // Has one permit, which all employers' connections share.
 pub shared port Turns = semaphore.Semaphore
 
-type Command = publish | close | list
+type Command = publish | report | close | list
 
 pub fn serve(edit connection: listener.Connection, token: Str, policy: Policy) {
   // Only the owner of a token can do anything, and only under their own name.
@@ -74,7 +74,7 @@ fn answer(
   policy: Policy,
 ) {
   claim before publish(employer, _, used, _) { employer == name and identical(used, policy) }
-  claim never uses Shared except [publish, close, read_board, expiry.close_expired]
+  claim never uses Shared except [publish, report_on, close, read_board, expiry.close_expired]
 
   // **Harm.** A shutdown sends the seekers away, so an advert must never be accepted during one.
   claim before submit(_, _) { last listener.is_stopping() returned false }
@@ -83,6 +83,7 @@ fn answer(
   if listener.is_stopping() { fail Invalid { reason: "shutting down" } }
   match command {
     :publish => connection.send(publish(name, text, policy, now))
+    :report => connection.send(report_on(name, text, policy))
     :close => connection.send(close(name, text))
     :list => list(edit connection, name, text)
   }
@@ -94,7 +95,7 @@ fn publish(name: Str, text: Str, policy: Policy, now: Moment) -> Text {
   claim never uses Shared except [submit, read_board]
   claim submit.calls.size <= 1
   claim every submit(_, _) returned receipt {
-    succeeds and result == protocol.format_receipt(receipt)
+    succeeds and result == protocol.format_receipt("published", receipt)
   }
 
   claim before submit(posting, min_group) {
@@ -106,12 +107,33 @@ fn publish(name: Str, text: Str, policy: Policy, now: Moment) -> Text {
   advert = protocol.parse_advert(text)
   posting = read_board(postings => postings.draft(name, advert, now))
     else fail Invalid { reason: "too many open postings" }
+  charge(name, policy)
+  protocol.format_receipt("published", submit(Frozen.of(posting), policy.min_group))
+}
 
-  // Every report says a little about the subscribers, so an employer can't have them without end.
+fn report_on(name: Str, text: Str, policy: Policy) -> Text {
+  claim never uses Shared except [consult, read_board]
+  claim consult.calls.size <= 1
+  claim every consult(_, _) returned receipt {
+    succeeds and result == protocol.format_receipt("report", receipt)
+  }
+
+  claim before consult(posting, min_group) {
+    posting.employer == name
+      and min_group == policy.min_group
+      and rate.spend(_, name, 1) returned true
+  }
+
+  (posting, rest) = find_own(name, text)
+  protocol.check_no_fields(rest)
+  charge(name, policy)
+  protocol.format_receipt("report", consult(posting, policy.min_group))
+}
+
+// Every report says a little about the subscribers, so an employer can't have them without end.
+fn charge(name: Str, policy: Policy) {
   quota = rate.Rate { name: "postings", n: policy.daily_postings, per: 24h }
   if not rate.spend(quota, name, 1) { fail Invalid { reason: "daily quota reached" } }
-
-  protocol.format_receipt(submit(Frozen.of(posting), policy.min_group))
 }
 
 fn close(name: Str, text: Str) -> Text {
@@ -153,4 +175,12 @@ fn submit(posting: Frozen<Posting>, min_group: MinGroup) -> Receipt {
   }
 
   shared_state.change(Shared, (state, tx) => state.publish(edit tx, posting, min_group))
+}
+
+fn consult(posting: Posting, min_group: MinGroup) -> Receipt {
+  claim any Broker.report_on(_, asked, minimum) returned receipt {
+    asked == posting and minimum == min_group and identical(result, receipt)
+  }
+
+  shared_state.read(Shared, state => state.report_on(posting, min_group))
 }

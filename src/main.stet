@@ -23,7 +23,7 @@ claim never uses broker.Broker.publish except [employer.serve]
 data Options is cli.Cli {
   listen: net.Address,      // where clients connect
   min_group: MinGroup = 5,  // the fewest people that an employer is given a figure for
-  // the most that one employer may publish in 24 hours
+  // the most adverts, revisions and reports that one employer may have in 24 hours
   daily_postings: employer.DailyPostings = 200,
 }
 

@@ -775,9 +775,16 @@ test "a request can only name one of the employer's own open postings" {
     for employer in ["acme", "globex"] { sign_in(employer) }
     expect publish("acme", "{job} open=1d | Clerk") == 1
     expect publish("acme", "{job} | Temp") == 2
-    for request in ["close 1"] { expect send("globex", request) == no_such_posting }
+    for request in ["close 1", "report 1"] { expect send("globex", request) == no_such_posting }
     expect send("globex", "list") == "end\n"
-    for request in ["close 2", "close one", "close", "close -1", "close {"9".repeat(30)}"] {
+    for request in [
+      "close 2",
+      "report 3",
+      "close one",
+      "close",
+      "close -1",
+      "close {"9".repeat(30)}",
+    ] {
       expect send("acme", request) == no_such_posting
     }
 
@@ -800,6 +807,7 @@ test "a posting closes when its time is up, with nobody sending anything" {
 
     expect receive("distant") == ""
     expect find("new") == ["posting 2 from=acme {terms} | Temp"]
+    expect send("acme", "report 1") == no_such_posting
   })
 }
 
@@ -816,6 +824,31 @@ test "from the moment that its time is up, no request finds a posting" {
     }
 
     expect receive("ann") == "posting 1 from=acme {terms} | Clerk\nclosed 1\n"
+  })
+}
+
+test "a report is on those subscribed now, with the posting's raise, and uses the quota" {
+  with_server(settings: ["--daily-postings", "2"], () => {
+    sign_in("acme")
+    expect publish("acme", "{job} raise=8 open=1d | Clerk") == 1
+    subscribe_group("pricey", 5, "pay=27/hour")
+    expect send("acme", "report 1 raise=20") == "error unknown field raise\n"
+    expect send("acme", "report 2") == no_such_posting
+    expect send("acme", "list").starts_with("open 1 ")
+    expect send("acme", "report 1").lines() == [
+      "report 1",
+      "reach withheld",
+      "gain 5 pay=27.00/hour",
+      "gain withheld part-time=yes",
+      "gain withheld remote=yes",
+      "end",
+    ]
+
+    expect send("acme", "report 1") == "error daily quota reached\n"
+    expect send("acme", "report 2") == no_such_posting
+    expect send("acme", "list").ends_with(" | Clerk\nend\n")
+    expect send("acme", "close 1") == "closed 1\n"
+    for i in 0..5 { expect receive("pricey-{i}") == "" }
   })
 }
 

@@ -115,8 +115,9 @@ fn format_hours(offer: Offer) -> Text {
   "{hours} max-hours={offer.max_hours.text().without_trailing_zeros()}"
 }
 
-pub fn format_receipt(receipt: Receipt) -> Text {
-  var text = "published {receipt.posting_id}\nreach {format_figure(receipt.report.reach)}\n"
+// `word` begins the first line.
+pub fn format_receipt(word: Str, receipt: Receipt) -> Text {
+  var text = "{word} {receipt.posting_id}\nreach {format_figure(receipt.report.reach)}\n"
   for gain in receipt.report.gains {
     text.add("gain {format_figure(gain.figure)} {format_concession(gain.concession)}\n")
   }
