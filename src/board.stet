@@ -48,6 +48,20 @@ pub fn Board.draft(self, employer: Str, advert: Advert, now: Moment) -> Posting?
   Posting { id: @last_id + 1, employer, offer, description, raise, closes_at }
 }
 
+// Returns the posting with its whole advert replaced. Its closing time stays, unless a new one is
+// given.
+pub fn revised(posting: Posting, advert: Advert, now: Moment) -> Posting {
+  claim result.id == posting.id
+    and result.employer == posting.employer
+    and has_terms(result, advert)
+  claim result.closes_at
+    == if advert.open_for is some(time) { some(now + time) } else { posting.closes_at }
+
+  Advert { offer, description, raise, open_for } = advert
+  closes_at = open_for.map(time => now + time) else posting.closes_at
+  Posting { ..posting, offer, description, raise, closes_at }
+}
+
 spec fn has_terms(posting: Posting, advert: Advert) -> Bool {
   posting.offer == advert.offer
     and posting.description == advert.description

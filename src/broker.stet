@@ -24,7 +24,9 @@ pub data Outbox { notices: List<Notice> = [], is_cut_off: Bool = false }
 type Subscriber { profile: Frozen<Profile>, outbox: Outbox, behind: Int = 0 }
   // **Harm.** No job is ever waiting to go to a seeker whom it doesn't match.
   claim every notice in @outbox.notices {
-    if notice is :posting(posting) { matching.is_match(posting.offer, @profile) }
+    if notice is :posting(posting) | :revised(posting) {
+      matching.is_match(posting.offer, @profile)
+    }
   }
 
 spec fn news_of(changes: [Change], profile: Profile) -> [Notice] {
@@ -267,7 +269,16 @@ pub fn Broker.close(edit self, edit tx: Tx, ids: [Int]) {
   @board.remove(ids)
 }
 
-// Queues a posting for every subscriber that it matches, and reports on those same subscribers.
+fn Broker.change_made_by(self, posting: Frozen<Posting>) -> Change {
+  if @board.open.get(posting.id) is some(before) {
+    :revised(before, posting)
+  } else {
+    :published(posting)
+  }
+}
+
+// Publishes a new posting, or a revision of the open one that has its number. It tells the
+// subscribers, and reports on those same subscribers.
 pub fn Broker.publish(
   edit self,
   edit tx: Tx,
@@ -275,7 +286,7 @@ pub fn Broker.publish(
   min_group: MinGroup,
 ) -> Receipt {
   claim result.posting_id == posting.id and board.was_put(posting, old @board, @board)
-  claim were_announced([Change.published(posting)], old self, self)
+  claim were_announced([(old self).change_made_by(posting)], old self, self)
 
   // The report is about that same audience.
   claim result.report == report.make(
@@ -285,15 +296,17 @@ pub fn Broker.publish(
     min_group,
   )
 
-  // **Harm.** The employer is never told of a reader who was sent nothing, or the other way round.
-  claim report.tells(
-    result.report.reach,
-    (old self).audience().count(id => @backlog_size(id) > (old self).backlog_size(id)),
-    min_group,
-  )
+  // **Harm.** The employer is never told that a new posting reached a reader who was sent nothing,
+  // or the other way round.
+  claim (old @board).open.has(posting.id)
+    or report.tells(
+      result.report.reach,
+      (old self).audience().count(id => @backlog_size(id) > (old self).backlog_size(id)),
+      min_group,
+    )
 
   receipt = @report_on(posting, min_group)
-  @announce(edit tx, [Change.published(posting)])
+  @announce(edit tx, [@change_made_by(posting)])
   @board.put(posting)
   receipt
 }

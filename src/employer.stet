@@ -21,7 +21,7 @@ pub data Policy { tokens: config.Tokens, min_group: MinGroup, daily_postings: Da
 // Has one permit, which all employers' connections share.
 pub shared port Turns = semaphore.Semaphore
 
-type Command = publish | report | close | list
+type Command = publish | revise | report | close | list
 
 pub fn serve(edit connection: listener.Connection, token: Str, policy: Policy) {
   // Only the owner of a token can do anything, and only under their own name.
@@ -74,7 +74,14 @@ fn answer(
   policy: Policy,
 ) {
   claim before publish(employer, _, used, _) { employer == name and identical(used, policy) }
-  claim never uses Shared except [publish, report_on, close, read_board, expiry.close_expired]
+  claim never uses Shared except [
+    publish,
+    revise,
+    report_on,
+    close,
+    read_board,
+    expiry.close_expired,
+  ]
 
   // **Harm.** A shutdown sends the seekers away, so an advert must never be accepted during one.
   claim before submit(_, _) { last listener.is_stopping() returned false }
@@ -83,6 +90,7 @@ fn answer(
   if listener.is_stopping() { fail Invalid { reason: "shutting down" } }
   match command {
     :publish => connection.send(publish(name, text, policy, now))
+    :revise => connection.send(revise(name, text, policy, now))
     :report => connection.send(report_on(name, text, policy))
     :close => connection.send(close(name, text))
     :list => list(edit connection, name, text)
@@ -109,6 +117,25 @@ fn publish(name: Str, text: Str, policy: Policy, now: Moment) -> Text {
     else fail Invalid { reason: "too many open postings" }
   charge(name, policy)
   protocol.format_receipt("published", submit(Frozen.of(posting), policy.min_group))
+}
+
+fn revise(name: Str, text: Str, policy: Policy, now: Moment) -> Text {
+  claim never uses Shared except [submit, read_board]
+  claim submit.calls.size <= 1
+  claim every submit(_, _) returned receipt {
+    succeeds and result == protocol.format_receipt("revised", receipt)
+  }
+
+  claim before submit(posting, min_group) {
+    posting.employer == name
+      and min_group == policy.min_group
+      and rate.spend(_, name, 1) returned true
+  }
+
+  (current, rest) = find_own(name, text)
+  posting = board.revised(current, protocol.parse_advert(rest), now)
+  charge(name, policy)
+  protocol.format_receipt("revised", submit(Frozen.of(posting), policy.min_group))
 }
 
 fn report_on(name: Str, text: Str, policy: Policy) -> Text {

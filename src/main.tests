@@ -775,11 +775,15 @@ test "a request can only name one of the employer's own open postings" {
     for employer in ["acme", "globex"] { sign_in(employer) }
     expect publish("acme", "{job} open=1d | Clerk") == 1
     expect publish("acme", "{job} | Temp") == 2
-    for request in ["close 1", "report 1"] { expect send("globex", request) == no_such_posting }
+    for request in ["close 1", "report 1", "revise 1 {job} | Mine"] {
+      expect send("globex", request) == no_such_posting
+    }
+
     expect send("globex", "list") == "end\n"
     for request in [
       "close 2",
       "report 3",
+      "revise 3 pay=x | Clerk",
       "close one",
       "close",
       "close -1",
@@ -788,6 +792,8 @@ test "a request can only name one of the employer's own open postings" {
       expect send("acme", request) == no_such_posting
     }
 
+    expect send("acme", "revise 1 {job} max-hours=30 | Clerk")
+      == "error max-hours must be at least hours\n"
     expect find("ann") == ["posting 1 from=acme {terms} | Clerk"]
     expect send("acme-2", "employer acme-0123456789abcdef\nclose 1") == "welcome acme\nclosed 1\n"
   })
@@ -798,10 +804,17 @@ test "a posting closes when its time is up, with nobody sending anything" {
     var ann = connect("subscribe")
     subscribe("distant", "places=leeds")
     sign_in("acme")
+    for time in ["0s", "91d", "1.5h", "30"] {
+      expect send("acme", "publish {job} open={time} | Clerk")
+        == "error open must be like 30d, 12h, 5m or 10s, up to 90d\n"
+    }
+
     since = Clock.now()
     expect publish("acme", "{job} open=3s | Clerk") == 1
-    expect publish("acme", "{job} open=1h | Temp") == 2
+    expect publish("acme", "{job} open=3s | Temp") == 2
+    _ = send("acme", "revise 1 {job} | Typist\nrevise 2 {job} open=1h | Temp")
     expect_lines(edit ann, "posting", 1, 2)
+    expect ann.read_line(200) == "revised 1 from=acme {terms} | Typist"
     expect ann.read_line(100) == "closed 1"
     expect 3s <= Clock.now() - since <= 5s
 
@@ -844,11 +857,94 @@ test "a report is on those subscribed now, with the posting's raise, and uses th
       "end",
     ]
 
-    expect send("acme", "report 1") == "error daily quota reached\n"
+    for request in ["report 1", "revise 1 {job} | Typist"] {
+      expect send("acme", request) == "error daily quota reached\n"
+    }
+
     expect send("acme", "report 2") == no_such_posting
     expect send("acme", "list").ends_with(" | Clerk\nend\n")
     expect send("acme", "close 1") == "closed 1\n"
     for i in 0..5 { expect receive("pricey-{i}") == "" }
+  })
+}
+
+fn expect_group_gets(name: Str, count: Size, text: Str) {
+  for i in 0..count { expect receive("{name}-{i}") == text }
+}
+
+test "a revision is new to some seekers, revised for some and closed for others" {
+  with_server(() => {
+    subscribe_group("york", 5, "places=york")
+    subscribe_group("leeds", 6, "places=leeds")
+    sign_in("acme")
+    rest = "gain withheld pay=27.50/hour\ngain withheld part-time=yes\nend\n"
+    expect send("acme", "publish {job} open=30d | Clerk")
+      == "published 1\nreach 5\ngain 6 remote=yes\n{rest}"
+    expect_group_gets("york", 5, "posting 1 from=acme {terms} | Clerk\n")
+
+    expect send("acme", "revise 1 {job} remote=yes | Clerk") == "revised 1\nreach 11\n{rest}"
+    remote = "1 from=acme {terms.replace("remote=no", "remote=yes")} | Clerk\n"
+    expect_group_gets("york", 5, "revised {remote}")
+    expect_group_gets("leeds", 6, "posting {remote}")
+
+    expect send("acme", "revise 1 {job} remote=yes | Clerk") == "revised 1\nreach 11\n{rest}"
+    expect_group_gets("york", 5, "")
+    expect_group_gets("leeds", 6, "")
+
+    expect send("acme", "revise 1 pay=25/hour hours=40 place=leeds | Clerk")
+      == "revised 1\nreach 6\ngain 5 remote=yes\n{rest}"
+    expect_group_gets("york", 5, "closed 1\n")
+    expect_group_gets("leeds", 6, "revised 1 from=acme {terms.replace("york", "leeds")} | Clerk\n")
+
+    expect send("acme", "close 1") == "closed 1\n"
+    expect_group_gets("york", 5, "")
+    expect_group_gets("leeds", 6, "closed 1\n")
+    expect find("new").is_empty()
+    expect send("acme", "close 1") == no_such_posting
+  })
+}
+
+test "a revision replaces the raise, and open= counts from then, but seekers hear of neither" {
+  with_server(settings: ["--daily-postings", "4"], () => {
+    sign_in("acme")
+    set_clock("2027-01-09T10:00:00Z")
+    expect publish("acme", "{job} raise=8 open=30d | Clerk") == 1
+    expect find("ann").size == 1
+
+    set_clock("2027-01-10T12:00:00Z")
+    expect send("acme", "revise 1 {job} | Clerk").contains(" pay=27.50/hour\n")
+    expect send("acme", "list").starts_with("open 1 closes=2027-02-08T10:00:00Z ")
+
+    set_clock("2027-01-11T12:00:00Z")
+    expect send("acme", "revise 1 {job} raise=20 open=5m | Clerk").starts_with("revised 1\n")
+    expect send("acme", "list").starts_with("open 1 closes=2027-01-11T12:05:00Z ")
+    expect send("acme", "report 1").contains(" pay=30.00/hour\n")
+    expect send("acme", "report 1") == "error daily quota reached\n"
+    expect receive("ann") == ""
+  })
+}
+
+test "a seeker who stops reading is cut off by revisions too" {
+  with_server(settings: ["--daily-postings", "1201"], () => {
+    subscribe("stalled", "")
+    sign_in("acme")
+    expect publish("acme", "{job} open=1d | Clerk") == 1
+    _ = send_all("acme", List.filled_by(1200, i => "revise 1 {job} | {i.zero_pad(1000)}"))
+    expect receive("stalled").ends_with("\nbye too far behind\n")
+  })
+}
+
+test "during a shutdown, every command is refused" {
+  with_server(() => {
+    var employer = connect("employer acme-0123456789abcdef")
+    employer.send("publish {job} open=1d | Clerk\n")
+    while employer.read_line(100) != "end" {}
+
+    request = each("report 1", "revise 1 {job} | Typist", "close 2", "list")
+    _ = tasks.all(() => employer.send("{request}\n".repeat(50)), () => send_sigterm())
+    replies = read_until_closed(edit employer)
+    first_refusal = replies.find("error shutting down") else panic("none was refused: {replies}")
+    expect replies[first_refusal..].all(line => line is "error shutting down" | "bye shutting down")
   })
 }
 

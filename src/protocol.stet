@@ -79,14 +79,15 @@ pub fn check_no_fields(text: Str) fails Invalid { Fields.parse(text).check_all_r
 
 pub fn format_notice(notice: Notice) -> Text {
   match notice {
-    :posting(posting) => format_posting(posting)
+    :posting(posting) => format_posting("posting", posting)
+    :revised(posting) => format_posting("revised", posting)
     :closed(id) => "closed {id}\n"
   }
 }
 
-fn format_posting(posting: Posting) -> Text {
+fn format_posting(word: Str, posting: Posting) -> Text {
   Posting { id, employer, offer, description, .. } = posting
-  "posting {id} from={employer} {format_offer(offer)} | {description}\n"
+  "{word} {id} from={employer} {format_offer(offer)} | {description}\n"
 }
 
 // An open posting, as its employer sees it.
