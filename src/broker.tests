@@ -268,3 +268,148 @@ test "the model's runs show a figure for every kind of concession" {
     expect shown.count(line => line.contains(kind)) >= 3
   }
 }
+
+// ## Open postings
+
+// A seeker who keeps what they're sent, as each posting's line without its first word.
+data Reader { seeker: Seeker, holds: Map<Int, Text> = Map() }
+
+// The broker, and beside it what the ticket says that it should have. Time is in seconds.
+data World {
+  state: Broker = Broker {},
+  readers: Map<SeekerId, Reader> = Map(),
+  open: Map<Int, (Job, Int)> = Map(),  // Each job, and when it closes.
+  last_id: Int = 0,
+  now: Int = 0,
+  words_read: Set<Text> = Set(),
+}
+
+fn World.seekers(self) -> List<Seeker> { @readers.values().map(reader => reader.seeker) }
+
+// Each seeker reads their queue, and has to end up with just the open postings that suit them.
+// Returns the first word of every line.
+fn World.read_all(edit self) -> List<Text> {
+  var words = List<Text>()
+  for id in @readers.keys() {
+    edit reader = @readers.get(id) else panic("no reader")
+    for line in @state.take_pending(id).notices.map(protocol.format_notice) {
+      words.push(reader.read(line))
+    }
+
+    var expected = Map<Int, Text>()
+    for number, (job, _) in @open {
+      if suits(job, reader.seeker) {
+        expected[number] = expected_posting(number, job).trim_prefix("posting")
+      }
+    }
+
+    expect reader.holds == expected
+  }
+
+  @words_read.extend(words)
+  words
+}
+
+fn Reader.read(edit self, line: Str) -> Text {
+  [word, number, ..] = line.words().list() else panic("not a notice: {line}")
+  id = number.to_int() else panic("not a notice: {line}")
+  rest = line.trim_prefix(word)
+  held = @holds.swap_remove(id)
+  match word {
+    "posting" => expect held is none
+    "revised" => expect held is some(before) and before != rest
+    else => expect held is not none and line == "closed {id}\n"
+  }
+
+  if word != "closed" { @holds[id] = rest }
+  word
+}
+
+fn World.advert(self, edit rng: random.Rng, job: Job, seconds: Int?) -> board.Advert {
+  protocol.parse_advert("{seconds.map(count => "open={count}s") else ""} {job.words(edit rng)}")
+}
+
+fn World.expect_reply(edit self, posting: Posting, id: Int, job: Job) {
+  var tx = Tx.for_test()
+  expected = expected_reply(id, job, @seekers(), 2)
+  expect protocol.format_receipt("published", @state.publish(edit tx, Frozen.of(posting), 2))
+    == expected
+  stored = @state.board.find("acme", id) else panic("{id} isn't open")
+  expect protocol.format_receipt("published", @state.report_on(stored, 2)) == expected
+}
+
+fn World.publish(edit self, edit rng: random.Rng, job: Job) {
+  seconds = 1 + rng.below(20)
+  posting = @state.board.draft("acme", @advert(edit rng, job, seconds), Moment.from_seconds(@now))
+    else panic("no room")
+  @last_id += 1
+  @open[@last_id] = (job, @now + seconds)
+  @expect_reply(posting, @last_id, job)
+}
+
+fn World.revise(edit self, edit rng: random.Rng, id: Int, job: Job) {
+  (_, closes) = @open.get(id) else panic("{id} isn't open")
+  seconds = pick(edit rng, [none, some(1 + rng.below(20))])
+  current = @state.board.find("acme", id) else panic("{id} isn't open")
+  posting = board.revised(current, @advert(edit rng, job, seconds), Moment.from_seconds(@now))
+  @open[id] = (job, seconds.map(count => @now + count) else closes)
+  @expect_reply(posting, id, job)
+}
+
+// Making one concession sends a new posting to just as many as it gains, and closes it for nobody.
+fn World.concede(edit self, edit rng: random.Rng, id: Int) {
+  (job, _) = @open.get(id) else panic("{id} isn't open")
+  (_, eased) = rng.choice(variations(job)) else return
+  gain = @seekers().count(seeker => suits(eased, seeker))
+    - @seekers().count(seeker => suits(job, seeker))
+  _ = @read_all()
+  @revise(edit rng, id, eased)
+  words = @read_all()
+  expect words.count(word => word == "posting") == gain and not words.has("closed")
+}
+
+fn World.pass_time(edit self, seconds: Int) {
+  var tx = Tx.for_test()
+  now = @now + seconds
+  @now = now
+  @open.retain((_, (_, closes)) => closes > now)
+  @state.close(edit tx, @state.board.expired(Moment.from_seconds(now)))
+}
+
+// Returns the kinds of line that seekers read.
+fn run_open_postings(seed: u32) -> Set<Text> {
+  var rng = random.new(seed), world = World {}, tx = Tx.for_test()
+  market = random_market(edit rng)
+  for _ in 0..80 {
+    chosen = pick(edit rng, world.open.keys() + [0])
+    match rng.below(12) {
+      0..=3 => {
+        seeker = random_seeker(edit rng, market)
+        id = world.state.subscribe(protocol.parse_profile(seeker.words()), 1000)
+          else panic("no room")
+        world.readers[id] = Reader { seeker }
+      }
+      4 => _ = world.read_all()
+      5 => world.pass_time(rng.below(5))
+      _ if chosen == 0 => world.publish(edit rng, random_job(edit rng, market))
+      6 => {
+        world.open.swap_remove(chosen)
+        world.state.close(edit tx, [chosen])
+      }
+      7 | 8 => world.concede(edit rng, chosen)
+      else => world.revise(edit rng, chosen, random_job(edit rng, market))
+    }
+  }
+
+  _ = world.read_all()
+  world.words_read
+}
+
+test "whatever is opened, revised and closed, each seeker holds just what suits them" (seed: u32) {
+  _ = run_open_postings(seed)
+}
+
+test "most of those runs send every kind of line" {
+  expect List.filled_by(20, seed => run_open_postings(u32(seed))).count(words => words.size == 3)
+    > 10
+}

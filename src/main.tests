@@ -1022,3 +1022,28 @@ test "when 2,000 postings close at once, a seeker hears of each within two secon
     expect_lines(edit ann, "posting", 2001, 2001)
   })
 }
+
+test "seekers who subscribe while a posting is revised and closed hear a story that adds up" {
+  with_server(() => {
+    sign_in("acme")
+    expect publish("acme", "{job} open=1d | Clerk") == 1
+    greeting = "employer acme-0123456789abcdef"
+    requests: List<Text> = [
+      "{greeting}\nrevise 1 {job} | Typist",
+      "{greeting}\nclose 1",
+      "subscribe",
+      "subscribe",
+    ]
+    replies = simulate(only: [], () => tasks.map_index(4, i => send("client-{i}", requests[i])))
+
+    expect replies[1] == "welcome acme\nclosed 1\n" and send("acme", "list") == "end\n"
+    (clerk, typist) = ("1 from=acme {terms} | Clerk\n", "1 from=acme {terms} | Typist\n")
+    stories: List<Text> = if replies[0] == "welcome acme\n{no_such_posting}" {
+      ["", "posting {clerk}closed 1\n"]
+    } else {
+      ["", "posting {typist}closed 1\n", "posting {clerk}revised {typist}closed 1\n"]
+    }
+
+    for reply in replies[2..] { expect stories.any(story => reply == "subscribed\n{story}") }
+  })
+}
