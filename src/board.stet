@@ -81,11 +81,18 @@ pub spec fn was_put(posting: Frozen<Posting>, before: Board, after: Board) -> Bo
   }
 }
 
+// Takes a number for a one-off posting. A journal may have an open posting under it, if a request
+// was saved and then ran out of memory before anyone was told.
+pub fn Board.use_number(edit self, id: Int) {
+  @last_id = max(@last_id, id)
+  @open.remove(id)
+}
+
 pub fn Board.put(edit self, posting: Frozen<Posting>) {
   claim was_put(posting, old self, self)
 
-  @last_id = max(@last_id, posting.id)
-  if posting.closes_at is none { @open.remove(posting.id) } else { @open.put(posting.id, posting) }
+  @use_number(posting.id)
+  if posting.closes_at is not none { @open.put(posting.id, posting) }
 }
 
 pub spec fn were_removed(ids: [Int], before: Board, after: Board) -> Bool {

@@ -94,7 +94,9 @@ fn Broker.visit_tables(edit self, edit visitor: Visitor) {
   @board.visit_tables(edit visitor)
 }
 
-pub fn new() -> SharedState<Broker> { shared_state.new(Broker {}, Broker.visit_tables) }
+pub fn new(take saved: Board) -> SharedState<Broker> {
+  shared_state.new(Broker { board: saved }, Broker.visit_tables)
+}
 
 // ## Seekers
 

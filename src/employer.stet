@@ -10,6 +10,7 @@ import ./board { Board, Posting }
 import ./broker { Broker, Receipt, Shared }
 import ./expiry
 import ./fields { Invalid }
+import ./journal { Saved }
 import ./protocol
 import ./report { MinGroup }
 
@@ -113,10 +114,11 @@ fn publish(name: Str, text: Str, policy: Policy, now: Moment) -> Text {
   }
 
   advert = protocol.parse_advert(text)
-  posting = read_board(postings => postings.draft(name, advert, now))
+  draft = read_board(postings => postings.draft(name, advert, now))
     else fail Invalid { reason: "too many open postings" }
-  charge(name, policy)
-  protocol.format_receipt("published", submit(Frozen.of(posting), policy.min_group))
+  posting = Frozen.of(draft)
+  save_and_charge(posting, policy)
+  protocol.format_receipt("published", submit(posting, policy.min_group))
 }
 
 fn revise(name: Str, text: Str, policy: Policy, now: Moment) -> Text {
@@ -133,9 +135,9 @@ fn revise(name: Str, text: Str, policy: Policy, now: Moment) -> Text {
   }
 
   (current, rest) = find_own(name, text)
-  posting = board.revised(current, protocol.parse_advert(rest), now)
-  charge(name, policy)
-  protocol.format_receipt("revised", submit(Frozen.of(posting), policy.min_group))
+  posting = Frozen.of(board.revised(current, protocol.parse_advert(rest), now))
+  save_and_charge(posting, policy)
+  protocol.format_receipt("revised", submit(posting, policy.min_group))
 }
 
 fn report_on(name: Str, text: Str, policy: Policy) -> Text {
@@ -153,19 +155,39 @@ fn report_on(name: Str, text: Str, policy: Policy) -> Text {
 
   (posting, rest) = find_own(name, text)
   protocol.check_no_fields(rest)
+  check_quota(name, policy)
   charge(name, policy)
   protocol.format_receipt("report", consult(posting, policy.min_group))
 }
 
 // Every report says a little about the subscribers, so an employer can't have them without end.
+fn Policy.quota(self) -> rate.Rate { rate.Rate { name: "postings", n: @daily_postings, per: 24h } }
+
+fn check_quota(name: Str, policy: Policy) {
+  if rate.remaining(policy.quota(), name).n < 1 { fail Invalid { reason: "daily quota reached" } }
+}
+
 fn charge(name: Str, policy: Policy) {
-  quota = rate.Rate { name: "postings", n: policy.daily_postings, per: 24h }
-  if not rate.spend(quota, name, 1) { fail Invalid { reason: "daily quota reached" } }
+  if not rate.spend(policy.quota(), name, 1) {
+    panic("nothing waits after check_quota, so some is left")
+  }
+}
+
+// The quota can't be refunded, so it's only spent once the posting is saved.
+fn save_and_charge(posting: Frozen<Posting>, policy: Policy) {
+  check_quota(posting.employer, policy)
+  save(journal.record_of(posting))
+  charge(posting.employer, policy)
+}
+
+fn save(record: journal.Record) {
+  if not Saved.save(record) { fail Invalid { reason: "not saved" } }
 }
 
 fn close(name: Str, text: Str) -> Text {
   (posting, rest) = find_own(name, text)
   protocol.check_no_fields(rest)
+  save(:closed([posting.id]))
   shared_state.change(Shared, (state, tx) => state.close(edit tx, [posting.id]))
   "closed {posting.id}\n"
 }

@@ -2,6 +2,7 @@
 import shared_state
 import tasks
 import ./broker { Shared }
+import ./journal { Saved }
 
 const check_interval = 500ms
 const max_at_once = 1_000  // Seekers get to send in between, which keeps their queues short.
@@ -16,6 +17,9 @@ pub fn close_expired() -> Moment {
 
     batch = expired.first_items(max_at_once)
     shared_state.change(Shared, (state, tx) => state.close(edit tx, batch))
+
+    // Their time is up whether or not this is saved. It only matters if the clock is set back.
+    _ = Saved.save(:closed(copy batch))
     if batch.size == expired.size { return now }
     _ = tasks.sleep(0s)
   }

@@ -12,6 +12,7 @@ import ./broker { Shared }
 import ./employer
 import ./expiry
 import ./fields
+import ./journal { Saved }
 import ./report { MinGroup }
 import ./seeker
 import ./talk
@@ -25,6 +26,7 @@ data Options is cli.Cli {
   min_group: MinGroup = 5,  // the fewest people that an employer is given a figure for
   // the most adverts, revisions and reports that one employer may have in 24 hours
   daily_postings: employer.DailyPostings = 200,
+  data: cli.File?,  // the folder where open postings are saved
 }
 
 fn read_tokens() -> config.Tokens {
@@ -38,6 +40,10 @@ fn read_tokens() -> config.Tokens {
   tokens
 }
 
+fn keep_repairing() {
+  while tasks.sleep(1s) is :woke { Saved.repair() }
+}
+
 // The exit code is 2 for a bad option, and 1 for any other failure.
 fn main() {
   options = cli.read<Options>("job-broker")
@@ -47,7 +53,9 @@ fn main() {
     daily_postings: options.daily_postings,
   }
 
-  with Shared = broker.new(),
+  opened = journal.open(options.data.map(folder => folder.path()))
+  with Shared = broker.new(opened.saved),
+      Saved = take opened,
       employer.Turns = semaphore.Semaphore.new(1),
       rate.Rates = rate.Meter.new() {
     has_listened = listener.serve(
@@ -57,7 +65,7 @@ fn main() {
       port => Console.line("listening on {options.listen.line_with_port(port)}"),
       connection => talk.handle_connection(edit connection, policy),
       talk.send_goodbye,
-      background: expiry.keep_closing,
+      background: () => { _ = tasks.all(expiry.keep_closing, keep_repairing) },
     )
     if not has_listened { tasks.quit(1) }
   }

@@ -4,7 +4,8 @@ import tasks
 import time
 import server/listener
 import server/scenarios {
-  checkpoint, close, kill, move_clock, send_sigterm, start, wait, write_bytes,
+  checkpoint, power_loss, set_disk_fault, close, kill, move_clock, send_sigterm, start, wait,
+  write_bytes,
 }
 
 with scenarios
@@ -1045,5 +1046,111 @@ test "seekers who subscribe while a posting is revised and closed hear a story t
     }
 
     for reply in replies[2..] { expect stories.any(story => reply == "subscribed\n{story}") }
+  })
+}
+
+// ## Saving
+
+const saving: List<Text> = ["--listen", "127.0.0.1:8090", "--data", "board"]
+
+fn with_data(settings: [Str] = [], scenario: fn()) {
+  with_server(["--data", "board"] + settings, scenario)
+}
+
+// Starts the server on the same folder, and signs acme in again.
+fn start_again() {
+  start(saving)
+  close("acme")
+  sign_in("acme")
+}
+
+test "what an employer was told stays so after a restart, and time runs on meanwhile" {
+  with_data(() => {
+    subscribe("ann", "skills=zither")
+    sign_in("acme")
+    for advert in ["open=30d raise=8 | Clerk", "open=30d | Filled", "open=2s | Brief", "| Temp"] {
+      _ = publish("acme", "{job} {advert}")
+    }
+
+    _ = send("acme", "revise 1 {job} remote=yes raise=20 | Clerk")
+    listed = send("acme", "list").lines()[0]
+    expect send("acme", "close 2") == "closed 2\n"
+    match each(0..3) {
+      0 => kill()
+      1 => power_loss()
+      else => send_sigterm()
+    }
+
+    wait(3s)
+    start_again()
+    expect find("new") == ["posting 1 from=acme {terms.replace("remote=no", "remote=yes")} | Clerk"]
+    expect send("acme", "list") == "{listed}\nend\n"
+    expect send("acme", "report 1").contains(" pay=30.00/hour\n")
+    expect publish("acme", "{job} | Next") == 5
+    expect scenarios.count_files_containing("Clerk") > 0
+    expect scenarios.count_writes_containing("zither") == 0
+  })
+}
+
+test "without --data, nothing is saved" {
+  with_server(() => {
+    sign_in("acme")
+    expect publish("acme", "{job} open=1d | Clerk") == 1
+    send_sigterm()
+    start(["--listen", "127.0.0.1:8090"])
+    expect find("ann").is_empty() and scenarios.count_writes_containing("Clerk") == 0
+  })
+}
+
+test "a change that can't be saved is refused, and uses no quota and no number" {
+  with_data(settings: ["--daily-postings", "2"], () => {
+    sign_in("acme")
+    expect publish("acme", "{job} open=1d | Clerk") == 1
+    expect find("ann").size == 1
+    listed = send("acme", "list")
+
+    set_disk_fault(each(scenarios.DiskFault.full, scenarios.DiskFault.error))
+    for request in [
+      "publish {job} open=1d | New",
+      "publish {job} | Temp",
+      "revise 1 {job} | Typist",
+      "close 1",
+    ] {
+      expect send("acme", request) == "error not saved\n"
+    }
+
+    expect receive("ann") == "" and send("acme", "list") == listed
+    set_disk_fault(:ok)
+    wait(2s)
+    if each(false, true) {
+      power_loss()
+      start_again()
+    }
+
+    expect send("acme", "list") == listed
+    expect publish("acme", "{job} | Temp") == 2
+  })
+}
+
+test "a posting closes on time even if the disk is full" {
+  with_data(() => {
+    sign_in("acme")
+    expect publish("acme", "{job} open=3s | Clerk") == 1
+    expect find("ann").size == 1
+    set_disk_fault(:full)
+    wait(4s)
+    expect receive("ann") == "closed 1\n"
+  })
+}
+
+test "setting the clock back doesn't reopen a posting" {
+  with_data(() => {
+    sign_in("acme")
+    expect publish("acme", "{job} open=3s | Clerk") == 1
+    wait(5s)
+    kill()
+    move_clock(-1h)
+    start_again()
+    expect send("acme", "list") == "end\n"
   })
 }
