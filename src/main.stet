@@ -40,11 +40,25 @@ fn read_tokens() -> config.Tokens {
   tokens
 }
 
+// Closes the postings of anyone who has no token. That has to be saved, or they'd be open again if
+// the name came back.
+fn open_journal(folder: cli.File?, tokens: config.Tokens) -> journal.Journal {
+  var opened = journal.open(folder.map(given => given.path()))
+  employers = Set.of(tokens.names())
+  orphans = opened.saved.postings_where(posting => not employers.has(posting.employer))
+  if not orphans.is_empty() and not opened.save(:closed(orphans.map(posting => posting.id))) {
+    fail config.exit_error(1, "couldn't close the postings of those no longer in EMPLOYER_TOKENS")
+  }
+
+  opened
+}
+
 fn keep_repairing() {
   while tasks.sleep(1s) is :woke { Saved.repair() }
 }
 
-// The exit code is 2 for a bad option, and 1 for any other failure.
+// The exit code is 2 for a bad option, 3 if the data is in use, 4 if it's damaged, and 1 for any
+// other failure.
 fn main() {
   options = cli.read<Options>("job-broker")
   policy = employer.Policy {
@@ -53,7 +67,7 @@ fn main() {
     daily_postings: options.daily_postings,
   }
 
-  opened = journal.open(options.data.map(folder => folder.path()))
+  opened = open_journal(options.data, policy.tokens)
   with Shared = broker.new(opened.saved),
       Saved = take opened,
       employer.Turns = semaphore.Semaphore.new(1),

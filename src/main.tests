@@ -1154,3 +1154,36 @@ test "setting the clock back doesn't reopen a posting" {
     expect send("acme", "list") == "end\n"
   })
 }
+
+const only_globex = "EMPLOYER_TOKENS=globex:globex-0123456789abcdef"
+
+test "at the start, the postings of an employer who has no token are closed for good" {
+  with_data(() => {
+    for employer in ["acme", "globex"] {
+      sign_in(employer)
+      _ = publish(employer, "{job} open=30d | Clerk")
+    }
+
+    kill()
+    start(saving + [only_globex])
+    expect find("ann") == ["posting 2 from=globex {terms} | Clerk"]
+
+    power_loss()
+    start(saving + ["EMPLOYER_TOKENS=acme:acme-0123456789abcdef,globex:a-new-0123456789abcdef"])
+    expect find("bo") == ["posting 2 from=globex {terms} | Clerk"]
+  })
+}
+
+test "the server won't start if it can't save those closings, or if its folder is in use" {
+  with_data(() => {
+    sign_in("acme")
+    expect publish("acme", "{job} open=30d | Clerk") == 1
+    expect scenarios.run_command("--listen 127.0.0.1:8091 --data board").exit_code == 3
+
+    kill()
+    set_disk_fault(:full)
+    since = checkpoint()
+    start(saving + [only_globex])
+    expect since.exit_codes() == [1] and since.was_logged("no longer in EMPLOYER_TOKENS")
+  })
+}
