@@ -1187,3 +1187,62 @@ test "the server won't start if it can't save those closings, or if its folder i
     expect since.exit_codes() == [1] and since.was_logged("no longer in EMPLOYER_TOKENS")
   })
 }
+
+// What `list` shows, as each posting's number and description.
+fn listed_jobs() -> List<Text> {
+  lines = send("acme", "list").lines()
+  expect lines.last() == "end"
+  lines[..lines.size - 1].map(line => "{line.words().get(1) else ""} {line.words().last() else ""}")
+}
+
+test "whatever fails, a change that was confirmed stays, and one that was refused never shows" {
+  with_data(() => {
+    sign_in("acme")
+    for description in ["Clerk", "Filled"] { _ = publish("acme", "{job} open=1d | {description}") }
+    expect find("ann").size == 2
+
+    // Each request, the line that a seeker gets for it, and the list once it has been done.
+    (request, notice, done) = each(
+      ("publish {job} open=1d | New", "posting 3 ", "1 Clerk,2 Filled,3 New"),
+      ("publish {job} | Temp", "posting 3 ", "1 Clerk,2 Filled"),
+      ("revise 1 {job} | Typist", "revised 1 ", "1 Typist,2 Filled"),
+      ("close 2", "closed 2", "1 Clerk"),
+    )
+    reply = simulate(() => write_bytes("acme", "{request}\n", 1m).bytes().utf8_lossy())
+    seen = receive("ann")
+
+    wait(2s)
+    power_loss()
+    start_again()
+    after = listed_jobs().join(",")
+    if reply == "error not saved\n" {
+      expect seen == "" and after == "1 Clerk,2 Filled"
+    } else if reply.ends_with("end\n") or reply == "closed 2\n" or seen.starts_with(notice) {
+      expect after == done
+      expect publish("acme", "{job} | Next") == if request.starts_with("publish") { 4 } else { 3 }
+    } else {
+      expect after == done or after == "1 Clerk,2 Filled"
+    }
+  })
+}
+
+test "the saved postings and the last number survive when the log is compacted" {
+  with_data(settings: ["--daily-postings", "3000"], () => {
+    sign_in("acme")
+    for description in ["Clerk", "Typist", "Filled"] {
+      _ = publish("acme", "{job} open=1d | {description}")
+    }
+
+    expect publish("acme", "{job} | Temp") == 4
+    expect send("acme", "close 3") == "closed 3\n"
+
+    // These come to over 4 MB, which is when the log is compacted.
+    _ = send_all("acme", List.filled_by(2200, i => "revise 2 {job} | {i.zero_pad(2000)}"))
+    expect scenarios.count_files_containing("Filled") == 0
+
+    power_loss()
+    start_again()
+    expect listed_jobs() == ["1 Clerk", "2 {2199.zero_pad(2000)}"]
+    expect publish("acme", "{job} | Next") == 5
+  })
+}
