@@ -213,7 +213,10 @@ pub fn Broker.report_on(self, posting: Posting, min_group: MinGroup) -> Receipt 
   claim result.report
     == report.make(posting.offer, posting.raise, @profiles_of(@audience()), min_group)
 
-  profiles = @profiles_of(@audience())
+  receipt_for(posting, @profiles_of(@audience()), min_group)
+}
+
+fn receipt_for(posting: Posting, profiles: [Frozen<Profile>], min_group: MinGroup) -> Receipt {
   Receipt {
     posting_id: posting.id,
     report: report.make(posting.offer, posting.raise, profiles, min_group),
@@ -231,7 +234,9 @@ spec fn were_announced(changes: [Change], before: Broker, after: Broker) -> Bool
   }
 }
 
-fn Broker.announce(edit self, edit tx: Tx, changes: [Change]) {
+fn Broker.announce(edit self, edit tx: Tx, changes: [Change], audience: [SeekerId]) {
+  proved require audience == @audience()
+
   claim were_announced(changes, old self, self) and identical(@board, old @board)
 
   // The connection of each seeker who has news is woken to send it.
@@ -241,7 +246,6 @@ fn Broker.announce(edit self, edit tx: Tx, changes: [Change]) {
     }
   }
 
-  audience = @audience()
   for at, id in audience {
     invariant every other: SeekerId {
       if audience[..at].has(other) {
@@ -262,12 +266,10 @@ fn Broker.announce(edit self, edit tx: Tx, changes: [Change]) {
 
 // Takes open postings off the board, and tells those who hold them.
 pub fn Broker.close(edit self, edit tx: Tx, ids: [Int]) {
-  require every id in ids { @board.open.has(id) }
-
   claim board.were_removed(ids, old @board, @board)
   claim were_announced(ids.map(id => Change.closed((old @board).open.at(id))), old self, self)
 
-  @announce(edit tx, ids.map(id => Change.closed(@board.open.at(id))))
+  @announce(edit tx, ids.map(id => Change.closed(@board.open.at(id))), @audience())
   @board.remove(ids)
 }
 
@@ -307,8 +309,9 @@ pub fn Broker.publish(
       min_group,
     )
 
-  receipt = @report_on(posting, min_group)
-  @announce(edit tx, [@change_made_by(posting)])
+  audience = @audience()
+  receipt = receipt_for(posting, @profiles_of(audience), min_group)
+  @announce(edit tx, [@change_made_by(posting)], audience)
   @board.put(posting)
   receipt
 }
