@@ -120,17 +120,67 @@ pub fn Board.find(self, employer: Str, id: Int) -> Frozen<Posting>? {
   if posting.employer == employer { posting } else { none }
 }
 
-// Lists the open postings that pass a test, lowest number first.
-pub fn Board.postings_where(self, test: pure fn(Posting) -> Bool) -> List<Frozen<Posting>> {
-  @open.keys_where((_, posting) => test(posting)).sorted().map(id => @open.at(id))
+// Returns the open postings that have these numbers, lowest first.
+pub fn Board.in_order(self, ids: [Int]) -> List<Frozen<Posting>> {
+  claim every posting in result {
+    ids.has(posting.id) and identical(@open.get(posting.id), some(posting))
+  }
+
+  claim every id in ids { @open.get(id) is some(posting) and result.has(posting) }
+  claim every at in 1..result.size { result[at - 1].id < result[at].id }
+
+  // A Table doesn't claim to list each key just once, but a Set does.
+  sorted = Set.of(ids).keys().sorted()
+  prove every id in sorted { ids.has(id) }
+  prove every id in ids { sorted.has(id) }
+  prove sorted.all_distinct(id => id)
+  prove every at in 1..sorted.size { sorted[at - 1] < sorted[at] }
+  postings: List<Frozen<Posting>> = sorted.map(id => @open.at(id))
+  prove every at, id in sorted {
+    identical(@open.get(id), some(postings[at])) and postings[at].id == id
+  }
+
+  postings
 }
 
 pub fn Board.owned_by(self, employer: Str) -> List<Frozen<Posting>> {
-  @postings_where(posting => posting.employer == employer)
+  claim every posting in result {
+    identical(@open.get(posting.id), some(posting)) and posting.employer == employer
+  }
+
+  claim every id: Int {
+    if @open.get(id) is some(posting) and posting.employer == employer { result.has(posting) }
+  }
+
+  ids = @open.keys_where((_, posting) => posting.employer == employer)
+  prove every id in ids {
+    @open.get(id) is some(posting) and posting.employer == employer
+  }
+
+  prove every id: Int {
+    if @open.get(id) is some(posting) and posting.employer == employer { ids.has(id) }
+  }
+
+  @in_order(ids)
 }
 
-// Returns the numbers of the postings whose time is up.
+// Returns the numbers of the postings whose time is up, lowest first.
 pub fn Board.expired(self, now: Moment) -> List<Int> {
-  @postings_where(posting => posting.closes_at is some(time) and time <= now)
-    .map(posting => posting.id)
+  claim every id: Int {
+    result.has(id)
+      == (@open.get(id) is some(posting) and posting.closes_at is some(time) and time <= now)
+  }
+
+  ids = @open.keys_where((_, posting) => posting.closes_at is some(time) and time <= now)
+  prove every id in ids {
+    @open.get(id) is some(posting) and posting.closes_at is some(time) and time <= now
+  }
+
+  prove every id: Int {
+    if @open.get(id) is some(posting) and posting.closes_at is some(time) and time <= now {
+      ids.has(id)
+    }
+  }
+
+  @in_order(ids).map(posting => posting.id)
 }

@@ -130,8 +130,35 @@ pub fn Broker.subscribe(edit self, take profile: Profile, max_seekers: Int) -> S
 }
 
 fn Broker.open_to(self, profile: Profile) -> List<Notice> {
-  suitable = @board.postings_where(posting => matching.is_match(posting.offer, profile))
-  suitable.map(posting => Notice.posting(posting))
+  // **Finding it later.** They get just the open postings that suit them, lowest number first.
+  claim every notice in result {
+    notice is :posting(posting)
+      and identical(@board.open.get(posting.id), some(posting))
+      and matching.is_match(posting.offer, profile)
+  }
+
+  claim every id: Int {
+    if @board.open.get(id) is some(posting) and matching.is_match(posting.offer, profile) {
+      result.has(:posting(posting))
+    }
+  }
+
+  claim every at in 1..result.size {
+    result[at - 1] is :posting(earlier) and result[at] is :posting(later) and earlier.id < later.id
+  }
+
+  ids = @board.open.keys_where((_, posting) => matching.is_match(posting.offer, profile))
+  prove every id in ids {
+    @board.open.get(id) is some(posting) and matching.is_match(posting.offer, profile)
+  }
+
+  prove every id: Int {
+    if @board.open.get(id) is some(posting) and matching.is_match(posting.offer, profile) {
+      ids.has(id)
+    }
+  }
+
+  @board.in_order(ids).map(posting => Notice.posting(posting))
 }
 
 // Returns what was still queued, which the seeker has been counted for.
@@ -235,13 +262,18 @@ spec fn were_announced(changes: [Change], before: Broker, after: Broker) -> Bool
 }
 
 fn Broker.announce(edit self, edit tx: Tx, changes: [Change], audience: [SeekerId]) {
-  proved require audience == @audience()
+  proved require every id in audience { @is_in_audience(id) }
+  proved require every id: SeekerId {
+    if @is_in_audience(id) { audience.has(id) }
+  }
+
+  proved require audience.all_distinct(id => id)
 
   claim were_announced(changes, old self, self) and identical(@board, old @board)
 
   // The connection of each seeker who has news is woken to send it.
   claim if succeeds {
-    every id in (old self).audience() {
+    every id in audience {
       news_of(changes, (old @subscribers).at(id).profile).is_empty() or wake(_, id) called
     }
   }
@@ -264,12 +296,21 @@ fn Broker.announce(edit self, edit tx: Tx, changes: [Change], audience: [SeekerI
   }
 }
 
+fn Broker.closings_of(self, ids: [Int]) -> List<Change> {
+  claim result.size == ids.size
+  claim every at, id in ids {
+    result[at] is :closed(posting) and identical(@board.open.get(id), some(posting))
+  }
+
+  ids.map(id => Change.closed(@board.open.at(id)))
+}
+
 // Takes open postings off the board, and tells those who hold them.
 pub fn Broker.close(edit self, edit tx: Tx, ids: [Int]) {
   claim board.were_removed(ids, old @board, @board)
-  claim were_announced(ids.map(id => Change.closed((old @board).open.at(id))), old self, self)
+  claim were_announced((old self).closings_of(ids), old self, self)
 
-  @announce(edit tx, ids.map(id => Change.closed(@board.open.at(id))), @audience())
+  @announce(edit tx, @closings_of(ids), @audience())
   @board.remove(ids)
 }
 
@@ -313,6 +354,20 @@ pub fn Broker.publish(
   receipt = receipt_for(posting, @profiles_of(audience), min_group)
   @announce(edit tx, [@change_made_by(posting)], audience)
   @board.put(posting)
+  spec is_new = not (old @board).open.has(posting.id)
+  spec profiles = (old self).profiles_of(audience)
+  prove every at, id in audience {
+    if is_new {
+      (@backlog_size(id) > (old self).backlog_size(id))
+        == matching.is_match(posting.offer, profiles[at])
+    }
+  }
+
+  prove if is_new {
+    audience.count(id => @backlog_size(id) > (old self).backlog_size(id))
+      == report.audience_size(posting.offer, profiles)
+  }
+
   receipt
 }
 

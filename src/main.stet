@@ -45,8 +45,8 @@ fn read_tokens() -> config.Tokens {
 fn open_journal(folder: cli.File?, tokens: config.Tokens) -> journal.Journal {
   var opened = journal.open(folder.map(given => given.path()))
   employers = Set.of(tokens.names())
-  orphans = opened.saved.postings_where(posting => not employers.has(posting.employer))
-  if not orphans.is_empty() and not opened.save(:closed(orphans.map(posting => posting.id))) {
+  orphans = opened.saved.open.keys_where((_, posting) => not employers.has(posting.employer))
+  if not orphans.is_empty() and not opened.save(:closed(orphans)) {
     fail config.exit_error(1, "couldn't close the postings of those no longer in EMPLOYER_TOKENS")
   }
 
