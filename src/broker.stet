@@ -315,6 +315,12 @@ pub fn Broker.close(edit self, edit tx: Tx, ids: [Int]) {
 }
 
 fn Broker.change_made_by(self, posting: Frozen<Posting>) -> Change {
+  claim match result {
+    :published(added) => added == posting and not @board.open.has(posting.id)
+    :revised(before, after) => after == posting and @board.open.get(posting.id) == before
+    :closed(_) => false
+  }
+
   if @board.open.get(posting.id) is some(before) {
     :revised(before, posting)
   } else {

@@ -66,6 +66,16 @@ fn wait_for_turn() {
   }
 }
 
+// The board has given out this number for a new posting.
+spec fn is_new(id: Int) -> Bool {
+  any Board.draft(_, _, _, _) returned some(draft) { draft.id == id }
+}
+
+// The board has said that this open posting is the employer's.
+spec fn is_own(name: Str, id: Int) -> Bool {
+  any Board.find(_, employer, asked) returned some(_) { employer == name and asked == id }
+}
+
 // Sends the reply, or fails with the reason for refusing.
 fn answer(
   edit connection: listener.Connection,
@@ -75,6 +85,10 @@ fn answer(
   policy: Policy,
 ) {
   claim before publish(employer, _, used, _) { employer == name and identical(used, policy) }
+  claim before revise(employer, _, used, _) { employer == name and identical(used, policy) }
+  claim before report_on(employer, _, used) { employer == name and identical(used, policy) }
+  claim before close(employer, _) { employer == name }
+  claim before Board.owned_by(_, employer) { employer == name }
   claim never uses Shared except [
     publish,
     revise,
@@ -86,6 +100,19 @@ fn answer(
 
   // **Harm.** A shutdown sends the seekers away, so an advert must never be accepted during one.
   claim before submit(_, _) { last listener.is_stopping() returned false }
+  claim before consult(_, _) { last listener.is_stopping() returned false }
+  claim before withdraw(_) { last listener.is_stopping() returned false }
+
+  // **Harm.** Neither the seekers nor the employer hear of a change unless it has been saved.
+  claim before submit(posting, _) { Saved.save(journal.record_of(posting)) returned true }
+  claim before withdraw(id) {
+    any Saved.save(record) returned true { record is :closed(ids) and ids.has(id) }
+  }
+
+  // **Harm.** No other employer can revise, close or get a report on a posting.
+  claim before submit(posting, _) { is_new(posting.id) or is_own(name, posting.id) }
+  claim before consult(posting, _) { is_own(name, posting.id) }
+  claim before withdraw(id) { is_own(name, id) }
 
   now = expiry.close_expired()
   if listener.is_stopping() { fail Invalid { reason: "shutting down" } }
@@ -185,10 +212,13 @@ fn save(record: journal.Record) {
 }
 
 fn close(name: Str, text: Str) -> Text {
+  // The reply doesn't depend on the subscribers, since `withdraw` returns nothing.
+  claim never uses Shared except [withdraw, read_board]
+
   (posting, rest) = find_own(name, text)
   protocol.check_no_fields(rest)
   save(:closed([posting.id]))
-  shared_state.change(Shared, (state, tx) => state.close(edit tx, [posting.id]))
+  withdraw(posting.id)
   "closed {posting.id}\n"
 }
 
@@ -232,4 +262,10 @@ fn consult(posting: Posting, min_group: MinGroup) -> Receipt {
   }
 
   shared_state.read(Shared, state => state.report_on(posting, min_group))
+}
+
+fn withdraw(id: Int) {
+  claim before Broker.close(_, _, ids) { ids == [id] }
+
+  shared_state.change(Shared, (state, tx) => state.close(edit tx, [id]))
 }

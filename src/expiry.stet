@@ -1,7 +1,8 @@
 // Closes postings when their time is up.
 import shared_state
 import tasks
-import ./broker { Shared }
+import ./board { Board }
+import ./broker { Broker, Shared }
 import ./journal { Saved }
 
 const check_interval = 500ms
@@ -10,6 +11,13 @@ const max_at_once = 1_000  // Seekers get to send in between, which keeps their 
 // Returns a time at which every posting on the board is still open. Call this before using the
 // board, with no wait in between.
 pub fn close_expired() -> Moment {
+  // **Harm.** Anyone's request may call this, so it must only close what the board says is expired.
+  claim before Broker.close(_, _, ids) {
+    any Board.expired(_, _) returned found {
+      every id in ids { found.has(id) }
+    }
+  }
+
   loop {
     now = Clock.now()
     expired = shared_state.read(Shared, state => state.board.expired(now))

@@ -15,6 +15,12 @@ pub type Record =
 Record is Bytes
 
 pub fn record_of(posting: Frozen<Posting>) -> Record {
+  claim match result {
+    :numbered(id) => id == posting.id and posting.closes_at is none
+    :opened(saved) => saved == posting and posting.closes_at is not none
+    :closed(_) => false
+  }
+
   if posting.closes_at is none { :numbered(posting.id) } else { :opened(posting) }
 }
 

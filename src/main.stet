@@ -20,6 +20,8 @@ import ./talk
 // Only these reach the subscribers, so nothing can get round the claims of `employer.serve`.
 claim never uses Shared except [seeker.serve, employer.serve, expiry.keep_closing]
 claim never uses broker.Broker.publish except [employer.serve]
+claim never uses broker.Broker.report_on except [employer.serve]
+claim never uses broker.Broker.close except [employer.serve, expiry.close_expired]
 
 data Options is cli.Cli {
   listen: net.Address,      // where clients connect
