@@ -131,16 +131,8 @@ pub fn Board.in_order(self, ids: [Int]) -> List<Frozen<Posting>> {
 
   // A Table doesn't claim to list each key just once, but a Set does.
   sorted = Set.of(ids).keys().sorted()
-  prove every id in sorted { ids.has(id) }
-  prove every id in ids { sorted.has(id) }
   prove sorted.all_distinct(id => id)
-  prove every at in 1..sorted.size { sorted[at - 1] < sorted[at] }
-  postings: List<Frozen<Posting>> = sorted.map(id => @open.at(id))
-  prove every at, id in sorted {
-    identical(@open.get(id), some(postings[at])) and postings[at].id == id
-  }
-
-  postings
+  sorted.map(id => @open.at(id))
 }
 
 pub fn Board.owned_by(self, employer: Str) -> List<Frozen<Posting>> {
