@@ -39,6 +39,11 @@ fn long_names(first: Int, count: Size) -> Text {
   List.filled_by(count, i => long_name(first + i)).join(",")
 }
 
+fn largest_advert(fill: Str) -> Text {
+  terms = "pay=1000000000/year hours=168 travel=100 place={long_name(0)} skills={long_names(0, 20)}"
+  "{terms} | {fill.repeat(2000)}"
+}
+
 // Every list and name is as long as it may be.
 fn check_largest_requests(port: net.Port) {
   skilled = "skills={long_names(0, 100)}"
@@ -58,8 +63,7 @@ fn check_largest_requests(port: net.Port) {
   }
 
   var employer = connect(port, "employer {token}", "welcome acme")
-  terms = "pay=1000000000/year hours=168 travel=100 place={long_name(0)} skills={long_names(0, 20)}"
-  employer.send("publish {terms} | {"x".repeat(2000)}\n")
+  employer.send("publish {largest_advert("x")}\n")
   report = read_report(edit employer)
   expected: List<Text> = [
     "published 1",
@@ -90,6 +94,38 @@ fn check_burst(port: net.Port) {
       for _ in 0..burst_size { _ = read_report(edit employer) }
     },
   )
+}
+
+// Opens as many of the largest postings as an employer may have, and then changes some.
+fn fill_board(port: net.Port) {
+  var employer = connect(port, "employer {token}", "welcome acme")
+  for _ in 0..1000 {
+    employer.send("publish open=90d {largest_advert("x")}\n")
+    _ = read_report(edit employer)
+  }
+
+  employer.send("revise 1 {largest_advert("y")}\nclose 1000\n")
+  _ = read_report(edit employer)
+  expect_line(edit employer, "closed 1000")
+}
+
+// Checks what `fill_board` left, and that a posting closes on time by the real clock.
+fn check_saved_board(port: net.Port) {
+  var employer = connect(port, "employer {token}", "welcome acme")
+  employer.send("list\n")
+  for id in 1..1000 { expect_line(edit employer, "open {id} closes=") }
+  expect_line(edit employer, "end")
+
+  largest = "subscribe skills={long_names(0, 100)} places={long_names(0, 100)}"
+  var seeker = connect(port, largest, "subscribed")
+  if not read_line(edit seeker).ends_with("y") { panic("the revision was lost") }
+  for id in 2..1000 { expect_line(edit seeker, "posting {id} ") }
+
+  since = Clock.now()
+  employer.send("publish open=1s {largest_advert("x")}\n")
+  expect_line(edit seeker, "posting 1001 ")
+  expect_line(edit seeker, "closed 1001")
+  if Clock.now() - since < 1s { panic("a posting closed early") }
 }
 
 // Subscribes seekers until one is turned away.
@@ -133,11 +169,10 @@ fn leave(take seeker: listener.Connection) {
 }
 
 // The server's memory decides how many connections it takes.
-fn with_server<E>(memory: Setting, check: fn(net.Port) fails E) {
+fn start_server(memory: Setting, port: net.Port, options: [Text] = []) -> exec.Child {
   program = Env.get("PROGRAM") else panic("PROGRAM isn't set")
-  port = settings.port("PORT") else panic("PORT isn't set")
-  arguments = ["--listen", "127.0.0.1:{port}", "--daily-postings", "{burst_size + 1}"]
-  :started(server) = exec.start(exec.any_program(program, arguments), exec.Start {
+  arguments: List<Text> = ["--listen", "127.0.0.1:{port}", "--daily-postings", "{burst_size + 1}"]
+  :started(server) = exec.start(exec.any_program(program, arguments + options), exec.Start {
     settings: [
       exec.EnvVar { name: "EMPLOYER_TOKENS", value: "acme:{token}" },
       exec.EnvVar { name: "STET_MEMORY", value: memory },
@@ -147,8 +182,14 @@ fn with_server<E>(memory: Setting, check: fn(net.Port) fails E) {
   }) else panic("the server didn't start")
 
   if Exec.stream(server, :output)?.next() is none { panic("the server didn't start") }
+  server
+}
 
-  check(port)
+fn given_port() -> net.Port { settings.port("PORT") else panic("PORT isn't set") }
+
+fn with_server<E>(memory: Setting, options: [Text] = [], check: fn(net.Port) fails E) {
+  server = start_server(memory, given_port(), options)
+  check(given_port())
   if exec.stop(server, :term, 10s) is not :exited(0) { panic("the server didn't stop cleanly") }
 }
 
@@ -157,6 +198,11 @@ fn main() {
     check_largest_requests(port)
     check_burst(port)
   })
+
+  doomed = start_server("1G", given_port(), ["--data", "board"])
+  fill_board(given_port())
+  _ = exec.stop(doomed, :kill, 10s)
+  with_server("1G", ["--data", "board"], check_saved_board)
 
   with_server("16M", port => check_full_server(port, 85))
   with_server("64M", port => check_full_server(port, 341))
