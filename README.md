@@ -3,8 +3,9 @@
 A job broker on TCP. Job seekers subscribe with their skills and their conditions on pay, hours and
 travel, and employers publish offers with requirements of their own. A posting is delivered only
 where both sides are satisfied. The employer is then told how many more people each single
-concession would have reached. A report shows nobody's profile, but a determined employer can work
-one out from many reports: see [Limits](#limits).
+concession would have reached. A job can be kept open, so that it's found later, revised and closed.
+A report shows nobody's profile, but a determined employer can work one out from many reports: see
+[Limits](#limits).
 
 ## Running it
 
@@ -17,7 +18,8 @@ one out from many reports: see [Limits](#limits).
 | `EMPLOYER_TOKENS` | Who may publish, as `name:token` pairs with commas between them |
 | `--listen HOST:PORT` | Where clients connect. There's no TLS, so put a TLS proxy before a public port, and have it limit each address's connections |
 | `--min-group N` | The fewest people that an employer is given a figure for: 5 by default, and at least 2 |
-| `--daily-postings N` | The most that one employer may publish in 24 hours: 200 by default |
+| `--daily-postings N` | The most `publish`, `revise` and `report` requests that one employer may make in 24 hours: 200 by default |
+| `--data DIR` | Where to save the open postings and the last posting number. Without it, nothing is saved |
 
 Once it's listening, try this in the same bash session. Two seekers live near the job, and two don't.
 
@@ -52,8 +54,10 @@ one with a tab in it, gets `error not printable text` once an employer has signe
 connection before that.
 
 **A seeker** sends `subscribe FIELDS`, gets `subscribed`, and then gets a `posting` line for each
-match until they close the connection. To change a profile, connect again. Every field is optional,
-and leaving out a condition means that anything will do.
+match until they close the connection. The open postings that suit them come first, lowest number
+first. If one of those that they hold changes, they get its new line with `revised` as the first word,
+and if it closes or no longer suits them, `closed N`. To change a profile, connect again. Every field
+is optional, and leaving out a condition means that anything will do.
 
 | Field | Meaning |
 |-|-|
@@ -77,6 +81,7 @@ and leaving out a condition means that anything will do.
 | `remote=yes` | The job can be done from anywhere (`no` by default) | `remote=yes` |
 | `travel=20` | The share of time on trips, in percent (0 by default) | `travel=0` |
 | `skills=rust,sql` | The seeker needs all of these (up to 20) | `drop-skill=rust`, for each |
+| `open=30d` | How long it stays open, in whole `s`, `m`, `h` or `d`, from `1s` to `90d`. Without it, a posting is one-off, and only goes to those subscribed now | |
 
 A yearly salary is the pay for `hours`, and pay is converted by those hours and a year of 52 weeks. A
 posting shows `max-hours` straight after `hours`, and only when it's more. Skills and places are
@@ -88,6 +93,25 @@ either the raise or the longer week, and counts in both, so **those two gains ca
 other two count the same person. A report doesn't count people who'd need over 40 hours, a larger
 raise or two changes at once, so the costliest requirement may not show in it. NOTES.md has the finer
 rules.
+
+### Open postings
+
+An employer may have 1,000 postings open, and has four more commands. If N isn't one of their own
+open postings, the reply is `error no such open posting`.
+
+| Command | Reply |
+|-|-|
+| `report N` | A report that begins `report N`, on the people subscribed now. Seekers are sent nothing |
+| `revise N FIELDS \| DESCRIPTION` | A report that begins `revised N`, whose reach is everyone the job now suits. It's written as `publish` is, and replaces the whole advert. `open=` sets a new closing time from now, and without it the time stays |
+| `close N` | `closed N`. It can't be reopened |
+| `list` | A line like `open 1 closes=2027-02-08T10:00:00Z pay=…` for each of their open postings, and then `end` |
+
+`close` and `list` use no quota. When a posting's time is up, those who hold it get `closed N` within
+two seconds.
+
+With `--data`, each change is on disk before anyone hears of it, or else gets `error not saved`. Time
+runs on while the server is down, and at the start it closes the postings of anyone who is no longer
+in `EMPLOYER_TOKENS`. Profiles, subscriptions and quotas are never saved.
 
 ## Limits
 
@@ -104,6 +128,13 @@ out, by admitting only known seekers at the proxy and by lowering `--daily-posti
 - **Stopping strangers from filling the server is the proxy's job.** A stranger can take every
   seeker's place, and with connections that never subscribe, the employers' places too. Behind a
   proxy the server can't tell clients apart, so have the proxy limit each address's connections.
+- **With `--data`, every client waits while a change is synced,** so a stalled disk stalls the server.
+  If the disk won't even let a failed change be removed, and the server stops before it recovers, a
+  change that got `error not saved` may be there after the restart.
+- **Open postings are held in memory,** at up to about 4 KB each, and each seeker who has yet to read
+  them holds a list of them too. The server doesn't allow for that in how many seekers it admits.
+- **Closings are late if too many are due at once.** 2,000 small postings held by 9,000 seekers took
+  under a second. The largest postings and profiles took nearly as long with only 1,000 seekers.
 
 ## What's proved
 
@@ -111,14 +142,24 @@ out, by admitting only known seekers at the proxy and by lowering `--daily-posti
   its trips, and there's a working week whose hours and pay suit both sides.
 - Pay is compared without rounding. An offer matches the same people whether it gives an hourly rate
   or the salary that it comes to, and nobody matches a job that pays less than they asked.
-- Publishing queues the posting once for every subscriber that it matches, and for nobody else. The
-  exception is a seeker who has been cut off, which happens just when their queue reaches 1,000.
-- Subscribing, leaving and taking one's postings affect no other seeker. Taking them gives the whole
-  queue, in order, and empties it. Leaving gives what was still in it. A seeker is turned away by the
-  broker exactly when it has as many as it's allowed.
-- The reach is the number of seekers that the posting was queued for. Each gain is the number of
-  subscribers, not cut off, who would match with just that change, less the reach. A gain or the
-  reach is withheld exactly when it's under the minimum.
+- Publishing queues the posting once for every subscriber that it matches, and for nobody else. A
+  newcomer's queue starts with just the open postings that suit them, lowest number first.
+- Each publishing, revision or closing queues just what each subscriber needs to go from holding the
+  right terms before it to holding the right ones after it. It never queues a posting that they hold,
+  news of one that they don't, or a revision that changes neither the offer nor the description.
+- The exception is a seeker who has been cut off, which happens just when 1,000 postings or revisions
+  have been queued since their connection last took a batch. Closings, and the postings that they
+  found on subscribing, don't count.
+- Subscribing, leaving and taking a batch affect no other seeker. A batch is the first 1,000 of the
+  queue, or all of it, in order, and the rest stays. Leaving gives what was still in it. A seeker is
+  turned away by the broker exactly when it has as many as it's allowed.
+- The reach is the number of subscribers, not cut off, whom the job suits. For a new posting, that's
+  the number that it was queued for. Each gain is the number who would match with just that change,
+  less the reach. A gain or the reach is withheld exactly when it's under the minimum.
+- A revision that makes just one concession is a new posting to exactly as many of a group of seekers
+  as the concession gains among them, and is closed for none of them.
+- A revision keeps the posting's number and employer, replaces its advert, and keeps its closing time
+  unless it gives a new one. An open advert is refused by the board exactly when its employer has 1,000.
 - A concession changes just the term that it names. A raise is the given percentage, rounded up to a
   cent, and is left out only if it's no raise at all or goes over the limit on pay.
 - A report lists each concession once, with the largest gain first and the withheld ones last. Ties
@@ -129,18 +170,21 @@ out, by admitting only known seekers at the proxy and by lowering `--daily-posti
 - If all that keeps someone from a job is its place, its trips or one of its skills, one of the
   report's concessions wins them. The same goes for its hours, if there's a week of up to 40 that
   they'd work at its rate of pay.
-- The reply to an advert depends on the subscribers only through the figures that it shows: any two
-  sets of subscribers with the same figures get the employer the same text. No other code of an
-  employer's connection can reach the subscribers.
-- Nothing is published until the server library has accepted the token and charged its owner's quota,
-  or once it says that a shutdown has begun.
+- The reply to an advert or a revision depends on the subscribers only through the figures that it
+  shows: any two sets of subscribers with the same figures get the employer the same text. `report N`
+  makes its report in the same way. No other reply to an employer is worked out from the subscribers.
+- Nothing is published, revised or reported on until the server library has accepted the token and
+  charged its owner's quota. None of those, nor a `close`, is done once it says that a shutdown has begun.
+- A posting is only revised, closed or reported on by request if the board has said that it's open and
+  is that employer's. The closing that anyone's request sets off only takes postings whose time is up.
+- Nothing is published, revised or closed by request until the journal has said that it's saved.
 
 These proofs start at parsed profiles and offers, and end at a seeker's queue and at the text of an
 employer's reply. They're about calls that return, so they don't rule out a panic, such as when
 memory runs out, which ends that connection. They rely on Stet's libraries, including
 `shared_state`, to run changes one at a time and to keep each one's result.
 
-The proof of privacy is about one advert. It doesn't cover how long a reply takes, a `bye server
+The proof of privacy is about one report. It doesn't cover how long a reply takes, a `bye server
 full`, or what can be worked out by comparing reports (see [Limits](#limits)).
 
 ## What's only tested
@@ -153,8 +197,13 @@ full`, or what can be worked out by comparing reports (see [Limits](#limits)).
 - That a seeker's connection subscribes with their profile, wakes and sends what's queued, and sends
   nothing about other seekers. That they're unsubscribed when it ends, even if only its sending side
   is closed, and are first sent what they were counted for.
-- That a burst of adverts doesn't cut off a seeker who keeps reading, and that a server that's full
-  of seekers still lets employers in.
+- That over a whole run of changes, a seeker who reads their lines holds exactly the open postings that
+  suit them. Each step is proved, and runs of them are compared with a plain model.
+- That a burst of adverts, or any number of open or closing postings, doesn't cut off a seeker who
+  keeps reading, and that a server that's full of seekers still lets employers in.
+- That postings close on time, what `list` sends, and the order of refusals.
+- That what the journal saves survives a kill, a power cut and a faulty disk, that no number is used
+  twice, that no profile is written, and the closings at the start.
 - That the order for ties is pay, part time, max-hours, remote, travel, skills.
 - Which tokens are accepted, the size and length of the quota, and the operator's settings.
 - The time limits, saying goodbye to a seeker who was cut off, shutting down and restarting.
@@ -167,5 +216,6 @@ and offer, a report took about 0.5 s, during which other clients wait.
 
 ## The code
 
-In src/, pay, matching, concessions and report are the rules, and broker is the shared state. fields
-and protocol read and write lines, and talk, seeker and employer run the connections.
+In src/, pay, matching, concessions, report and notices are the rules. broker is the shared state, and
+board is its open postings, which expiry closes on time and journal saves. fields and protocol read
+and write lines, and talk, seeker and employer run the connections.
