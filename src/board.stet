@@ -144,6 +144,8 @@ pub fn Board.owned_by(self, employer: Str) -> List<Frozen<Posting>> {
     if @open.get(id) is some(posting) and posting.employer == employer { result.has(posting) }
   }
 
+  claim every at in 1..result.size { result[at - 1].id < result[at].id }
+
   ids = @open.keys_where((_, posting) => posting.employer == employer)
   prove every id in ids {
     @open.get(id) is some(posting) and posting.employer == employer

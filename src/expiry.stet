@@ -18,6 +18,9 @@ pub fn close_expired() -> Moment {
     }
   }
 
+  claim before Board.expired(_, time) { last Clock.now() returned now and time == now }
+  claim any Clock.now() returned now { result == now }
+
   loop {
     now = Clock.now()
     expired = shared_state.read(Shared, state => state.board.expired(now))
