@@ -1,7 +1,9 @@
 # Notes
 
 ## Open questions
-None.
+- Should a seeker who keeps reading, but more slowly than new postings and revisions arrive, still be
+  cut off at 1,000 behind? They are, as before, since their queue could otherwise grow without end.
+  Rule 9 is taken to be about the postings that they find on subscribing, and about closings.
 
 ## Rules that must always hold
 1. I only get a posting if I have the skills it asks for, its place and trips suit me, and some week

@@ -159,7 +159,8 @@ out, by admitting only known seekers at the proxy and by lowering `--daily-posti
 - A revision that makes just one concession is a new posting to exactly as many of a group of seekers
   as the concession gains among them, and is closed for none of them.
 - A revision keeps the posting's number and employer, replaces its advert, and keeps its closing time
-  unless it gives a new one. An open advert is refused by the board exactly when its employer has 1,000.
+  unless it gives a new one. The board refuses an open advert exactly when its employer already has
+  1,000 open.
 - A concession changes just the term that it names. A raise is the given percentage, rounded up to a
   cent, and is left out only if it's no raise at all or goes over the limit on pay.
 - A report lists each concession once, with the largest gain first and the withheld ones last. Ties
@@ -174,7 +175,8 @@ out, by admitting only known seekers at the proxy and by lowering `--daily-posti
   shows: any two sets of subscribers with the same figures get the employer the same text. `report N`
   makes its report in the same way. No other reply to an employer is worked out from the subscribers.
 - Nothing is published, revised or reported on until the server library has accepted the token and
-  charged its owner's quota. None of those, nor a `close`, is done once it says that a shutdown has begun.
+  charged its owner's quota. None of those, nor a `close`, is done once it says that a shutdown has
+  begun.
 - A posting is only revised, closed or reported on by request if the board has said that it's open and
   is that employer's. The closing that anyone's request sets off only takes postings whose time is up.
 - Nothing is published, revised or closed by request until the journal has said that it's saved.
