@@ -1,9 +1,10 @@
 # Notes
 
 ## Open questions
-- Should a seeker who keeps reading, but more slowly than new postings and revisions arrive, still be
-  cut off at 1,000 behind? They are, as before, since their queue could otherwise grow without end.
-  Rule 9 is taken to be about the postings that they find on subscribing, and about closings.
+- Should `new` be shown even when the reach less `new` is under the minimum group? The ticket only
+  withholds a small `new`, but `reach 11` with `new 9` gives away the 2 who kept the posting, against
+  rule 6. So it's `new withheld` then too. That includes a revision that nobody kept, since 0 is
+  withheld everywhere else. The cost is that `new withheld` can mean hardly anyone or nearly everyone.
 
 ## Rules that must always hold
 1. I only get a posting if I have the skills it asks for, its place and trips suit me, and some week
@@ -24,10 +25,12 @@
 7. No two concessions win the same person, except that the raise and the longer week may both win
    someone with a yearly minimum.
 8. No other employer can revise, close or get a report on my posting.
-9. If I keep reading I'm never cut off, however many postings are open or close at once.
+9. If I keep reading I'm never cut off, however many postings are open or close at once. Reading more
+   slowly than new postings and revisions arrive does get me cut off, at 1,000 behind.
 10. With `--data`, whatever an employer was told is published, revised or closed stays so after a
     restart or a crash, and no posting number is used twice. Seekers are sent nothing of a change
     that can't be saved.
+11. If I'm told `new 8`, then exactly 8 people were sent my job by that revision as a new posting.
 
 ## Other rules
 - A subscription ends with its connection, so a seeker only gets the one-off postings that are
@@ -45,6 +48,8 @@
   the network's buffers are full.
 - A posting closes exactly `open` after it was accepted, by the machine's clock, and `list` shows that
   time rounded down to a second. Postings that close together are closed lowest number first.
+- A seeker holds a posting once it's queued for them, so `new` doesn't count someone who has yet to
+  read it. Like the reach, it leaves out anyone who has been cut off.
 - A revision that only changes `raise` or `open` sends seekers nothing. One that lists the same skills
   in another order changes the line, so it's sent.
 - Refusals come in the order shutting down, no such open posting, fields, too many open postings,
