@@ -4,7 +4,7 @@ import tasks
 import ./board { Board, Posting }
 import ./matching { Profile }
 import ./notices { Change, Notice }
-import ./report { MinGroup, Report }
+import ./report { Figure, MinGroup, Report }
 
 const max_pending = 1_000  // A seeker who falls this many postings behind is cut off.
 pub const max_batch_size = 1_000
@@ -12,7 +12,8 @@ const notice_queued = tasks.Notify.new()
 
 pub type SeekerId = distinct Int
 
-pub data Receipt { posting_id: Int, report: Report }
+// Only the receipt for a revision has `newly_reached`.
+pub data Receipt { posting_id: Int, report: Report, newly_reached: Figure? = none }
 
 // What a seeker's connection has yet to send, oldest first. Once a seeker is cut off, they still
 // get what they were counted for, but they aren't sent or counted for anything more.
@@ -357,11 +358,15 @@ pub fn Broker.publish(
     )
 
   audience = @audience()
-  receipt = receipt_for(posting, @profiles_of(audience), min_group)
+  profiles = @profiles_of(audience)
+  var receipt = receipt_for(posting, profiles, min_group)
+  if @board.open.get(posting.id) is some(before) {
+    receipt.newly_reached = report.newly_reached(before.offer, posting.offer, profiles, min_group)
+  }
+
   @announce(edit tx, [@change_made_by(posting)], audience)
   @board.put(posting)
   spec is_new = not (old @board).open.has(posting.id)
-  spec profiles = (old self).profiles_of(audience)
   prove every at, id in audience {
     if is_new {
       (@backlog_size(id) > (old self).backlog_size(id))

@@ -98,6 +98,13 @@ fn expected_reply(id: Int, job: Job, seekers: [Seeker], min_group: Int) -> Text 
   reply + "end\n"
 }
 
+// The line that a revision adds. Neither it nor the reach less it may give a small group's size.
+fn expected_new_line(before: Job, after: Job, seekers: [Seeker], min_group: Int) -> Text {
+  reach = seekers.count(seeker => suits(after, seeker))
+  count = seekers.count(seeker => suits(after, seeker) and not suits(before, seeker))
+  if count < min_group or reach - count < min_group { "new withheld" } else { "new {count}" }
+}
+
 fn expected_posting(id: Int, job: Job) -> Text {
   "posting {id} from=acme {job.terms().join(" ")} | Job\n"
 }
@@ -329,11 +336,17 @@ fn World.advert(self, edit rng: random.Rng, job: Job, seconds: Int?) -> board.Ad
   protocol.parse_advert("{seconds.map(count => "open={count}s") else ""} {job.words(edit rng)}")
 }
 
-fn World.expect_reply(edit self, posting: Posting, id: Int, job: Job) {
+// `before` is the job that a revision replaces.
+fn World.expect_reply(edit self, posting: Posting, id: Int, job: Job, before: Job? = none) {
   var tx = Tx.for_test()
   expected = expected_reply(id, job, @seekers(), 2)
+  var lines = expected.lines().map(line => copy line)
+  if before is some(replaced) {
+    lines.insert(2, expected_new_line(replaced, job, @seekers(), 2))
+  }
+
   expect protocol.format_receipt("published", @state.publish(edit tx, Frozen.of(posting), 2))
-    == expected
+    == "{lines.join("\n")}\n"
   stored = @state.board.find("acme", id) else panic("{id} isn't open")
   expect protocol.format_receipt("published", @state.report_on(stored, 2)) == expected
 }
@@ -348,12 +361,12 @@ fn World.publish(edit self, edit rng: random.Rng, job: Job) {
 }
 
 fn World.revise(edit self, edit rng: random.Rng, id: Int, job: Job) {
-  (_, closes) = @open.get(id) else panic("{id} isn't open")
+  (before, closes) = copy (@open.get(id) else panic("{id} isn't open"))
   seconds = pick(edit rng, [none, some(1 + rng.below(20))])
   current = @state.board.find("acme", id) else panic("{id} isn't open")
   posting = board.revised(current, @advert(edit rng, job, seconds), Moment.from_seconds(@now))
   @open[id] = (job, seconds.map(count => @now + count) else closes)
-  @expect_reply(posting, id, job)
+  @expect_reply(posting, id, job, before)
 }
 
 // Making one concession sends a new posting to just as many as it gains, and closes it for nobody.

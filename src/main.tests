@@ -873,27 +873,39 @@ fn expect_group_gets(name: Str, count: Size, text: Str) {
   for i in 0..count { expect receive("{name}-{i}") == text }
 }
 
+// How a report on `job` ends, if nobody minds its pay or its hours.
+const rest = "gain withheld pay=27.50/hour\ngain withheld part-time=yes\nend\n"
+
+const job_in_leeds = "pay=25/hour hours=40 place=leeds"
+
 test "a revision is new to some seekers, revised for some and closed for others" {
   with_server(() => {
     subscribe_group("york", 5, "places=york")
     subscribe_group("leeds", 6, "places=leeds")
     sign_in("acme")
-    rest = "gain withheld pay=27.50/hour\ngain withheld part-time=yes\nend\n"
     expect send("acme", "publish {job} open=30d | Clerk")
       == "published 1\nreach 5\ngain 6 remote=yes\n{rest}"
     expect_group_gets("york", 5, "posting 1 from=acme {terms} | Clerk\n")
 
-    expect send("acme", "revise 1 {job} remote=yes | Clerk") == "revised 1\nreach 11\n{rest}"
+    expect send("acme", "revise 1 {job} remote=yes | Clerk") == "revised 1\nreach 11\nnew 6\n{rest}"
+    expect send("acme", "report 1") == "report 1\nreach 11\n{rest}"
     remote = "1 from=acme {terms.replace("remote=no", "remote=yes")} | Clerk\n"
     expect_group_gets("york", 5, "revised {remote}")
     expect_group_gets("leeds", 6, "posting {remote}")
 
-    expect send("acme", "revise 1 {job} remote=yes | Clerk") == "revised 1\nreach 11\n{rest}"
+    expect send("acme", "revise 1 {job} remote=yes | Clerk")
+      == "revised 1\nreach 11\nnew withheld\n{rest}"
     expect_group_gets("york", 5, "")
     expect_group_gets("leeds", 6, "")
 
-    expect send("acme", "revise 1 pay=25/hour hours=40 place=leeds | Clerk")
-      == "revised 1\nreach 6\ngain 5 remote=yes\n{rest}"
+    expect send("acme", "revise 1 {job} remote=yes | Typist")
+      == "revised 1\nreach 11\nnew withheld\n{rest}"
+    expect_group_gets("york", 5, "revised {remote.replace("Clerk", "Typist")}")
+    expect_group_gets("leeds", 6, "revised {remote.replace("Clerk", "Typist")}")
+    expect send("acme", "revise 2 {job} | Typist") == no_such_posting
+
+    expect send("acme", "revise 1 {job_in_leeds} | Clerk")
+      == "revised 1\nreach 6\nnew withheld\ngain 5 remote=yes\n{rest}"
     expect_group_gets("york", 5, "closed 1\n")
     expect_group_gets("leeds", 6, "revised 1 from=acme {terms.replace("york", "leeds")} | Clerk\n")
 
@@ -902,6 +914,64 @@ test "a revision is new to some seekers, revised for some and closed for others"
     expect_group_gets("leeds", 6, "closed 1\n")
     expect find("new").is_empty()
     expect send("acme", "close 1") == no_such_posting
+  })
+}
+
+test "a job that moves is new to those it didn't suit, even if they lost it earlier" {
+  with_server(() => {
+    subscribe_group("york", 6, "places=york")
+    subscribe_group("either", 7, "places=york,leeds")
+    subscribe_group("leeds", 8, "places=leeds")
+    sign_in("acme")
+    in_york = "1 from=acme {terms} | Clerk\n"
+    in_leeds = in_york.replace("york", "leeds")
+    expect send("acme", "publish {job} open=30d | Clerk")
+      == "published 1\nreach 13\ngain 8 remote=yes\n{rest}"
+    expect send("acme", "revise 1 {job_in_leeds} | Clerk")
+      == "revised 1\nreach 15\nnew 8\ngain 6 remote=yes\n{rest}"
+    expect send("acme", "revise 1 {job} | Clerk")
+      == "revised 1\nreach 13\nnew 6\ngain 8 remote=yes\n{rest}"
+
+    expect_group_gets("york", 6, "posting {in_york}closed 1\nposting {in_york}")
+    expect_group_gets("either", 7, "posting {in_york}revised {in_leeds}revised {in_york}")
+    expect_group_gets("leeds", 8, "posting {in_leeds}closed 1\n")
+  })
+}
+
+test "a revision isn't new to those who found the posting on subscribing" {
+  with_server(() => {
+    sign_in("acme")
+    expect publish("acme", "{job} open=30d | Clerk") == 1
+    for i in 0..9 {
+      expect find("york-{i}", "places=york") == ["posting 1 from=acme {terms} | Clerk"]
+    }
+
+    subscribe_group("leeds", 5, "places=leeds")
+    expect send("acme", "revise 1 {job} remote=yes | Clerk") == "revised 1\nreach 14\nnew 5\n{rest}"
+  })
+}
+
+test "a revision that's new to fewer than the minimum group withholds how many" {
+  (settings, figure): (List<Str>, Str) = each(([], "withheld"), (["--min-group", "3"], "4"))
+  with_server(settings, () => {
+    subscribe_group("york", 8, "places=york")
+    subscribe_group("leeds", 4, "places=leeds")
+    sign_in("acme")
+    expect publish("acme", "{job} open=30d | Clerk") == 1
+    expect send("acme", "revise 1 {job} remote=yes | Clerk")
+      == "revised 1\nreach 12\nnew {figure}\n{rest}"
+  })
+}
+
+test "the reach less the new readers doesn't give away a small group who kept the posting" {
+  with_server(() => {
+    kept = each(0..=5)
+    subscribe_group("york", Size(kept), "places=york")
+    subscribe_group("leeds", Size(11 - kept), "places=leeds")
+    sign_in("acme")
+    expect publish("acme", "{job} open=30d | Clerk") == 1
+    expect send("acme", "revise 1 {job} remote=yes | Clerk")
+      == "revised 1\nreach 11\nnew {if kept == 5 { "6" } else { "withheld" }}\n{rest}"
   })
 }
 

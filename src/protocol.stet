@@ -119,6 +119,7 @@ fn format_hours(offer: Offer) -> Text {
 // `word` begins the first line.
 pub fn format_receipt(word: Str, receipt: Receipt) -> Text {
   var text = "{word} {receipt.posting_id}\nreach {format_figure(receipt.report.reach)}\n"
+  if receipt.newly_reached is some(figure) { text.add("new {format_figure(figure)}\n") }
   for gain in receipt.report.gains {
     text.add("gain {format_figure(gain.figure)} {format_concession(gain.concession)}\n")
   }

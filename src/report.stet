@@ -82,6 +82,19 @@ pub fn make(
   Report { reach: disclose(profiles.size - missed.size, min_group), gains }
 }
 
+// How many people a revision is new to. That's part of the reach, so it's also withheld if the
+// rest, who kept the posting, are a small group.
+pub fn newly_reached(
+  before: Offer,
+  after: Offer,
+  profiles: [Frozen<Profile>],
+  min_group: MinGroup,
+) -> Figure {
+  reached = profiles.filter(profile => matching.is_match(after, profile))
+  kept = reached.count(profile => matching.is_match(before, profile))
+  if kept < min_group { :withheld } else { disclose(reached.size - kept, min_group) }
+}
+
 fn disclose(count: Size, min_group: MinGroup) -> Figure {
   if count >= min_group { :shown(count) } else { :withheld }
 }
