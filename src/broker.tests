@@ -289,6 +289,7 @@ data World {
   last_id: Int = 0,
   now: Int = 0,
   words_read: Set<Text> = Set(),
+  new_lines: List<Text> = [],
 }
 
 fn World.seekers(self) -> List<Seeker> { @readers.values().map(reader => reader.seeker) }
@@ -343,6 +344,7 @@ fn World.expect_reply(edit self, posting: Posting, id: Int, job: Job, before: Jo
   var lines = expected.lines().map(line => copy line)
   if before is some(replaced) {
     lines.insert(2, expected_new_line(replaced, job, @seekers(), 2))
+    @new_lines.push(lines[2])
   }
 
   expect protocol.format_receipt("published", @state.publish(edit tx, Frozen.of(posting), 2))
@@ -389,8 +391,7 @@ fn World.pass_time(edit self, seconds: Int) {
   @state.close(edit tx, @state.board.expired(Moment.from_seconds(now)))
 }
 
-// Returns the kinds of line that seekers read.
-fn run_open_postings(seed: u32) -> Set<Text> {
+fn run_open_postings(seed: u32) -> World {
   var rng = random.new(seed), world = World {}, tx = Tx.for_test()
   market = random_market(edit rng)
   for _ in 0..80 {
@@ -415,7 +416,7 @@ fn run_open_postings(seed: u32) -> Set<Text> {
   }
 
   _ = world.read_all()
-  world.words_read
+  world
 }
 
 test "whatever is opened, revised and closed, each seeker holds just what suits them" (seed: u32) {
@@ -423,6 +424,15 @@ test "whatever is opened, revised and closed, each seeker holds just what suits 
 }
 
 test "most of those runs send every kind of line" {
-  expect List.filled_by(20, seed => run_open_postings(u32(seed))).count(words => words.size == 3)
+  expect List
+      .filled_by(20, seed => run_open_postings(u32(seed)))
+      .count(world => world.words_read.size == 3)
     > 10
+}
+
+// A withheld figure would agree with the model even if its count were wrong.
+test "those runs often show how many a revision was new to" {
+  lines =
+    List.filled_by(20, seed => run_open_postings(u32(seed))).flat_map(world => world.new_lines)
+  expect lines.count(line => line != "new withheld") >= 10
 }

@@ -1005,6 +1005,42 @@ test "a seeker who stops reading is cut off by revisions too" {
   })
 }
 
+test "a seeker who has been cut off isn't counted as new, or as keeping the posting" {
+  with_server(settings: ["--min-group", "2", "--daily-postings", "1202"], () => {
+    kept = each(1, 2)
+    subscribe_group("york", Size(kept), "places=york")
+    subscribe_group("leeds", 3, "places=leeds")
+    subscribe_group("stalled-york", 2, "skills=sql places=york")
+    subscribe_group("stalled-leeds", 2, "skills=sql places=leeds")
+    sign_in("acme")
+    expect publish("acme", "{job} open=1d | Clerk") == 1
+    publish_many("acme", 1200, "{job} remote=yes skills=sql | {"x".repeat(1000)}")
+
+    expect send("acme", "revise 1 {job} remote=yes | Clerk")
+      == "revised 1\nreach {kept + 3}\nnew {if kept == 2 { "3" } else { "withheld" }}\n{rest}"
+  })
+}
+
+test "when two revisions race with a newcomer, just one counts each person that it's new to" {
+  with_server(settings: ["--min-group", "2"], () => {
+    subscribe_group("york", 2, "places=york")
+    subscribe_group("leeds", 2, "places=leeds")
+    sign_in("acme")
+    expect publish("acme", "{job} open=1d | Clerk") == 1
+    revision = "employer acme-0123456789abcdef\nrevise 1 {job} remote=yes | Clerk"
+    requests: List<Text> = [revision, revision, "subscribe places=leeds"]
+    replies = simulate(only: [], () => tasks.map_index(3, i => send("client-{i}", requests[i])))
+
+    // The first revision's reach says whether the newcomer was there for it.
+    (first, second) = if replies[0].contains("new withheld") { (1, 0) } else { (0, 1) }
+    expect replies[first].contains("\nreach 4\nnew 2\n")
+      or replies[first].contains("\nreach 5\nnew 3\n")
+    expect replies[second].contains("\nnew withheld\n")
+    for seeker in ["leeds-0", "leeds-1"] { expect received_ids(seeker) == [1] }
+    expect replies[2].count("posting 1 ") == 1
+  })
+}
+
 test "during a shutdown, every command is refused" {
   with_server(() => {
     var employer = connect("employer acme-0123456789abcdef")

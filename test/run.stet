@@ -79,6 +79,18 @@ fn check_largest_requests(port: net.Port) {
     if i < group_size { expect_line(edit seekers[i], "posting 1 ") }
     expect_line(edit seekers[i], "error already subscribed")
   }
+
+  // Allowing remote work wins the second group, and the first keeps the posting.
+  employer.send("publish open=1d {largest_advert("x")}\n")
+  _ = read_report(edit employer)
+  employer.send("revise 2 remote=yes {largest_advert("x")}\nclose 2\n")
+  revised = read_report(edit employer)
+  if revised[1] != "reach {2 * group_size}" or revised[2] != "new {group_size}" {
+    panic("wrong report: {revised}")
+  }
+
+  expect_line(edit employer, "closed 2")
+  for i in group_size..2 * group_size { expect_line(edit seekers[i], "posting 2 ") }
 }
 
 // A seeker who keeps reading isn't cut off, however fast the postings come.
@@ -86,7 +98,7 @@ fn check_burst(port: net.Port) {
   var seeker = connect(port, "subscribe", "subscribed")
   _ = tasks.all(
     () => {
-      for i in 0..burst_size { expect_line(edit seeker, "posting {i + 2} ") }
+      for i in 0..burst_size { expect_line(edit seeker, "posting {i + 3} ") }
     },
     () => {
       var employer = connect(port, "employer {token}", "welcome acme")
@@ -171,7 +183,7 @@ fn leave(take seeker: listener.Connection) {
 // The server's memory decides how many connections it takes.
 fn start_server(memory: Setting, port: net.Port, options: [Text] = []) -> exec.Child {
   program = Env.get("PROGRAM") else panic("PROGRAM isn't set")
-  arguments: List<Text> = ["--listen", "127.0.0.1:{port}", "--daily-postings", "{burst_size + 1}"]
+  arguments: List<Text> = ["--listen", "127.0.0.1:{port}", "--daily-postings", "{burst_size + 3}"]
   :started(server) = exec.start(exec.any_program(program, arguments + options), exec.Start {
     settings: [
       exec.EnvVar { name: "EMPLOYER_TOKENS", value: "acme:{token}" },
