@@ -237,7 +237,7 @@ fn Broker.profiles_of(self, ids: [SeekerId]) -> List<Frozen<Profile>> {
 
 // Reports on everyone in the audience.
 pub fn Broker.report_on(self, posting: Posting, min_group: MinGroup) -> Receipt {
-  claim result.posting_id == posting.id
+  claim result.posting_id == posting.id and result.newly_reached is none
   claim result.report
     == report.make(posting.offer, posting.raise, @profiles_of(@audience()), min_group)
 
@@ -329,6 +329,18 @@ fn Broker.change_made_by(self, posting: Frozen<Posting>) -> Change {
   }
 }
 
+// The seeker's queue has gained just a `posting` line for it.
+spec fn was_sent_as_new(
+  posting: Frozen<Posting>,
+  id: SeekerId,
+  before: Broker,
+  after: Broker,
+) -> Bool {
+  before.subscribers.get(id) is some(earlier)
+    and after.subscribers.get(id) is some(later)
+    and later.outbox.notices == earlier.outbox.notices + [Notice.posting(posting)]
+}
+
 // Publishes a new posting, or a revision of the open one that has its number. It tells the
 // subscribers, and reports on those same subscribers.
 pub fn Broker.publish(
@@ -347,6 +359,32 @@ pub fn Broker.publish(
     (old self).profiles_of((old self).audience()),
     min_group,
   )
+
+  // Only a revision says how many of them it was new to.
+  claim if (old @board).open.get(posting.id) is some(before) {
+    result.newly_reached is some(figure)
+      and report.tells(
+        figure,
+        report.tellable_new_size(
+          before.offer,
+          posting.offer,
+          (old self).profiles_of((old self).audience()),
+          min_group,
+        ),
+        min_group,
+      )
+  } else {
+    result.newly_reached is none
+  }
+
+  // **Harm.** An employer who is told `new 8` has just had the job sent to exactly 8 as a new
+  // posting. Neither that figure nor the reach less it is the size of a small group.
+  claim if result.newly_reached is some(:shown(count)) {
+    count == (old self).audience().count(id => was_sent_as_new(posting, id, old self, self))
+      and count >= min_group
+      and result.report.reach is :shown(reach)
+      and reach - count >= min_group
+  }
 
   // **Harm.** The employer is never told that a new posting reached a reader who was sent nothing,
   // or the other way round.
@@ -379,18 +417,38 @@ pub fn Broker.publish(
       == report.audience_size(posting.offer, profiles)
   }
 
+  prove every at, id in audience {
+    if (old @board).open.get(posting.id) is some(before) {
+      was_sent_as_new(posting, id, old self, self)
+        == (matching.is_match(posting.offer, profiles[at])
+          and not matching.is_match(before.offer, profiles[at]))
+    }
+  }
+
+  prove if (old @board).open.get(posting.id) is some(before) {
+    audience.count(id => was_sent_as_new(posting, id, old self, self))
+      == report.new_size(before.offer, posting.offer, profiles)
+  }
+
   receipt
 }
 
 // Two brokers would show the same figures for this posting.
 spec fn have_same_figures(a: Broker, b: Broker, posting: Posting, min_group: MinGroup) -> Bool {
-  report.have_same_figures(
-    posting.offer,
-    posting.raise,
-    a.profiles_of(a.audience()),
-    b.profiles_of(b.audience()),
-    min_group,
-  )
+  profiles_a = a.profiles_of(a.audience())
+  profiles_b = b.profiles_of(b.audience())
+  has_same_new = match (a.board.open.get(posting.id), b.board.open.get(posting.id)) {
+    (none, none) => true
+    (some(before_a), some(before_b)) => report.is_same_figure(
+      report.tellable_new_size(before_a.offer, posting.offer, profiles_a, min_group),
+      report.tellable_new_size(before_b.offer, posting.offer, profiles_b, min_group),
+      min_group,
+    )
+    else => false
+  }
+
+  has_same_new
+    and report.have_same_figures(posting.offer, posting.raise, profiles_a, profiles_b, min_group)
 }
 
 // **Harm.** Whoever is subscribed, the same figures give the employer the very same receipt.

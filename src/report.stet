@@ -22,6 +22,24 @@ pub spec fn true_gain(offer: Offer, concession: Concession, profiles: [Frozen<Pr
   audience_size(concessions.apply(offer, concession), profiles) - audience_size(offer, profiles)
 }
 
+// The people whom a revision suits, and whom the posting didn't suit before it.
+pub spec fn new_size(before: Offer, after: Offer, profiles: [Frozen<Profile>]) -> Int {
+  profiles.count(
+    profile => matching.is_match(after, profile) and not matching.is_match(before, profile)
+  )
+}
+
+// Their number, or 0 if the rest of the reach is a small group, so that it's withheld then too.
+pub spec fn tellable_new_size(
+  before: Offer,
+  after: Offer,
+  profiles: [Frozen<Profile>],
+  min_group: MinGroup,
+) -> Int {
+  count = new_size(before, after, profiles)
+  if audience_size(after, profiles) - count < min_group { 0 } else { count }
+}
+
 // The figure is exactly the count, and is withheld exactly when that's under the minimum.
 pub spec fn tells(figure: Figure, count: Int, min_group: MinGroup) -> Bool {
   match figure {
@@ -90,6 +108,9 @@ pub fn newly_reached(
   profiles: [Frozen<Profile>],
   min_group: MinGroup,
 ) -> Figure {
+  claim tells(result, tellable_new_size(before, after, profiles, min_group), min_group)
+
+  proof the_rest_are_new(before, after, profiles)
   reached = profiles.filter(profile => matching.is_match(after, profile))
   kept = reached.count(profile => matching.is_match(before, profile))
   if kept < min_group { :withheld } else { disclose(reached.size - kept, min_group) }
@@ -107,7 +128,7 @@ fn rank(figure: Figure) -> Int {
 }
 
 // Both counts are under the minimum, or else they're equal.
-spec fn is_same_figure(a: Int, b: Int, min_group: MinGroup) -> Bool {
+pub spec fn is_same_figure(a: Int, b: Int, min_group: MinGroup) -> Bool {
   a == b or (a < min_group and b < min_group)
 }
 
@@ -162,4 +183,15 @@ proof fn gain_is_among_the_missed(
 proof fn the_rest_are_reached(offer: Offer, profiles: [Frozen<Profile>]) {
   spec missed = profiles.filter(profile => not matching.is_match(offer, profile))
   claim profiles.size - missed.size == audience_size(offer, profiles)
+}
+
+proof fn the_rest_are_new(before: Offer, after: Offer, profiles: [Frozen<Profile>]) {
+  spec reached = profiles.filter(profile => matching.is_match(after, profile))
+  claim reached.size == audience_size(after, profiles)
+  claim reached.size - reached.count(profile => matching.is_match(before, profile))
+    == new_size(before, after, profiles)
+
+  if not profiles.is_empty() {
+    the_rest_are_new(before, after, profiles[..profiles.size - 1])
+  }
 }
