@@ -102,9 +102,25 @@ open postings, the reply is `error no such open posting`.
 | Command | Reply |
 |-|-|
 | `report N` | A report that begins `report N`, on the people subscribed now. Seekers are sent nothing |
-| `revise N FIELDS \| DESCRIPTION` | A report that begins `revised N`, whose reach is everyone the job now suits. It's written as `publish` is, and replaces the whole advert. `open=` sets a new closing time from now, and without it the time stays |
+| `revise N FIELDS \| DESCRIPTION` | A report that begins `revised N`, whose reach is everyone the job now suits, and which has a `new` line. It's written as `publish` is, and replaces the whole advert. `open=` sets a new closing time from now, and without it the time stays |
 | `close N` | `closed N`. It can't be reopened |
 | `list` | A line like `open 1 closes=2027-02-08T10:00:00Z pay=…` for each of their open postings, and then `end` |
+
+Straight after its reach, the reply to `revise` says how many people were just sent the job as a new
+posting, including any who lost it in an earlier revision. Say that six seekers will work in York,
+eight in Leeds and seven in either. Moving a job from York to Leeds gets:
+
+    revised 1
+    reach 15
+    new 8
+    gain 6 remote=yes
+    gain withheld pay=27.50/hour
+    gain withheld part-time=yes
+    end
+
+It's `new withheld` if that count is under the minimum group, or if the rest of the reach is, since
+subtracting would give away how many kept the posting. Both include 0. So **`new withheld` can mean
+that the job was new to hardly anyone, or to nearly everyone that it reaches.**
 
 `close` and `list` use no quota. When a posting's time is up, those who hold it get `closed N` within
 two seconds.
@@ -122,6 +138,8 @@ rare skills of one person found their least pay to the cent, their hours and the
 with 57 adverts, none of which that person was sent. An operator can limit this, though not rule it
 out, by admitting only known seekers at the proxy and by lowering `--daily-postings`.
 
+- **Two reports can give away a small group that a revision won, kept or lost.** For example, the
+  earlier reach plus `new`, less the later reach, is how many lost the posting, if nobody came or went.
 - **Reply times can give away a withheld reach.** A reply comes some 10 µs later for each seeker who
   was reached. On the same machine, 60 adverts of each kind told a withheld 4 from a withheld 0.
 - **`bye server full` can give away the number of subscribers,** to whoever fills the server.
@@ -156,6 +174,9 @@ out, by admitting only known seekers at the proxy and by lowering `--daily-posti
 - The reach is the number of subscribers, not cut off, whom the job suits. For a new posting, that's
   the number that it was queued for. Each gain is the number who would match with just that change,
   less the reach. A gain or the reach is withheld exactly when it's under the minimum.
+- If a revision's `new` shows a number, it was queued as a new posting for exactly that many. It's
+  withheld exactly when that number, or the reach less it, is under the minimum. Only a revision of an
+  open posting has that figure.
 - A revision that makes just one concession is a new posting to exactly as many of a group of seekers
   as the concession gains among them, and is closed for none of them.
 - A revision keeps the posting's number and employer, replaces its advert, and keeps its closing time
@@ -172,8 +193,9 @@ out, by admitting only known seekers at the proxy and by lowering `--daily-posti
   report's concessions wins them. The same goes for its hours, if there's a week of up to 40 that
   they'd work at its rate of pay.
 - The reply to an advert or a revision depends on the subscribers only through the figures that it
-  shows: any two sets of subscribers with the same figures get the employer the same text. `report N`
-  makes its report in the same way. No other reply to an employer is worked out from the subscribers.
+  shows, including `new`: any two sets of subscribers with the same figures get the employer the same
+  text. `report N` makes its report in the same way. No other reply to an employer is worked out from
+  the subscribers.
 - Nothing is published, revised or reported on until the server library has accepted the token and
   charged its owner's quota. None of those, nor a `close`, is done once it says that a shutdown has
   begun.
