@@ -1,0 +1,60 @@
+# Reviews
+
+## 2027-01-09, of 53aa912
+One bug, seen on the built server. CLERK stands for `pay=25/hour hours=40 place=york`.
+
+### Bug: a data file that's cut short is accepted, and confirmed changes are undone
+**Input.** Start with `--data DIR` on an empty folder. As acme, send `publish CLERK open=30d | Job N`
+for N from 1 to 10, and then `close 1`, waiting for each reply. Stop the server with SIGTERM. Run
+`truncate -s 500 DIR/postings.0`, as an interrupted copy or restore would leave it. Start it again,
+send `list`, and publish one more advert.
+
+**Right answer.** It refuses to start, with exit code 4. NOTES.md says that it won't start if its
+folder is damaged, and rule 10 says that confirmed changes stay and no number is used twice. The
+server had stopped cleanly, so no write was left unfinished.
+
+**What it did.** It started. `list` showed 1 to 4, so postings 5 to 10 were gone and the closed
+posting 1 was open again, and a new seeker was sent all four. The next advert got `published 5`.
+The log only said that 95 bytes "weren't complete lines". With the cut at the end of a record (405
+bytes in my run), it did the same and **logged nothing**. It started after 143 of 146 cuts along that
+file. One flipped bit in the last record also reopened posting 1, with a line in the log.
+
+### For the owner to decide
+Each of these was seen, and follows from what README.md or NOTES.md says.
+
+1. **`new` doesn't answer the ticket's own example.** A job moves from York to Leeds, and its reach
+   goes from 13 to 15. With 13 seekers in York and 15 in Leeds, 15 are sent it. With 13 in either and
+   2 in Leeds, 2 are. Both get `reach 15` and `new withheld`, and the ticket asks for `new 15` in the
+   first. This is the open question in NOTES.md. Should `new` be shown when nobody kept the posting?
+2. **A slip in `EMPLOYER_TOKENS` closes postings for good, with nothing logged.** One start with
+   `acme:TOKEN globex:TOKEN` (a space for the comma) closed globex's, and `Acme` for `acme` closed
+   acme's. A start that left acme out closed them even though it then failed because the port was
+   in use. Should closing them be logged, or need a flag?
+3. **An employer can still learn about one person,** though SPEC.md says that they never see a profile.
+   With four made-up seekers and two rare skills, 14 adverts found someone's least pay of 31.37 an
+   hour, and that person was sent none. With no made-up seekers, `reach 8` and then `reach 9` after
+   `remote=yes` gives away a withheld gain of 1. A withheld reach of 4 took 12 µs longer than one of 0.
+4. **Strangers can keep employers out.** With 1,024 open files, 660 seekers and 44 connections that
+   each sent one bad `subscribe` got the next employer `bye server full`.
+5. **Seekers who don't read slow every advert, as well as taking memory.** With 20,000 postings open,
+   500 of them took the server from 19 MB to 420 MB. An advert then took 0.3 to 0.7 s, up from under
+   1 ms, and memory rose to 810 MB. Limits in README.md names the memory, but not the time.
+6. **Closing 1,000 postings at once held up every client for 3.5 s,** with 10,000 of the largest
+   profiles and 20 skills in each posting, even though nobody held one.
+7. **A line break pasted into a description publishes its first part,** without how to apply. The rest
+   gets `bye unknown command`, as a blank line does.
+8. **A report can miss what costs the most readers.** With 50 seekers who want 30 an hour, CLERK gets
+   every figure withheld, since the raise that's tried is 10%.
+
+### Tried, with nothing else found
+- 3,600 random steps against a model written afresh in exact fractions, comparing every line that two
+  employers and about 50 seekers were sent, with pay a cent either side of each limit, and restarts.
+- Odd numbers, names, Unicode, line endings, half-sent lines, wrong tokens and malformed token lists.
+- 25 kills during 61,000 saved changes. A data folder that was full, in use, reached by a link or
+  replaced while in use, and a file that was missing, empty or damaged in the middle.
+- 6,000 connections publishing at once, and shutdowns during a burst to 8,000 seekers.
+- Seekers reading as slowly as a line a second, or through up to 30,000 open postings while more
+  arrived. The only ones cut off were in runs where the machine was overloaded, and where my publisher
+  was timed, it had fallen behind and caught up in a burst.
+
+Not tried: a power cut, a stalled disk, a change of the clock, or a limit on memory.
