@@ -156,68 +156,82 @@ out, by admitting only known seekers at the proxy and by lowering `--daily-posti
 
 ## What's proved
 
-- An offer matches a profile exactly when the seeker has all of its skills, can get to it, accepts
-  its trips, and there's a working week whose hours and pay suit both sides.
-- Pay is compared without rounding. An offer matches the same people whether it gives an hourly rate
-  or the salary that it comes to, and nobody matches a job that pays less than they asked.
-- Publishing queues the posting once for every subscriber that it matches, and for nobody else. A
-  newcomer's queue starts with just the open postings that suit them, lowest number first.
-- Each publishing, revision or closing queues just what each subscriber needs to go from holding the
-  right terms before it to holding the right ones after it. It never queues a posting that they hold,
-  news of one that they don't, or a revision that changes neither the offer nor the description.
-- The exception is a seeker who has been cut off, which happens just when 1,000 postings or revisions
-  have been queued since their connection last took a batch. Closings, and the postings that they
-  found on subscribing, don't count.
-- Subscribing, leaving and taking a batch affect no other seeker. A batch is the first 1,000 of the
-  queue, or all of it, in order, and the rest stays. Leaving gives what was still in it. A seeker is
-  turned away by the broker exactly when it has as many as it's allowed.
-- The reach is the number of subscribers, not cut off, whom the job suits. For a new posting, that's
-  the number that it was queued for. Each gain is the number who would match with just that change,
-  less the reach. A gain or the reach is withheld exactly when it's under the minimum.
-- If a revision's `new` shows a number, it was queued as a new posting for exactly that many. It's
-  withheld exactly when that number, or the reach less it, is under the minimum. Only a revision of an
-  open posting has that figure.
-- A revision that makes just one concession is a new posting to exactly as many of a group of seekers
-  as the concession gains among them, and is closed for none of them.
+**Matching**
+- A job matches a seeker exactly when they have all of its skills, can get to it and accept its trips,
+  and it offers some week whose hours and pay suit them. That may be a longer or shorter week than
+  `hours`, if the job allows one.
+- Pay is compared without rounding, so that week never pays less than they asked. A job matches the
+  same people whether it gives an hourly rate or the salary that it comes to.
+
+**Delivery.** Each seeker has a queue of lines, which their connection takes in batches to send.
+- A new posting is queued once for every seeker that it matches, and for nobody else. A newcomer's
+  queue starts with just the open postings that suit them, lowest number first.
+- A revision or a closing queues just what each seeker needs to stay up to date. That's never a
+  posting that they already hold, news of one that they don't, or a revision with the same offer and
+  description.
+- Nothing more is queued for a seeker who has been cut off. That happens exactly when 1,000 postings
+  or revisions have been queued since their last batch. Closings, and the postings that they found on
+  subscribing, don't count.
+- A batch is the first 1,000 lines of the queue, or all of it, in order. The rest stays queued, and is
+  handed to the connection if the subscription ends.
+- Subscribing, leaving and taking a batch change no other seeker's queue. A subscription is turned
+  away exactly when the server has as many seekers as it allows.
+
+**Reports.** They count the seekers who are subscribed and haven't been cut off.
+- The reach is how many the job suits. For a new posting, that's how many it was queued for.
+- Each gain is how many more the job would suit with just that change. Making that change as a
+  revision is a new posting to exactly that many of the same seekers, and closes it for none of them.
+- A gain or the reach is withheld exactly when it's under the minimum group.
+- Only a revision has `new`, which is how many it was queued for as a new posting. It's withheld
+  exactly when it, or the rest of the reach, is under the minimum group.
+- A concession changes just the term that it names, and loses no reader. A raise is the given
+  percentage, rounded up to a cent, and is left out only if it's no raise at all or goes over the
+  limit on pay.
+- Each concession is listed once, with the largest gain first and the withheld ones last. The order
+  of ties depends only on the offer.
+- If all that keeps someone from a job is its place, its trips or one of its skills, a listed
+  concession wins them. The same goes for its hours, if there's a week of up to 40 that they'd work at
+  its rate of pay.
+
+**Privacy.** This is about one report. It doesn't cover comparing reports, how long a reply takes or
+`bye server full` (see [Limits](#limits)).
+- A report says nothing about the seekers beyond the figures that it shows: any two sets of seekers
+  with the same figures get the employer the same text. No other reply to an employer is worked out
+  from the seekers.
+- Nobody counts in two gains, except that the raise and the longer week may both win someone with a
+  yearly minimum. Each of those two can also win someone whom the other doesn't, so subtracting them
+  doesn't give the size of a group.
+
+**Employers**
+- Nothing is published, revised or reported on until the employer's token has been accepted and their
+  quota charged.
+- An employer can only revise, close or get a report on a posting that was found to be open and
+  theirs. Expiry only closes postings whose time is up.
 - A revision keeps the posting's number and employer, replaces its advert, and keeps its closing time
-  unless it gives a new one. The board refuses an open advert exactly when its employer already has
-  1,000 open.
-- A concession changes just the term that it names. A raise is the given percentage, rounded up to a
-  cent, and is left out only if it's no raise at all or goes over the limit on pay.
-- A report lists each concession once, with the largest gain first and the withheld ones last. Ties
-  are in an order that depends only on the offer. No concession loses a reader. Nobody is won by two
-  of them, except that the raise and the longer week may both win someone with a yearly minimum.
-  Each of those two can also win someone whom the other doesn't, so neither group has to lie within
-  the other, where subtracting would give away the rest.
-- If all that keeps someone from a job is its place, its trips or one of its skills, one of the
-  report's concessions wins them. The same goes for its hours, if there's a week of up to 40 that
-  they'd work at its rate of pay.
-- The reply to an advert or a revision depends on the subscribers only through the figures that it
-  shows, including `new`: any two sets of subscribers with the same figures get the employer the same
-  text. `report N` makes its report in the same way. No other reply to an employer is worked out from
-  the subscribers.
-- Nothing is published, revised or reported on until the server library has accepted the token and
-  charged its owner's quota. None of those, nor a `close`, is done once it says that a shutdown has
+  unless it gives a new one.
+- An advert with `open=` is refused as one too many exactly when its employer already has 1,000 open.
+- A request to publish, revise, report or close only goes ahead if a check finds that no shutdown has
   begun.
-- A posting is only revised, closed or reported on by request if the board has said that it's open and
-  is that employer's. The closing that anyone's request sets off only takes postings whose time is up.
-- Nothing is published, revised or closed by request until the journal has said that it's saved.
+- A request to publish, revise or close only goes ahead once the code that saves it has reported
+  success. That it's then really on disk, with `--data`, is only tested.
 
-These proofs start at parsed profiles and offers, and end at a seeker's queue and at the text of an
-employer's reply. They're about calls that return, so they don't rule out a panic, such as when
-memory runs out, which ends that connection. They rely on Stet's libraries, including
-`shared_state`, to run changes one at a time and to keep each one's result.
+**Where the proofs stop.** They start at profiles and offers that have already been read, and end at a
+seeker's queue and at the text of a report. That each request is handed to these rules as it was
+written, and that what's queued is sent, is only tested. It also isn't proved that a posting can't
+expire, or a shutdown begin, between checking a request and carrying it out.
 
-The proof of privacy is about one report. It doesn't cover how long a reply takes, a `bye server
-full`, or what can be worked out by comparing reports (see [Limits](#limits)).
+The proofs don't rule out a panic, such as when memory runs out, which ends that connection. They rely
+on Stet's libraries, including `shared_state`, to run changes one at a time and to keep each one's
+result.
 
 ## What's only tested
 
 - Reading requests, with the defaults for missing fields, and writing postings and reports. These are
   compared with a plain model, from request text to reply text.
 - That pay with more than two digits after its point is refused.
-- That an employer's connection publishes each valid advert, once and as it was written, and that a
-  line that isn't printable costs them just that line.
+- That an employer's connection carries out each valid request, once and as it was written, and that
+  `revise N`, `report N` and `close N` act on posting N and not another of theirs. That a line that
+  isn't printable costs them just that line.
 - That a seeker's connection subscribes with their profile, wakes and sends what's queued, and sends
   nothing about other seekers. That they're unsubscribed when it ends, even if only its sending side
   is closed, and are first sent what they were counted for.
@@ -226,8 +240,9 @@ full`, or what can be worked out by comparing reports (see [Limits](#limits)).
 - That a burst of adverts, or any number of open or closing postings, doesn't cut off a seeker who
   keeps reading, and that a server that's full of seekers still lets employers in.
 - That postings close on time, what `list` sends, and the order of refusals.
-- That what the journal saves survives a kill, a power cut and a faulty disk, that no number is used
-  twice, that no profile is written, and the closings at the start.
+- That what's saved survives a kill, a power cut and failed writes, that no number is used twice, that
+  no profile is written, and the closings at the start. A data file that's later cut short does lose
+  changes, as REVIEWS.md shows.
 - That the order for ties is pay, part time, max-hours, remote, travel, skills.
 - Which tokens are accepted, the size and length of the quota, and the operator's settings.
 - The time limits, saying goodbye to a seeker who was cut off, shutting down and restarting.
