@@ -38,6 +38,8 @@
 - Each subscribed connection counts as one person, and is reached once the posting is queued for it.
   However a subscription ends, what's queued is sent first, unless the connection has broken or
   stalled. A shutdown allows about three seconds for that.
+- A seeker's further lines each get `error already subscribed`, which comes after everything that was
+  queued for them when the line was read.
 - Seekers may hold 15 of every 16 connections that fit in the server's memory and open files, and
   the next one gets `bye server full`. The rest are kept so that employers can still sign in.
   Stopping strangers from filling the server is the proxy's job.

@@ -232,9 +232,9 @@ result.
 - That an employer's connection carries out each valid request, once and as it was written, and that
   `revise N`, `report N` and `close N` act on posting N and not another of theirs. That a line that
   isn't printable costs them just that line.
-- That a seeker's connection subscribes with their profile, wakes and sends what's queued, and sends
-  nothing about other seekers. That they're unsubscribed when it ends, even if only its sending side
-  is closed, and are first sent what they were counted for.
+- That a seeker's connection subscribes with their profile, wakes and sends what's queued ahead of any
+  reply, and sends nothing about other seekers. That they're unsubscribed when it ends, even if only
+  its sending side is closed, and are first sent what they were counted for.
 - That over a whole run of changes, a seeker who reads their lines holds exactly the open postings that
   suit them. Each step is proved, and runs of them are compared with a plain model.
 - That a burst of adverts, or any number of open or closing postings, doesn't cut off a seeker who

@@ -1104,6 +1104,17 @@ test "all of the open postings come before the answer to a seeker's next line" {
   })
 }
 
+test "a posting that's queued while a seeker is still reading comes before the answer to their line" {
+  with_server(settings: ["--daily-postings", "201"], () => {
+    sign_in("acme")
+    publish_many("acme", 200, "{job} open=1d | {"x".repeat(2000)}")
+    var ann = connect("subscribe\nsubscribe")
+    expect publish("acme", "{job} | Temp") == 201
+    for id in 1..=201 { expect ann.read_line(4_000).starts_with("posting {id} ") }
+    expect ann.read_line(100) == "error already subscribed"
+  })
+}
+
 test "closing every posting doesn't cut off a seeker who is still reading them" {
   with_full_board(() => {
     var ann = connect("subscribe")

@@ -56,6 +56,7 @@ fn send_notices(edit connection: listener.Connection, batch: [Notice]) {
 // Sends each notice as it's queued, and only returns if the seeker is cut off.
 fn push_notices(edit connection: listener.Connection, id: SeekerId) {
   connection.idle_timeout = forever  // A seeker only listens. TCP keepalive drops a dead one.
+  var owes_reply = false
   loop {
     outbox = shared_state.change(Shared, (state, _) => state.take_pending(id))
     send_notices(edit connection, outbox.notices)
@@ -64,11 +65,19 @@ fn push_notices(edit connection: listener.Connection, id: SeekerId) {
     // The rest goes before any reply.
     if outbox.notices.size == broker.max_batch_size { continue }
 
+    if owes_reply {
+      connection.send("error already subscribed\n")
+      connection.flush()
+      connection.mark_idle()
+    }
+
     line = connection.read_line_or(
       protocol.max_line_size,
       broker.news_for(id),
       () => shared_state.read(Shared, state => state.has_pending(id)),
     )
-    if line is not none { connection.send("error already subscribed\n") }
+
+    // A line can be read while notices are waiting, so the reply has to wait for the next batch.
+    owes_reply = line is not none
   }
 }

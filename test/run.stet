@@ -108,6 +108,23 @@ fn check_burst(port: net.Port) {
   )
 }
 
+// An employer may be told of a posting while it's still queued for most of the seekers, so their
+// next lines race with it.
+fn check_replies_follow_postings(port: net.Port) {
+  var seekers = List<listener.Connection>()
+  for _ in 0..group_size { seekers.push(connect(port, "subscribe", "subscribed")) }
+  var employer = connect(port, "employer {token}", "welcome acme")
+  for id in 1..=50 {
+    employer.send("publish pay=1/hour hours=1 place=a | x\n")
+    _ = read_report(edit employer)
+    for edit seeker in seekers { seeker.send("subscribe\n") }
+    for edit seeker in seekers {
+      expect_line(edit seeker, "posting {id} ")
+      expect_line(edit seeker, "error already subscribed")
+    }
+  }
+}
+
 // Opens as many of the largest postings as an employer may have, and then changes some.
 fn fill_board(port: net.Port) {
   var employer = connect(port, "employer {token}", "welcome acme")
@@ -210,6 +227,8 @@ fn main() {
     check_largest_requests(port)
     check_burst(port)
   })
+
+  with_server("1G", check_replies_follow_postings)
 
   doomed = start_server("1G", given_port(), ["--data", "board"])
   fill_board(given_port())
