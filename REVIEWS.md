@@ -1,7 +1,7 @@
 # Reviews
 
 ## 2027-01-09, of 53aa912
-One bug, seen on the built server. CLERK stands for `pay=25/hour hours=40 place=york`.
+Two bugs, seen on the built server. The first is still open. CLERK stands for `pay=25/hour hours=40 place=york`.
 
 ### Bug: a data file that's cut short is accepted, and confirmed changes are undone
 **Input.** Start with `--data DIR` on an empty folder. As acme, send `publish CLERK open=30d | Job N`
@@ -18,6 +18,17 @@ posting 1 was open again, and a new seeker was sent all four. The next advert go
 The log only said that 95 bytes "weren't complete lines". With the cut at the end of a record (405
 bytes in my run), it did the same and **logged nothing**. It started after 143 of 146 cuts along that
 file. One flipped bit in the last record also reopened posting 1, with a line in the log.
+
+### Bug, since fixed: the reply to a seeker could overtake a posting
+The review missed this one, and test/run.stet then failed on it in the gate.
+
+**Input.** Subscribe 200 seekers, and publish an advert that suits them. As soon as its report has
+arrived, have each seeker send another line.
+
+**Right answer.** Each gets the posting, which was queued first, and then `error already subscribed`.
+
+**What it did.** The error came first in 28,342 of 100,000 tries, though no posting was lost. With the
+fix, it came first in none.
 
 ### For the owner to decide
 Each of these was seen, and follows from what README.md or NOTES.md says.
