@@ -1,5 +1,64 @@
 # Reviews
 
+## 2027-01-09, of 183263d
+Two more bugs, both seen on the built server and both open. CLERK stands for `pay=25/hour hours=40 place=york`.
+
+### Bug: when memory is short, a request that failed takes effect at the next restart
+**Input.** Start with `STET_MEMORY=256M` and `--data DIR`. Have 25 employers each send
+`publish CLERK open=30d | …` 200 times, with descriptions of 500 bytes. As acme, publish one more, which
+is 5001. Connect 400 seekers who send `subscribe` and read at 100 KB a second. Two seconds later, send
+`close 5001` as acme. Once the seekers have read everything, send `list`. Stop the server with SIGTERM,
+start it again, and send `list`.
+
+**Right answer.** The posting is closed or it isn't, and both lists agree. NOTES.md says that `list` shows
+whether a request with no reply took effect, and rule 10 keeps a published posting across a restart.
+
+**What it did.** The `close` got a reset and no reply. `list` still showed 5001, and `report 5001` gave
+`reach 400`. **After the clean restart, it was gone.** With 300 seekers, the `close` worked.
+
+With 564 seekers who didn't read, `revise` and `publish` did the same. A revision from 25 to 30 an hour
+was listed at 25 until the restart, and at 30 after it. An advert that wasn't listed, and was sent to
+nobody, was open after the restart. It also happened at 1 GB, with 20,000 postings and 700 such seekers.
+
+While memory is that short, one posting whose time is up also stops everyone. On the 256 MB board, with
+500 seekers who didn't read or even hold that posting, each `subscribe` and each employer's `list` got a
+reset. That lasted until those seekers timed out, and `closed N` came 37 s late, where README.md allows two.
+
+### Bug: a seeker who keeps reading is cut off, and loses most of the open postings
+**Input.** Start with `--daily-postings 2000`. As acme, send `publish CLERK open=30d | …` 1,000 times, with
+descriptions of 500 bytes, and then publish nothing more. Subscribe a seeker with no conditions, on a
+socket with the default buffers, who reads one line from it every second.
+
+**Right answer.** They get all 1,000. Rule 9 says "If I keep reading I'm never cut off, however many
+postings are open", and NOTES.md only disconnects one who "reads nothing for a minute".
+
+**What it did.** After 61 s they were no longer counted in the reach. They got 213 postings and then a
+reset, with no `bye`, and nothing was logged. A newcomer is sent the lowest numbers first, so connecting
+again starts on the same ones. Two lines a second also got 213, and five a second got 429 of 20,000
+postings with 200-byte descriptions. Readers of about 2 KB a second weren't cut off. The review below
+tried slow readers, and missed this.
+
+### For the owner to decide
+1. **A clock that's briefly wrong closes postings for good.** In a simulation, it was set 31 days ahead for
+   a few seconds. A posting with `open=30d` closed, and stayed closed once the clock was put right.
+   NOTES.md does say that closing goes by the machine's clock.
+2. **An invisible character makes a skill match nobody, with no error.** `skills=sql` with a zero-width
+   space or a soft hyphen in it, as pasted text may have, is published and isn't sent to a seeker with
+   `sql`. Nor is `rust，sql`, with a full-width comma. Should those be refused, as a no-break space is?
+
+### Tried, with nothing else found
+- The order of replies since 4f4329c: up to 5,000 further lines from a seeker who then half-closes, and a
+  line that's too long, behind queues of 0, 999, 1,000, 1,001 and 2,000 postings.
+- 20 shutdowns while ten connections pipelined adverts, comparing the replies with `list` after a restart.
+  Shutdowns partway through a seeker's queue, which left no gap in what they got.
+- A limit on file size that was hit and then lifted. A compacted log with either file removed or cut short.
+- A pause of 70 s with requests waiting, and a simulated clock set back an hour. A quota of 1,000,000 used up.
+- 1,000 postings expiring at once on a server full with 14,002 seekers, which held everyone up for 5 s.
+- 78,454 characters in a skill, each in upper case, decomposed, and as a report prints it. Text that looks
+  like HTTP or like the protocol's own lines. Two tokens for one employer, and odd names in the JSON form.
+
+Not tried: a real power cut, a stalled disk, a real change of the clock, or a proxy in front.
+
 ## 2027-01-09, of 53aa912
 Two bugs, seen on the built server. The first is still open. CLERK stands for `pay=25/hour hours=40 place=york`.
 
