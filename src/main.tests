@@ -1,5 +1,7 @@
 // These tests run the real main on a simulated network and clock.
 import net
+import runtime
+import sim
 import tasks
 import time
 import server/listener
@@ -1361,5 +1363,22 @@ test "the saved postings and the last number survive when the log is compacted" 
     start_again()
     expect listed_jobs() == ["1 Clerk", "2 {2199.zero_pad(2000)}"]
     expect publish("acme", "{job} | Next") == 5
+  })
+}
+
+test "an advert that fails for lack of memory isn't open after a restart" {
+  with_data(() => {
+    sim.allow_panics(1)
+    sign_in("acme")
+    runtime.simulate_memory_shortage(true)
+    reply = write_bytes("acme", "publish {job} open=1d | Clerk\n", 1s)
+    expect reply.bytes() == "" and reply.is_closed()
+    runtime.simulate_memory_shortage(false)
+
+    close("acme")
+    sign_in("acme")
+    expect listed_jobs() == []
+    start_again()
+    expect listed_jobs() == []
   })
 }
