@@ -1382,3 +1382,43 @@ test "an advert that fails for lack of memory isn't open after a restart" {
     expect listed_jobs() == []
   })
 }
+
+type Request = publish | publish_one_off | revise | close
+type Trouble = nothing | short_memory | full_disk
+type Steps = List<(Request, Trouble)> where it.size <= 5
+
+fn Request.line(self, step: Int) -> Text {
+  match self {
+    :publish => "publish {job} open=1d | New-{step}"
+    :publish_one_off => "publish {job} | Temp-{step}"
+    :revise => "revise {step + 1} pay=30/hour hours=40 place=york open=2d | Revised"
+    :close => "close {step + 1}"
+  }
+}
+
+fn during(trouble: Trouble, scenario: fn()) {
+  runtime.simulate_memory_shortage(trouble is :short_memory)
+  if trouble is :full_disk { set_disk_fault(:full) }
+  scenario()
+  runtime.simulate_memory_shortage(false)
+  set_disk_fault(:ok)
+  wait(2s)
+}
+
+test "whichever requests fail, and why, a restart doesn't change the list" (steps: Steps) {
+  with_data(() => {
+    sim.allow_panics(steps.size)
+    sign_in("acme")
+    publish_many("acme", steps.size, "{job} open=1d | Clerk")
+    for at, (request, trouble) in steps {
+      during(trouble, () => { _ = send("acme", request.line(at)) })
+      close("acme")
+      sign_in("acme")
+    }
+
+    listed = send("acme", "list")
+    if each(false, true) { power_loss() }
+    start_again()
+    expect send("acme", "list") == listed
+  })
+}
