@@ -125,7 +125,8 @@ that the job was new to hardly anyone, or to nearly everyone that it reaches.**
 `close` and `list` use no quota. When a posting's time is up, those who hold it get `closed N` within
 two seconds.
 
-With `--data`, each change is on disk before anyone hears of it, or else gets `error not saved`. Time
+With `--data`, each change is on disk before anyone hears of it, or else gets `error not saved`. If a
+request gets no reply, `list` shows whether it took effect, and says the same after a restart. Time
 runs on while the server is down, and at the start it closes the postings of anyone who is no longer
 in `EMPLOYER_TOKENS`. Profiles, subscriptions and quotas are never saved.
 
@@ -204,7 +205,7 @@ out, by admitting only known seekers at the proxy and by lowering `--daily-posti
 
 **Employers**
 - Nothing is published, revised or reported on until the employer's token has been accepted and their
-  quota charged.
+  quota found to have some left. They're only given the report once the quota has been charged.
 - An employer can only revise, close or get a report on a posting that was found to be open and
   theirs. Expiry only closes postings whose time is up.
 - A revision keeps the posting's number and employer, replaces its advert, and keeps its closing time
@@ -212,8 +213,8 @@ out, by admitting only known seekers at the proxy and by lowering `--daily-posti
 - An advert with `open=` is refused as one too many exactly when its employer already has 1,000 open.
 - A request to publish, revise, report or close only goes ahead if a check finds that no shutdown has
   begun.
-- A request to publish, revise or close only goes ahead once the code that saves it has reported
-  success. That it's then really on disk, with `--data`, is only tested.
+- A request to publish, revise or close goes ahead exactly when the code that saves it reports
+  success, and the two are one step. That it's then really on disk, with `--data`, is only tested.
 
 **Where the proofs stop.** They start at profiles and offers that have already been read, and end at a
 seeker's queue and at the text of a report. That each request is handed to these rules as it was
@@ -240,6 +241,7 @@ result.
 - That a burst of adverts, or any number of open or closing postings, doesn't cut off a seeker who
   keeps reading, and that a server that's full of seekers still lets employers in.
 - That postings close on time, what `list` sends, and the order of refusals.
+- That a request which fails for lack of memory leaves the same list before and after a restart.
 - That what's saved survives a kill, a power cut and failed writes, that no number is used twice, that
   no profile is written, and the closings at the start. A data file that's later cut short does lose
   changes, as REVIEWS.md shows.
@@ -255,6 +257,7 @@ and offer, a report took about 0.5 s, during which other clients wait.
 
 ## The code
 
-In src/, pay, matching, concessions, report and notices are the rules. broker is the shared state, and
-board is its open postings, which expiry closes on time and journal saves. fields and protocol read
-and write lines, and talk, seeker and employer run the connections.
+In src/, pay, matching, concessions, report and notices are the rules. broker is the shared state, which
+hub lets connections read and change. board is its open postings, which expiry closes on time and
+journal saves. fields and protocol read and write lines, and talk, seeker and employer run the
+connections.

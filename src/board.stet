@@ -81,8 +81,8 @@ pub spec fn was_put(posting: Frozen<Posting>, before: Board, after: Board) -> Bo
   }
 }
 
-// Takes a number for a one-off posting. A journal may have an open posting under it, if a request
-// was saved and then ran out of memory before anyone was told.
+// Takes a number for a one-off posting. An older version's journal may have an open posting under
+// it, from a request that was saved and then ran out of memory before anyone was told.
 pub fn Board.use_number(edit self, id: Int) {
   @last_id = max(@last_id, id)
   @open.remove(id)

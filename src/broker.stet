@@ -78,8 +78,6 @@ fn Subscriber.take_pending(edit self) -> Outbox {
   Outbox { notices: replace(edit @outbox.notices, rest), is_cut_off }
 }
 
-pub shared port Shared = SharedState<Broker>
-
 pub type Broker {
   subscribers: Table<SeekerId, Subscriber> = Table(),
   last_seeker_id: Int = 0,

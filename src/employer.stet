@@ -1,16 +1,16 @@
 // An employer's connection, from the moment that they present a token.
 import semaphore
-import shared_state
 import tasks
 import server/auth_throttle
 import server/config
 import server/listener
 import server/rate
 import ./board { Board, Posting }
-import ./broker { Broker, Receipt, Shared }
+import ./broker { Broker, Receipt }
 import ./expiry
 import ./fields { Invalid }
-import ./journal { Saved }
+import ./hub { NotSaved, Shared }
+import ./journal
 import ./protocol
 import ./report { MinGroup }
 
@@ -76,6 +76,11 @@ spec fn is_own(name: Str, id: Int) -> Bool {
   any Board.find(_, employer, asked) returned some(_) { employer == name and asked == id }
 }
 
+// The employer's quota was found to have some left.
+spec fn has_quota(name: Str) -> Bool {
+  any rate.remaining(_, key) returned left { key == name and left.n >= 1 }
+}
+
 // Sends the reply, or fails with the reason for refusing.
 fn answer(
   edit connection: listener.Connection,
@@ -104,10 +109,6 @@ fn answer(
   claim before withdraw(_) { last listener.is_stopping() returned false }
 
   // **Harm.** Neither the seekers nor the employer hear of a change unless it has been saved.
-  claim before submit(posting, _) { Saved.save(journal.record_of(posting)) returned true }
-  claim before withdraw(id) {
-    any Saved.save(record) returned true { record is :closed(ids) and ids.has(id) }
-  }
 
   // **Harm.** No other employer can revise, close or get a report on a posting.
   claim before submit(posting, _) { is_new(posting.id) or is_own(name, posting.id) }
@@ -135,17 +136,16 @@ fn publish(name: Str, text: Str, policy: Policy, now: Moment) -> Text {
   }
 
   claim before submit(posting, min_group) {
-    posting.employer == name
-      and min_group == policy.min_group
-      and rate.spend(_, name, 1) returned true
+    posting.employer == name and min_group == policy.min_group and has_quota(name)
   }
+
+  claim after submit(_, _) returned _ { rate.spend(_, name, 1) returned true }
 
   advert = protocol.parse_advert(text)
   draft = read_board(postings => postings.draft(name, advert, now))
     else fail Invalid { reason: "too many open postings" }
   posting = Frozen.of(draft)
-  save_and_charge(posting, policy)
-  protocol.format_receipt("published", submit(posting, policy.min_group))
+  protocol.format_receipt("published", submit_and_charge(posting, policy))
 }
 
 fn revise(name: Str, text: Str, policy: Policy, now: Moment) -> Text {
@@ -156,15 +156,14 @@ fn revise(name: Str, text: Str, policy: Policy, now: Moment) -> Text {
   }
 
   claim before submit(posting, min_group) {
-    posting.employer == name
-      and min_group == policy.min_group
-      and rate.spend(_, name, 1) returned true
+    posting.employer == name and min_group == policy.min_group and has_quota(name)
   }
+
+  claim after submit(_, _) returned _ { rate.spend(_, name, 1) returned true }
 
   (current, rest) = find_own(name, text)
   posting = Frozen.of(board.revised(current, protocol.parse_advert(rest), now))
-  save_and_charge(posting, policy)
-  protocol.format_receipt("revised", submit(posting, policy.min_group))
+  protocol.format_receipt("revised", submit_and_charge(posting, policy))
 }
 
 fn report_on(name: Str, text: Str, policy: Policy) -> Text {
@@ -201,14 +200,11 @@ fn charge(name: Str, policy: Policy) {
 }
 
 // The quota can't be refunded, so it's only spent once the posting is saved.
-fn save_and_charge(posting: Frozen<Posting>, policy: Policy) {
+fn submit_and_charge(posting: Frozen<Posting>, policy: Policy) -> Receipt {
   check_quota(posting.employer, policy)
-  save(journal.record_of(posting))
+  receipt = submit(posting, policy.min_group)
   charge(posting.employer, policy)
-}
-
-fn save(record: journal.Record) {
-  if not Saved.save(record) { fail Invalid { reason: "not saved" } }
+  receipt
 }
 
 fn close(name: Str, text: Str) -> Text {
@@ -217,7 +213,6 @@ fn close(name: Str, text: Str) -> Text {
 
   (posting, rest) = find_own(name, text)
   protocol.check_no_fields(rest)
-  save(:closed([posting.id]))
   withdraw(posting.id)
   "closed {posting.id}\n"
 }
@@ -243,17 +238,25 @@ fn list(edit connection: listener.Connection, name: Str, text: Str) {
 }
 
 // `f` is given just the board, so what it returns can't depend on the subscribers.
-fn read_board<T: Owned>(f: pure fn(Board) -> T) -> T {
-  shared_state.read(Shared, state => f(state.board))
-}
+fn read_board<T: Owned>(f: pure fn(Board) -> T) -> T { hub.read(state => f(state.board)) }
 
 fn submit(posting: Frozen<Posting>, min_group: MinGroup) -> Receipt {
-  claim shared_state.change.calls.size <= 1
+  claim hub.save_and_change.calls.size <= 1
   claim any Broker.publish(_, _, asked, minimum) returned receipt {
-    asked == posting and minimum == min_group and identical(result, receipt)
+    asked == posting and minimum == min_group and (fails or identical(result, receipt))
   }
 
-  shared_state.change(Shared, (state, tx) => state.publish(edit tx, posting, min_group))
+  // **Harm.** Neither the seekers nor the employer hear of a change unless it has been saved.
+  claim never uses Shared except [hub.save_and_change]
+  claim before hub.save_and_change(saved, _) { saved == journal.record_of(posting) }
+
+  record = journal.record_of(posting)
+  hub.save_and_change(
+    record,
+    (state, tx) => state.publish(edit tx, posting, min_group),
+  ) catch NotSaved(_) {
+    fail not_saved()
+  }
 }
 
 fn consult(posting: Posting, min_group: MinGroup) -> Receipt {
@@ -261,11 +264,17 @@ fn consult(posting: Posting, min_group: MinGroup) -> Receipt {
     asked == posting and minimum == min_group and identical(result, receipt)
   }
 
-  shared_state.read(Shared, state => state.report_on(posting, min_group))
+  hub.read(state => state.report_on(posting, min_group))
 }
 
 fn withdraw(id: Int) {
   claim before Broker.close(_, _, ids) { ids == [id] }
+  claim never uses Shared except [hub.save_and_change]
+  claim before hub.save_and_change(saved, _) { saved is :closed(ids) and ids == [id] }
 
-  shared_state.change(Shared, (state, tx) => state.close(edit tx, [id]))
+  hub.save_and_change(:closed([id]), (state, tx) => state.close(edit tx, [id])) catch NotSaved(_) {
+    fail not_saved()
+  }
 }
+
+fn not_saved() -> Invalid { Invalid { reason: "not saved" } }

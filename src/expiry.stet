@@ -1,8 +1,8 @@
 // Closes postings when their time is up.
-import shared_state
 import tasks
 import ./board { Board }
-import ./broker { Broker, Shared }
+import ./broker { Broker }
+import ./hub
 import ./journal { Saved }
 
 const check_interval = 500ms
@@ -23,11 +23,11 @@ pub fn close_expired() -> Moment {
 
   loop {
     now = Clock.now()
-    expired = shared_state.read(Shared, state => state.board.expired(now))
+    expired = hub.read(state => state.board.expired(now))
     if expired.is_empty() { return now }
 
     batch = expired.first_items(max_at_once)
-    shared_state.change(Shared, (state, tx) => state.close(edit tx, batch))
+    hub.change((state, tx) => state.close(edit tx, batch))
 
     // Their time is up whether or not this is saved. It only matters if the clock is set back.
     _ = Saved.save(:closed(copy batch))

@@ -8,10 +8,11 @@ import tasks
 import server/config
 import server/listener
 import server/rate
-import ./broker { Shared }
+import ./broker
 import ./employer
 import ./expiry
 import ./fields
+import ./hub { Hub, Shared }
 import ./journal { Saved }
 import ./report { MinGroup }
 import ./seeker
@@ -22,6 +23,9 @@ claim never uses Shared except [seeker.serve, employer.serve, expiry.keep_closin
 claim never uses broker.Broker.publish except [employer.serve]
 claim never uses broker.Broker.report_on except [employer.serve]
 claim never uses broker.Broker.close except [employer.serve, expiry.close_expired]
+
+// A request's change is only saved in the step that makes it.
+claim never uses Saved.save except [Shared.commit, expiry.close_expired, open_journal]
 
 data Options is cli.Cli {
   listen: net.Address,      // where clients connect
@@ -70,8 +74,9 @@ fn main() {
   }
 
   opened = open_journal(options.data, policy.tokens)
-  with Shared = broker.new(opened.saved),
-      Saved = take opened,
+  state = broker.new(opened.saved)
+  with Saved = take opened,
+      Shared = Hub(state),
       employer.Turns = semaphore.Semaphore.new(1),
       rate.Rates = rate.Meter.new() {
     has_listened = listener.serve(

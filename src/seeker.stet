@@ -1,9 +1,9 @@
 // A job seeker's connection, from the moment that they subscribe.
-import shared_state
 import server/listener
 import server/rate
-import ./broker { SeekerId, Shared }
+import ./broker { SeekerId }
 import ./expiry
+import ./hub
 import ./matching { Profile }
 import ./notices { Notice }
 import ./protocol
@@ -13,13 +13,11 @@ const write_size = 8 << 10
 // However the connection ends, this is dropped, and the broker forgets the profile.
 unique type Subscription { id: SeekerId } cleanup unsubscribe(id)
 
-fn unsubscribe(id: SeekerId) -> List<Notice> {
-  shared_state.change(Shared, (state, _) => state.unsubscribe(id))
-}
+fn unsubscribe(id: SeekerId) -> List<Notice> { hub.change((state, _) => state.unsubscribe(id)) }
 
 pub fn serve(edit connection: listener.Connection, profile: Profile, max_seekers: Int) {
   _ = expiry.close_expired()
-  id = shared_state.change(Shared, (state, _) => state.subscribe(profile, max_seekers))
+  id = hub.change((state, _) => state.subscribe(profile, max_seekers))
     else return turn_away(edit connection, max_seekers)
   subscription = Subscription { id }
   connection.send("subscribed\n")
@@ -58,7 +56,7 @@ fn push_notices(edit connection: listener.Connection, id: SeekerId) {
   connection.idle_timeout = forever  // A seeker only listens. TCP keepalive drops a dead one.
   var owes_reply = false
   loop {
-    outbox = shared_state.change(Shared, (state, _) => state.take_pending(id))
+    outbox = hub.change((state, _) => state.take_pending(id))
     send_notices(edit connection, outbox.notices)
     if outbox.is_cut_off { return connection.send("bye too far behind\n") }
 
@@ -74,7 +72,7 @@ fn push_notices(edit connection: listener.Connection, id: SeekerId) {
     line = connection.read_line_or(
       protocol.max_line_size,
       broker.news_for(id),
-      () => shared_state.read(Shared, state => state.has_pending(id)),
+      () => hub.read(state => state.has_pending(id)),
     )
 
     // A line can be read while notices are waiting, so the reply has to wait for the next batch.
