@@ -1,37 +1,14 @@
 // Runs the built server on real sockets, with many seekers and the largest requests.
 import exec
 import net
-import settings
 import tasks
 import server/listener
+import ./harness {
+  connect, expect_line, given_port, read_line, read_report, start_server, token, with_server,
+}
 
-const token: Literal = "0123456789abcdef"
 const group_size = 200    // Four groups stay under the usual limit of 1,024 open files.
 const burst_size = 1_500  // This is more than a seeker may fall behind.
-
-fn connect(port: net.Port, greeting: Str, reply: Str) -> listener.Connection {
-  var client = listener.wrap_outgoing(net.connect("127.0.0.1", port).into_id(), 60s)
-  client.send("{greeting}\n")
-  expect_line(edit client, reply)
-  client
-}
-
-fn read_line(edit client: listener.Connection) -> Text { client.read_line(8_000).utf8_lossy() }
-
-fn expect_line(edit client: listener.Connection, start: Str) {
-  line = read_line(edit client)
-  if not line.starts_with(start) { panic("expected {start}, but got {line}") }
-}
-
-// Returns the report's lines, apart from the withheld gains.
-fn read_report(edit employer: listener.Connection) -> List<Text> {
-  var lines = List<Text>()
-  loop {
-    line = read_line(edit employer)
-    if line == "end" { return lines }
-    if not line.starts_with("gain withheld ") { lines.push(line) }
-  }
-}
 
 fn long_name(number: Int) -> Text { number.zero_pad(64) }
 
@@ -195,31 +172,6 @@ fn leave(take seeker: listener.Connection) {
   Net.shutdown(leaving.socket)
   _ = leaving.read_line(100) catch :closed { return }
   panic("a seeker was sent a line after leaving")
-}
-
-// The server's memory decides how many connections it takes.
-fn start_server(memory: Setting, port: net.Port, options: [Text] = []) -> exec.Child {
-  program = Env.get("PROGRAM") else panic("PROGRAM isn't set")
-  arguments: List<Text> = ["--listen", "127.0.0.1:{port}", "--daily-postings", "{burst_size + 3}"]
-  :started(server) = exec.start(exec.any_program(program, arguments + options), exec.Start {
-    settings: [
-      exec.EnvVar { name: "EMPLOYER_TOKENS", value: "acme:{token}" },
-      exec.EnvVar { name: "STET_MEMORY", value: memory },
-    ],
-    output: :pipe,
-    error: :inherit,
-  }) else panic("the server didn't start")
-
-  if Exec.stream(server, :output)?.next() is none { panic("the server didn't start") }
-  server
-}
-
-fn given_port() -> net.Port { settings.port("PORT") else panic("PORT isn't set") }
-
-fn with_server<E>(memory: Setting, options: [Text] = [], check: fn(net.Port) fails E) {
-  server = start_server(memory, given_port(), options)
-  check(given_port())
-  if exec.stop(server, :term, 10s) is not :exited(0) { panic("the server didn't stop cleanly") }
 }
 
 fn main() {
