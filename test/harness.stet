@@ -4,7 +4,12 @@ import net
 import settings
 import server/listener
 
-pub const token: Literal = "0123456789abcdef"
+pub const token: Literal = "0123456789abcdef"  // This is acme's. The others add their name to it.
+
+pub const other_employers: [Literal] = [
+  "a", "b", "c", "d", "e", "f", "g", "h", "i", "j", "k", "l", "m", "n", "o", "p", "q", "r", "s",
+  "t", "u", "v", "w", "x", "y",
+]
 
 pub fn connect(port: net.Port, greeting: Str, reply: Str) -> listener.Connection {
   var client = listener.wrap_outgoing(net.connect("127.0.0.1", port).into_id(), 60s)
@@ -34,9 +39,11 @@ pub fn read_report(edit employer: listener.Connection) -> List<Text> {
 pub fn start_server(memory: Setting, port: net.Port, options: [Text] = []) -> exec.Child {
   program = Env.get("PROGRAM") else panic("PROGRAM isn't set")
   arguments: List<Text> = ["--listen", "127.0.0.1:{port}", "--daily-postings", "2000"]
+  var tokens: Setting = "acme:{token}"
+  for name in other_employers { tokens = "{tokens},{name}:{token}{name}" }
   :started(server) = exec.start(exec.any_program(program, arguments + options), exec.Start {
     settings: [
-      exec.EnvVar { name: "EMPLOYER_TOKENS", value: "acme:{token}" },
+      exec.EnvVar { name: "EMPLOYER_TOKENS", value: tokens },
       exec.EnvVar { name: "STET_MEMORY", value: memory },
     ],
     output: :pipe,
