@@ -18,11 +18,13 @@ fn expect_report(edit employer: listener.Connection, request: Str, first_line: S
   _ = read_report(edit employer)
 }
 
-// Each of the other employers publishes it this many times.
-fn publish_all(port: net.Port, count: Size, advert: Str) {
-  for name in other_employers {
-    var employer = sign_in(port, name)
+// Each of the other employers opens this many postings, which close by the deadline, or within a
+// second if it has passed.
+fn publish_all(edit employers: List<listener.Connection>, count: Size, deadline: Moment) {
+  for edit employer in employers {
     for _ in 0..count {
+      seconds = max((deadline - Clock.now()).seconds(), 1)
+      advert = "{clerk} open={seconds}s | {"x".repeat(500)}"
       expect_report(edit employer, "publish {advert}", "published ")
     }
   }
@@ -35,9 +37,11 @@ fn try_to_subscribe(port: net.Port, count: Size, fields: Str = "") -> List<liste
     var seeker = listener.wrap_outgoing(net.connect("127.0.0.1", port).into_id(), 60s)
     seeker.send("subscribe {fields}\n")
     reply = read_line(edit seeker)
-    if reply == "bye server full" { continue }
-    if reply != "subscribed" { panic("expected subscribed, but got {reply}") }
-    seekers.push(seeker)
+    match reply {
+      "subscribed" => seekers.push(seeker)
+      "bye server full" => Net.close(seeker.socket)
+      else => panic("expected subscribed, but got {reply}")
+    }
   }
 
   seekers
@@ -45,7 +49,8 @@ fn try_to_subscribe(port: net.Port, count: Size, fields: Str = "") -> List<liste
 
 // Opens 5,000 postings, and then acme's, and returns the seekers who have yet to read them.
 fn crowd_in(port: net.Port, time_open: Duration) -> List<listener.Connection> {
-  publish_all(port, 200, "{clerk} open=30d | {"x".repeat(500)}")
+  var others = other_employers.map(name => sign_in(port, name))
+  publish_all(edit others, 200, Clock.now() + 720h)
   var acme = sign_in(port, "acme")
   expect_report(edit acme, "publish {clerk} open={time_open.seconds()}s | Clerk", "published 5001")
   seekers = try_to_subscribe(port, 600)
@@ -83,8 +88,37 @@ fn check_expiry(port: net.Port) {
   _ = try_to_subscribe(port, 1, "places=leeds")
 }
 
+// More seekers come than the server has room for, and none reads. Then they all fall nearly
+// as far behind as they may, and every posting closes at once.
+fn check_worst_crowd(port: net.Port, postings_each: Size, fields: Str) {
+  var others = other_employers.map(name => sign_in(port, name))
+  deadline = Clock.now() + 3s + 10ms * postings_each
+  publish_all(edit others, postings_each, deadline)
+  seekers = try_to_subscribe(port, 320, fields)
+  if seekers.size < 50 { panic("only {seekers.size} seekers got in") }
+
+  publish_all(edit others, 39, deadline)
+  _ = tasks.sleep(max(deadline - Clock.now(), 1s))
+  for edit employer in others {
+    employer.send("list\n")
+    expect_line(edit employer, "end")
+  }
+
+  var acme = sign_in(port, "acme")
+  expect_report(edit acme, "publish {clerk} open=1d | Clerk", "published ")
+  for seeker in seekers { Net.close(seeker.socket) }
+  _ = tasks.sleep(500ms)
+  if try_to_subscribe(port, 50, fields).size < 50 { panic("those who left still take up room") }
+}
+
 fn main() {
   with_server("256M", ["--data", "changes"], check_changes)
   with_server("256M", ["--data", "changes"], check_only_revision_is_listed)
   with_server("256M", ["--data", "expiry"], check_expiry)
+
+  names = List.filled_by(99, i => i.zero_pad(64)).join(",")
+  largest = "skills={names} places=york,{names}"
+  for (postings_each, fields) in [(0, largest), (80, ""), (400, ""), (400, largest)] {
+    with_server("64M", port => check_worst_crowd(port, Size(postings_each), fields))
+  }
 }
