@@ -45,6 +45,9 @@
 - Seekers may hold 15 of every 16 connections that fit in the server's memory and open files, and
   the next one gets `bye server full`. The rest are kept so that employers can still sign in.
   Stopping strangers from filling the server is the proxy's job.
+- A newcomer also gets `bye server full`, whatever their profile, if the seekers' queues could then
+  take memory past 70% of the limit. That allows for every seeker falling 1,000 behind, and then for
+  all that they have yet to read closing. Nobody who is already subscribed is dropped to make room.
 - A seeker who falls 1,000 postings or revisions behind gets those, then `bye too far behind`, and
   isn't counted for later ones. The postings that were open when they subscribed don't count, and nor
   does `closed N`. A longer queue is sent 1,000 lines at a time, and the count starts again with each

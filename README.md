@@ -150,8 +150,13 @@ out, by admitting only known seekers at the proxy and by lowering `--daily-posti
 - **With `--data`, every client waits while a change is synced,** so a stalled disk stalls the server.
   If the disk won't even let a failed change be removed, and the server stops before it recovers, a
   change that got `error not saved` may be there after the restart.
-- **Open postings are held in memory,** at up to about 4 KB each, and each seeker who has yet to read
-  them holds a list of them too. The server doesn't allow for that in how many seekers it admits.
+- **Seekers who are catching up leave room for fewer others.** Each needs about 40 bytes for each
+  posting that they have yet to read. With `STET_MEMORY=256M` and 5,000 open postings, some 570 who
+  don't read fit, and the next gets `bye server full`. Of those who have caught up, 1,279 fit.
+- **Open postings are held in memory,** at up to about 4 KB each, and if they fill it, adverts get a
+  reset and change nothing. No room is kept for the closings of postings that a seeker has already
+  read. So requests can also fail if a full server's seekers each read over 5,000 and stop, and those
+  all close, until the seekers read on or are dropped.
 - **Closings are late if too many are due at once.** 2,000 small postings held by 9,000 seekers took
   under a second. The largest postings and profiles took nearly as long with only 1,000 seekers.
 
@@ -175,8 +180,8 @@ out, by admitting only known seekers at the proxy and by lowering `--daily-posti
   subscribing, don't count.
 - A batch is the first 1,000 lines of the queue, or all of it, in order. The rest stays queued, and is
   handed to the connection if the subscription ends.
-- Subscribing, leaving and taking a batch change no other seeker's queue. A subscription is turned
-  away exactly when the server has as many seekers as it allows.
+- Subscribing, leaving and taking a batch change no other seeker's queue. If there's memory for it, a
+  subscription is turned away exactly when the server has as many seekers as it allows.
 
 **Reports.** They count the seekers who are subscribed and haven't been cut off.
 - The reach is how many the job suits. For a new posting, that's how many it was queued for.
@@ -240,6 +245,8 @@ result.
   suit them. Each step is proved, and runs of them are compared with a plain model.
 - That a burst of adverts, or any number of open or closing postings, doesn't cut off a seeker who
   keeps reading, and that a server that's full of seekers still lets employers in.
+- That newcomers are turned away before their queues can fill the memory, so that employers get their
+  replies and postings close while a crowd is catching up.
 - That postings close on time, what `list` sends, and the order of refusals.
 - That a request which fails for lack of memory leaves the same list before and after a restart.
 - That what's saved survives a kill, a power cut and failed writes, that no number is used twice, that
@@ -258,6 +265,6 @@ and offer, a report took about 0.5 s, during which other clients wait.
 ## The code
 
 In src/, pay, matching, concessions, report and notices are the rules. broker is the shared state, which
-hub lets connections read and change. board is its open postings, which expiry closes on time and
-journal saves. fields and protocol read and write lines, and talk, seeker and employer run the
-connections.
+hub lets connections read and change. backlog is a seeker's queue, and board is the open postings,
+which expiry closes on time and journal saves. fields and protocol read and write lines, and talk,
+seeker and employer run the connections.

@@ -121,7 +121,7 @@ pub fn Board.find(self, employer: Str, id: Int) -> Frozen<Posting>? {
 }
 
 // Returns the open postings that have these numbers, lowest first.
-pub fn Board.in_order(self, ids: [Int]) -> List<Frozen<Posting>> {
+fn Board.in_order(self, ids: [Int]) -> List<Frozen<Posting>> {
   claim every posting in result {
     ids.has(posting.id) and identical(@open.get(posting.id), some(posting))
   }
@@ -129,10 +129,17 @@ pub fn Board.in_order(self, ids: [Int]) -> List<Frozen<Posting>> {
   claim every id in ids { @open.get(id) is some(posting) and result.has(posting) }
   claim every at in 1..result.size { result[at - 1].id < result[at].id }
 
+  lowest_first(ids).map(id => @open.at(id))
+}
+
+pub fn lowest_first(ids: [Int]) -> List<Int> {
+  claim every id: Int { result.has(id) == ids.has(id) }
+  claim every at in 1..result.size { result[at - 1] < result[at] }
+
   // A Table doesn't claim to list each key just once, but a Set does.
   sorted = Set.of(ids).keys().sorted()
   prove sorted.all_distinct(id => id)
-  sorted.map(id => @open.at(id))
+  sorted
 }
 
 pub fn Board.owned_by(self, employer: Str) -> List<Frozen<Posting>> {

@@ -1,30 +1,41 @@
 // The state that all connections share. Profiles go in, and no public function gives one back.
 import shared_state { SharedState, Table, Tx, Visitor }
 import tasks
+import ./backlog { Backlog }
 import ./board { Board, Posting }
 import ./matching { Profile }
 import ./notices { Change, Notice }
 import ./report { Figure, MinGroup, Report }
 
 const max_pending = 1_000  // A seeker who falls this many postings behind is cut off.
-pub const max_batch_size = 1_000
 const notice_queued = tasks.Notify.new()
+
+// These were measured. The second is what a connection adds while it waits for its seeker to read.
+const memory_per_notice = 20
+const memory_for_sending = 32 << 10
 
 pub type SeekerId = distinct Int
 
 // Only the receipt for a revision has `newly_reached`.
 pub data Receipt { posting_id: Int, report: Report, newly_reached: Figure? = none }
 
-// What a seeker's connection has yet to send, oldest first. Once a seeker is cut off, they still
-// get what they were counted for, but they aren't sent or counted for anything more.
-pub data Outbox { notices: List<Notice> = [], is_cut_off: Bool = false }
+// What a seeker's connection is to send next, oldest first, and whether that's all they'll get.
+pub data Batch { notices: Backlog, is_cut_off: Bool }
 
 // `behind` counts what has been queued since their connection last took a batch. It leaves out the
 // postings that were open when they subscribed, and closings, since any number of those may come at
 // once. Each closing follows a posting, so they can't pile up without end.
-type Subscriber { profile: Frozen<Profile>, outbox: Outbox, behind: Int = 0 }
+//
+// Once a seeker is cut off, they still get what they were counted for, but they aren't sent or
+// counted for anything more.
+type Subscriber {
+  profile: Frozen<Profile>,
+  backlog: Backlog,
+  behind: Int = 0,
+  is_cut_off: Bool = false,
+}
   // **Harm.** No job is ever waiting to go to a seeker whom it doesn't match.
-  claim every notice in @outbox.notices {
+  claim every notice in @backlog.items() {
     if notice is :posting(posting) | :revised(posting) {
       matching.is_match(posting.offer, @profile)
     }
@@ -39,9 +50,9 @@ spec fn news_of(changes: [Change], profile: Profile) -> [Notice] {
 spec fn was_told(changes: [Change], before: Subscriber, after: Subscriber) -> Bool {
   news = news_of(changes, before.profile)
   identical(after.profile, before.profile)
-    and after.outbox.notices == before.outbox.notices + news
+    and after.backlog.items() == before.backlog.items() + news
     and after.behind == before.behind + news.count(notice => notice is not :closed(_))
-    and after.outbox.is_cut_off == (before.outbox.is_cut_off or after.behind >= 1_000)
+    and after.is_cut_off == (before.is_cut_off or after.behind >= 1_000)
 }
 
 // Returns whether anything was queued.
@@ -50,32 +61,31 @@ fn Subscriber.tell(edit self, changes: [Change]) -> Bool {
   claim was_told(changes, old self, self)
 
   news = changes.filter_map(change => notices.notice_of(change, @profile))
-  @outbox.notices.extend(news)
+  @backlog.extend(news)
   @behind += news.count(notice => notice is not :closed(_))
-  if @behind >= max_pending { @outbox.is_cut_off = true }
+  if @behind >= max_pending { @is_cut_off = true }
   not news.is_empty()
 }
 
 // The batch is the first 1,000 of the queue, or all of it, and the rest stays. A seeker isn't told
 // that they're cut off until they have everything.
-spec fn was_taken(batch: Outbox, before: Subscriber, after: Subscriber) -> Bool {
-  identical(batch.notices + after.outbox.notices, before.outbox.notices)
-    and batch.notices.size == min(before.outbox.notices.size, 1_000)
-    and batch.is_cut_off == (before.outbox.is_cut_off and after.outbox.notices.is_empty())
+spec fn was_taken(batch: Batch, before: Subscriber, after: Subscriber) -> Bool {
+  identical(batch.notices.items() + after.backlog.items(), before.backlog.items())
+    and batch.notices.items().size == min(before.backlog.items().size, 1_000)
+    and batch.is_cut_off == (before.is_cut_off and after.backlog.items().is_empty())
     and after.behind == 0
-    and after.outbox.is_cut_off == before.outbox.is_cut_off
+    and after.is_cut_off == before.is_cut_off
     and identical(after.profile, before.profile)
 }
 
 // A long queue goes in batches, so that reading one that's long from the start counts as keeping
 // up.
-fn Subscriber.take_pending(edit self) -> Outbox {
+fn Subscriber.take_pending(edit self) -> Batch {
   claim was_taken(result, old self, self)
 
-  rest = @outbox.notices.split_off(min(@outbox.notices.size, max_batch_size))
+  taken = @backlog.take_batch()
   @behind = 0
-  is_cut_off = @outbox.is_cut_off and rest.is_empty()
-  Outbox { notices: replace(edit @outbox.notices, rest), is_cut_off }
+  Batch { notices: taken, is_cut_off: @is_cut_off and @backlog.size() == 0 }
 }
 
 pub type Broker {
@@ -113,9 +123,9 @@ pub fn Broker.subscribe(edit self, take profile: Profile, max_seekers: Int) -> S
       and changes_only(id, old self, self)
       and @subscribers.get(id) is some(added)
       and identical(added.profile, Frozen.of(old profile))
-      and identical(added.outbox.notices, @open_to(old profile))
+      and identical(added.backlog, @open_to(old profile))
       and added.behind == 0
-      and not added.outbox.is_cut_off
+      and not added.is_cut_off
   } else {
     identical(self, old self)
   }
@@ -123,14 +133,15 @@ pub fn Broker.subscribe(edit self, take profile: Profile, max_seekers: Int) -> S
   if @subscribers.size() >= max_seekers { return none }
   @last_seeker_id += 1
   id = SeekerId(@last_seeker_id)
-  outbox = Outbox { notices: @open_to(profile) }
-  @subscribers.put(id, Subscriber { profile: Frozen.of(profile), outbox })
+  found = @open_to(profile)
+  @subscribers.put(id, Subscriber { profile: Frozen.of(profile), backlog: found })
   id
 }
 
-fn Broker.open_to(self, profile: Profile) -> List<Notice> {
+fn Broker.open_to(self, profile: Profile) -> Backlog {
   // **Finding it later.** They get just the open postings that suit them, lowest number first.
-  claim every notice in result {
+  spec found = result.items()
+  claim every notice in found {
     notice is :posting(posting)
       and identical(@board.open.get(posting.id), some(posting))
       and matching.is_match(posting.offer, profile)
@@ -138,12 +149,12 @@ fn Broker.open_to(self, profile: Profile) -> List<Notice> {
 
   claim every id: Int {
     if @board.open.get(id) is some(posting) and matching.is_match(posting.offer, profile) {
-      result.has(:posting(posting))
+      found.has(:posting(posting))
     }
   }
 
-  claim every at in 1..result.size {
-    result[at - 1] is :posting(earlier) and result[at] is :posting(later) and earlier.id < later.id
+  claim every at in 1..found.size {
+    found[at - 1] is :posting(earlier) and found[at] is :posting(later) and earlier.id < later.id
   }
 
   ids = @board.open.keys_where((_, posting) => matching.is_match(posting.offer, profile))
@@ -157,20 +168,44 @@ fn Broker.open_to(self, profile: Profile) -> List<Notice> {
     }
   }
 
-  @board.in_order(ids).map(posting => Notice.posting(posting))
+  // They're queued one by one, so that this task never holds them all (see backlog.stet).
+  sorted = board.lowest_first(ids)
+  var queue = Backlog()
+  for at, id in sorted {
+    invariant queue.items().size == at and every done in 0..at {
+      queue.items()[done] is :posting(posting)
+        and identical(@board.open.get(sorted[done]), some(posting))
+    }
+
+    queue.push(:posting(@board.open.at(id)))
+  }
+
+  queue
+}
+
+pub fn Broker.seeker_count(self) -> Size { @subscribers.size() }
+
+// How many bytes to keep free, if one more seeker joins and is sent every open posting. Each seeker
+// may fall 1,000 further behind, and then hear that all they have yet to read has closed, including
+// the batch that's being sent.
+pub fn Broker.memory_to_spare(self) -> Int {
+  seekers = @subscribers.size() + 1
+  var count = 2 * @board.open.size() + seekers * (2 * max_pending + backlog.max_batch_size)
+  @subscribers.each((_, subscriber) => count += subscriber.backlog.size())
+  count * memory_per_notice + seekers * memory_for_sending
 }
 
 // Returns what was still queued, which the seeker has been counted for.
-pub fn Broker.unsubscribe(edit self, id: SeekerId) -> List<Notice> {
+pub fn Broker.unsubscribe(edit self, id: SeekerId) -> Backlog {
   claim not @subscribers.has(id) and changes_only(id, old self, self)
   claim if (old @subscribers).get(id) is some(before) {
-    identical(result, before.outbox.notices)
+    identical(result, before.backlog)
   } else {
-    result.is_empty()
+    result.items().is_empty()
   }
 
-  subscriber = @subscribers.get(id) else return []
-  owed = subscriber.outbox.notices
+  subscriber = @subscribers.get(id) else return Backlog()
+  owed = subscriber.backlog
   @subscribers.remove(id)
   owed
 }
@@ -181,16 +216,16 @@ pub fn news_for(id: SeekerId) -> tasks.Notify { notice_queued.derive(Int(id)) }
 fn wake(edit tx: Tx, id: SeekerId) { tx.wake_all(news_for(id)) }
 
 spec fn Broker.backlog_size(self, id: SeekerId) -> Int {
-  if @subscribers.get(id) is some(subscriber) { subscriber.outbox.notices.size } else { 0 }
+  if @subscribers.get(id) is some(subscriber) { subscriber.backlog.items().size } else { 0 }
 }
 
 pub fn Broker.has_pending(self, id: SeekerId) -> Bool {
   claim result == (@backlog_size(id) > 0)
 
-  not @subscribers.at(id).outbox.notices.is_empty()
+  @subscribers.at(id).backlog.size() > 0
 }
 
-pub fn Broker.take_pending(edit self, id: SeekerId) -> Outbox {
+pub fn Broker.take_pending(edit self, id: SeekerId) -> Batch {
   // A seeker gets their own queue, in order, and can't get any of it again.
   claim (old @subscribers).get(id) is some(before)
     and @subscribers.get(id) is some(after)
@@ -203,7 +238,7 @@ pub fn Broker.take_pending(edit self, id: SeekerId) -> Outbox {
 // ## Employers
 
 spec fn Broker.is_in_audience(self, id: SeekerId) -> Bool {
-  @subscribers.get(id) is some(subscriber) and not subscriber.outbox.is_cut_off
+  @subscribers.get(id) is some(subscriber) and not subscriber.is_cut_off
 }
 
 // Lists every subscriber who hasn't been cut off, once each.
@@ -215,7 +250,7 @@ fn Broker.audience(self) -> List<SeekerId> {
 
   claim result.all_distinct(id => id)
 
-  ids = @subscribers.keys_where((_, subscriber) => not subscriber.outbox.is_cut_off)
+  ids = @subscribers.keys_where((_, subscriber) => not subscriber.is_cut_off)
   prove every id in ids { @is_in_audience(id) }
   prove every id: SeekerId {
     if @is_in_audience(id) { ids.has(id) }
@@ -336,7 +371,7 @@ spec fn was_sent_as_new(
 ) -> Bool {
   before.subscribers.get(id) is some(earlier)
     and after.subscribers.get(id) is some(later)
-    and later.outbox.notices == earlier.outbox.notices + [Notice.posting(posting)]
+    and later.backlog.items() == earlier.backlog.items() + [Notice.posting(posting)]
 }
 
 // Publishes a new posting, or a revision of the open one that has its number. It tells the

@@ -223,6 +223,10 @@ fn Job.words(self, edit rng: random.Rng) -> Text {
 
 // ## Tests
 
+fn lines_of(queued: Backlog) -> List<Text> {
+  List.filled_by(Size(queued.size()), at => protocol.format_notice(queued.at(at)))
+}
+
 // Returns all that the employer was told.
 fn compare_with_model(seed: u32) -> Text {
   var rng = random.new(seed), state = Broker {}, tx = Tx.for_test()
@@ -239,7 +243,7 @@ fn compare_with_model(seed: u32) -> Text {
     }
 
     for id in seekers.keys().filter(_ => rng.below(10) == 0) {
-      expect state.unsubscribe(id).map(protocol.format_notice).join("") == (owed.get(id) else "")
+      expect lines_of(state.unsubscribe(id)).join("") == (owed.get(id) else "")
       seekers.swap_remove(id)
     }
 
@@ -255,7 +259,7 @@ fn compare_with_model(seed: u32) -> Text {
       edit lines = owed.get_or_insert(id, "")
       if suits(job, seeker) { lines.add(expected_posting(posting_id, job)) }
       if posting_id < 8 and rng.below(3) == 0 { continue }
-      expect state.take_pending(id).notices.map(protocol.format_notice).join("") == lines
+      expect lines_of(state.take_pending(id).notices).join("") == lines
       lines.clear()
     }
   }
@@ -300,9 +304,7 @@ fn World.read_all(edit self) -> List<Text> {
   var words = List<Text>()
   for id in @readers.keys() {
     edit reader = @readers.get(id) else panic("no reader")
-    for line in @state.take_pending(id).notices.map(protocol.format_notice) {
-      words.push(reader.read(line))
-    }
+    for line in lines_of(@state.take_pending(id).notices) { words.push(reader.read(line)) }
 
     var expected = Map<Int, Text>()
     for number, (job, _) in @open {

@@ -1383,6 +1383,15 @@ test "an advert that fails for lack of memory isn't open after a restart" {
   })
 }
 
+test "a newcomer is turned away while memory is short" {
+  with_server(() => {
+    runtime.simulate_memory_shortage(true)
+    expect send("ann", "subscribe") == "bye server full\n"
+    runtime.simulate_memory_shortage(false)
+    subscribe("bo", "")
+  })
+}
+
 type Request = publish | publish_one_off | revise | close
 type Trouble = nothing | short_memory | full_disk
 type Steps = List<(Request, Trouble)> where it.size <= 5

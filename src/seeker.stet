@@ -1,11 +1,12 @@
 // A job seeker's connection, from the moment that they subscribe.
+import runtime
 import server/listener
 import server/rate
+import ./backlog { Backlog }
 import ./broker { SeekerId }
 import ./expiry
 import ./hub
 import ./matching { Profile }
-import ./notices { Notice }
 import ./protocol
 
 const write_size = 8 << 10
@@ -13,12 +14,13 @@ const write_size = 8 << 10
 // However the connection ends, this is dropped, and the broker forgets the profile.
 unique type Subscription { id: SeekerId } cleanup unsubscribe(id)
 
-fn unsubscribe(id: SeekerId) -> List<Notice> { hub.change((state, _) => state.unsubscribe(id)) }
+fn unsubscribe(id: SeekerId) -> Backlog { hub.change((state, _) => state.unsubscribe(id)) }
 
 pub fn serve(edit connection: listener.Connection, profile: Profile, max_seekers: Int) {
   _ = expiry.close_expired()
+  if not has_memory_for_newcomer() { return turn_away(edit connection) }
   id = hub.change((state, _) => state.subscribe(profile, max_seekers))
-    else return turn_away(edit connection, max_seekers)
+    else return turn_away(edit connection)
   subscription = Subscription { id }
   connection.send("subscribed\n")
 
@@ -31,20 +33,33 @@ pub fn serve(edit connection: listener.Connection, profile: Profile, max_seekers
   }
 }
 
-fn turn_away(edit connection: listener.Connection, max_seekers: Int) {
+// Requests start to fail once memory is three quarters full, so the queues have to stay short of
+// that.
+fn has_memory_for_newcomer() -> Bool {
+  limit = runtime.read(:memory_limit) else return true
+
+  // The first figure covers everything, but may be 10 ms old.
+  used = max(runtime.read(:memory) else 0, runtime.read(:memory_long_lived) else 0)
+  used + hub.read(state => state.memory_to_spare()) <= limit / 10 * 7
+}
+
+fn turn_away(edit connection: listener.Connection) {
   if rate.spend(rate.Rate { name: "full", n: 1, per: 1m }, "log", 1) {
-    Log.line("full at {max_seekers} seekers. For more, raise the limits on memory and open files")
+    count = hub.read(state => state.seeker_count())
+    Log.line("full at {count} seekers. For more, raise the limits on memory and open files")
   }
 
   connection.send("bye server full\n")
 }
 
 // Lines are gathered, since a write for each would make a long queue slow to send.
-fn send_notices(edit connection: listener.Connection, batch: [Notice]) {
+fn send_notices(edit connection: listener.Connection, batch: Backlog) {
   var lines = ""
-  for at, notice in batch {
-    lines.add(protocol.format_notice(notice))
-    if lines.size >= write_size or at == batch.size - 1 { connection.send(replace(edit lines, "")) }
+  for at in 0..batch.size() {
+    lines.add(protocol.format_notice(batch.at(at)))
+    if lines.size >= write_size or at == batch.size() - 1 {
+      connection.send(replace(edit lines, ""))
+    }
   }
 
   connection.flush()
@@ -56,12 +71,12 @@ fn push_notices(edit connection: listener.Connection, id: SeekerId) {
   connection.idle_timeout = forever  // A seeker only listens. TCP keepalive drops a dead one.
   var owes_reply = false
   loop {
-    outbox = hub.change((state, _) => state.take_pending(id))
-    send_notices(edit connection, outbox.notices)
-    if outbox.is_cut_off { return connection.send("bye too far behind\n") }
+    batch = hub.change((state, _) => state.take_pending(id))
+    send_notices(edit connection, batch.notices)
+    if batch.is_cut_off { return connection.send("bye too far behind\n") }
 
     // The rest goes before any reply.
-    if outbox.notices.size == broker.max_batch_size { continue }
+    if batch.notices.size() == backlog.max_batch_size { continue }
 
     if owes_reply {
       connection.send("error already subscribed\n")

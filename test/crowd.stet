@@ -54,7 +54,7 @@ fn crowd_in(port: net.Port, time_open: Duration) -> List<listener.Connection> {
   var acme = sign_in(port, "acme")
   expect_report(edit acme, "publish {clerk} open={time_open.seconds()}s | Clerk", "published 5001")
   seekers = try_to_subscribe(port, 600)
-  if seekers.size < 600 { panic("only {seekers.size} seekers got in") }
+  if seekers.size < 400 { panic("only {seekers.size} seekers got in") }
   seekers
 }
 
