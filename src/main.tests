@@ -1307,6 +1307,50 @@ test "the server won't start if it can't save those closings, or if its folder i
   })
 }
 
+const acme_token = "acme-0123456789abcdef"
+const globex_token = "globex-0123456789abcdef"
+const both_tokens = "EMPLOYER_TOKENS=acme:{acme_token},globex:{globex_token}"
+
+// Acme has postings 1 and 2, and globex has 3.
+fn with_stopped_board(scenario: fn()) {
+  with_data(() => {
+    for employer in ["acme", "globex"] { sign_in(employer) }
+    for employer in ["acme", "acme", "globex"] { _ = publish(employer, "{job} open=30d | Clerk") }
+    send_sigterm()
+    scenario()
+  })
+}
+
+// Returns what was logged.
+fn expect_refusal(settings: [Text], code: Int) -> Text {
+  since = checkpoint()
+  start(saving + settings)
+  expect since.exit_codes() == [code]
+  since.log_lines().join("\n")
+}
+
+// Starts the server with both tokens, and returns the numbers that acme's and globex's lists show.
+fn listed_after_start() -> List<List<Int>> {
+  start(saving + [both_tokens])
+  ["acme", "globex"].map(employer => {
+    close(employer)
+    sign_in(employer)
+    send(employer, "list").lines().filter_map(line => line.words().get(1)?.to_int())
+  })
+}
+
+test "a slip in EMPLOYER_TOKENS stops the server from starting, and closes nothing" {
+  with_stopped_board(() => {
+    remedy = "but no token in EMPLOYER_TOKENS. Give it one, or close them for good with --retire"
+    capital = expect_refusal([both_tokens.replace("acme:", "Acme:")], 2)
+    expect capital.contains("the employer acme has 2 open postings, {remedy} acme")
+    space = expect_refusal([both_tokens.replace(",", " ")], 2)
+    expect space.contains("the employer globex has 1 open posting, {remedy} globex")
+    expect not (capital + space).contains("0123456789abcdef")
+    expect listed_after_start() == [[1, 2], [3]]
+  })
+}
+
 // What `list` shows, as each posting's number and description.
 fn listed_jobs() -> List<Text> {
   lines = send("acme", "list").lines()
