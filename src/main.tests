@@ -1351,6 +1351,26 @@ test "a slip in EMPLOYER_TOKENS stops the server from starting, and closes nothi
   })
 }
 
+test "whatever the settings, a start only closes the postings of those whom it was told to retire" {
+  with_stopped_board(() => {
+    names = ["initech", each("acme", "Acme", "zeta"), each("globex", "globex.")]
+    retired = each<List<Text>>([], ["acme"], ["ACME"], ["globex"], ["globex", "hooli", "acme"])
+    tokens = names.map(name => "{name}:0123456789abcdef-{name}").join(",")
+    option: List<Text> = if retired.is_empty() { [] } else { ["--retire", retired.join(",")] }
+
+    since = checkpoint()
+    start(saving + ["EMPLOYER_TOKENS={tokens}"] + option)
+    may_start = ["acme", "globex"].all(name => names.has(name) != retired.has(name))
+    expect since.exit_codes() == if may_start { [] } else { [2] }
+    expect not since.was_logged("0123456789abcdef")
+
+    expect listed_after_start() == [
+      if may_start and retired.has("acme") { [] } else { [1, 2] },
+      if may_start and retired.has("globex") { [] } else { [3] },
+    ]
+  })
+}
+
 // What `list` shows, as each posting's number and description.
 fn listed_jobs() -> List<Text> {
   lines = send("acme", "list").lines()
