@@ -31,8 +31,8 @@
     restart or a crash, and no posting number is used twice. Seekers are sent nothing of a change
     that can't be saved.
 11. If I'm told `new 8`, then exactly 8 people were sent my job by that revision as a new posting.
-12. With `--data`, a restart never changes which postings are open, or their terms, except by expiry.
-    That holds after a request that failed too.
+12. With `--data`, a restart never changes which postings are open, or their terms, except by expiry
+    or `--retire`. That holds after a request that failed too.
 
 ## Other rules
 - A subscription ends with its connection, so a seeker only gets the one-off postings that are
@@ -85,6 +85,7 @@
 - With `--data`, a one-off posting's number is saved too, so it can also get `error not saved`. A
   request that a crash or a lack of memory leaves with no reply may have taken effect, which `list`
   shows.
-- A posting belongs to a name in `EMPLOYER_TOKENS`, exactly as it's spelled, so a new token keeps it
-  and a new name closes it for good. The server won't start if it can't save those closings, or if
-  its folder is damaged or in use.
+- A posting belongs to a name in `EMPLOYER_TOKENS`, exactly as it's spelled, so a new token keeps it.
+  `--retire` takes exact spellings too, and may be given more than once. The server won't start if it
+  can't save those closings, or if its folder is damaged or in use. The closings stay even if it then
+  can't listen.

@@ -20,6 +20,7 @@ A report shows nobody's profile, but a determined employer can work one out from
 | `--min-group N` | The fewest people that an employer is given a figure for: 5 by default, and at least 2 |
 | `--daily-postings N` | The most `publish`, `revise` and `report` requests that one employer may make in 24 hours: 200 by default |
 | `--data DIR` | Where to save the open postings and the last posting number. Without it, nothing is saved |
+| `--retire NAMES` | Employers, with commas between them, whose saved postings are to be closed for good. It logs how many for each. None of them may have a token |
 
 Once it's listening, try this in the same bash session. Two seekers live near the job, and two don't.
 
@@ -127,8 +128,12 @@ two seconds.
 
 With `--data`, each change is on disk before anyone hears of it, or else gets `error not saved`. If a
 request gets no reply, `list` shows whether it took effect, and says the same after a restart. Time
-runs on while the server is down, and at the start it closes the postings of anyone who is no longer
-in `EMPLOYER_TOKENS`. Profiles, subscriptions and quotas are never saved.
+runs on while the server is down. Profiles, subscriptions and quotas are never saved.
+
+If the folder has unexpired postings of a name that isn't in `EMPLOYER_TOKENS`, the server logs each
+such name and its number of postings, closes nothing and exits with code 2. Mend the name, or if
+that employer has left, start once with `--retire NAME`. Retiring a name that has a token also gets
+exit code 2, and retiring one with no postings is harmless.
 
 ## Limits
 
@@ -212,7 +217,8 @@ out, by admitting only known seekers at the proxy and by lowering `--daily-posti
 - Nothing is published, revised or reported on until the employer's token has been accepted and their
   quota found to have some left. They're only given the report once the quota has been charged.
 - An employer can only revise, close or get a report on a posting that was found to be open and
-  theirs. Expiry only closes postings whose time is up.
+  theirs. Expiry only closes postings whose time is up, and the check of names at the start only
+  closes those of employers who are being retired.
 - A revision keeps the posting's number and employer, replaces its advert, and keeps its closing time
   unless it gives a new one.
 - An advert with `open=` is refused as one too many exactly when its employer already has 1,000 open.
@@ -250,7 +256,7 @@ result.
 - That postings close on time, what `list` sends, and the order of refusals.
 - That a request which fails for lack of memory leaves the same list before and after a restart.
 - That what's saved survives a kill, a power cut and failed writes, that no number is used twice, that
-  no profile is written, and the closings at the start. A data file that's later cut short does lose
+  no profile is written, which starts are refused, and that `--retire` closes all of a name's. A data file that's later cut short does lose
   changes, as REVIEWS.md shows.
 - That the order for ties is pay, part time, max-hours, remote, travel, skills.
 - Which tokens are accepted, the size and length of the quota, and the operator's settings.
@@ -266,5 +272,5 @@ and offer, a report took about 0.5 s, during which other clients wait.
 
 In src/, pay, matching, concessions, report and notices are the rules. broker is the shared state, which
 hub lets connections read and change. backlog is a seeker's queue, and board is the open postings,
-which expiry closes on time and journal saves. fields and protocol read and write lines, and talk,
+which expiry closes on time and journal saves. owners checks their employers at the start. fields and protocol read and write lines, and talk,
 seeker and employer run the connections.

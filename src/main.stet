@@ -14,6 +14,7 @@ import ./expiry
 import ./fields
 import ./hub { Hub, Shared }
 import ./journal { Saved }
+import ./owners
 import ./report { MinGroup }
 import ./seeker
 import ./talk
@@ -25,15 +26,18 @@ claim never uses broker.Broker.report_on except [employer.serve]
 claim never uses broker.Broker.close except [employer.serve, expiry.close_expired]
 
 // A request's change is only saved in the step that makes it.
-claim never uses Saved.save except [Shared.commit, expiry.close_expired, open_journal]
+claim never uses Saved.save except [Shared.commit, expiry.close_expired, owners.check_and_retire]
 
-data Options is cli.Cli {
+data Options {
   listen: net.Address,      // where clients connect
   min_group: MinGroup = 5,  // the fewest people that an employer is given a figure for
   // the most adverts, revisions and reports that one employer may have in 24 hours
   daily_postings: employer.DailyPostings = 200,
-  data: cli.File?,  // the folder where open postings are saved
+  data: cli.File?,     // the folder where open postings are saved
+  retire: List<Text>,  // employers whose postings to close for good, with commas between them
 }
+
+Options is cli.Cli { retire as "--retire NAMES" }
 
 fn read_tokens() -> config.Tokens {
   tokens = config.tokens_from_env("EMPLOYER_TOKENS")
@@ -46,24 +50,11 @@ fn read_tokens() -> config.Tokens {
   tokens
 }
 
-// Closes the postings of anyone who has no token. That has to be saved, or they'd be open again if
-// the name came back.
-fn open_journal(folder: cli.File?, tokens: config.Tokens) -> journal.Journal {
-  var opened = journal.open(folder.map(given => given.path()))
-  employers = Set.of(tokens.names())
-  orphans = opened.saved.open.keys_where((_, posting) => not employers.has(posting.employer))
-  if not orphans.is_empty() and not opened.save(:closed(orphans)) {
-    fail config.exit_error(1, "couldn't close the postings of those no longer in EMPLOYER_TOKENS")
-  }
-
-  opened
-}
-
 fn keep_repairing() {
   while tasks.sleep(1s) is :woke { Saved.repair() }
 }
 
-// The exit code is 2 for a bad option, 3 if the data is in use, 4 if it's damaged, and 1 for any
+// The exit code is 2 for a bad setting, 3 if the data is in use, 4 if it's damaged, and 1 for any
 // other failure.
 fn main() {
   options = cli.read<Options>("job-broker")
@@ -73,7 +64,10 @@ fn main() {
     daily_postings: options.daily_postings,
   }
 
-  opened = open_journal(options.data, policy.tokens)
+  var opened = journal.open(options.data.map(folder => folder.path()))
+  retired = Set.of(options.retire.flat_map(names => names.split(',').map(name => copy name)))
+  owners.check_and_retire(edit opened, policy.tokens, retired)
+
   state = broker.new(opened.saved)
   with Saved = take opened,
       Shared = Hub(state),

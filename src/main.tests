@@ -1275,8 +1275,9 @@ test "setting the clock back doesn't reopen a posting" {
 }
 
 const only_globex = "EMPLOYER_TOKENS=globex:globex-0123456789abcdef"
+const retiring_acme: List<Text> = [only_globex, "--retire", "acme"]
 
-test "at the start, the postings of an employer who has no token are closed for good" {
+test "at the start, the postings of an employer who is retired are closed for good" {
   with_data(() => {
     for employer in ["acme", "globex"] {
       sign_in(employer)
@@ -1284,7 +1285,7 @@ test "at the start, the postings of an employer who has no token are closed for 
     }
 
     kill()
-    start(saving + [only_globex])
+    start(saving + retiring_acme)
     expect find("ann") == ["posting 2 from=globex {terms} | Clerk"]
 
     power_loss()
@@ -1302,8 +1303,8 @@ test "the server won't start if it can't save those closings, or if its folder i
     kill()
     set_disk_fault(:full)
     since = checkpoint()
-    start(saving + [only_globex])
-    expect since.exit_codes() == [1] and since.was_logged("no longer in EMPLOYER_TOKENS")
+    start(saving + retiring_acme)
+    expect since.exit_codes() == [1] and since.was_logged("couldn't close the postings")
   })
 }
 
@@ -1339,15 +1340,46 @@ fn listed_after_start() -> List<List<Int>> {
   })
 }
 
+fn no_token_for(name: Str, count: Int) -> Text {
+  "the employer {name} has no token in EMPLOYER_TOKENS, but has open postings: {count}. Give it a token, or close them for good with --retire {name}"
+}
+
 test "a slip in EMPLOYER_TOKENS stops the server from starting, and closes nothing" {
   with_stopped_board(() => {
-    remedy = "but no token in EMPLOYER_TOKENS. Give it one, or close them for good with --retire"
     capital = expect_refusal([both_tokens.replace("acme:", "Acme:")], 2)
-    expect capital.contains("the employer acme has 2 open postings, {remedy} acme")
+    expect capital.contains(no_token_for("acme", 2))
     space = expect_refusal([both_tokens.replace(",", " ")], 2)
-    expect space.contains("the employer globex has 1 open posting, {remedy} globex")
-    expect not (capital + space).contains("0123456789abcdef")
+    expect space.contains(no_token_for("globex", 1))
+    both = expect_refusal(["EMPLOYER_TOKENS=initech:{acme_token}"], 2)
+    expect both.contains(no_token_for("acme", 2)) and both.contains(no_token_for("globex", 1))
+    expect not (capital + space + both).contains("0123456789abcdef")
     expect listed_after_start() == [[1, 2], [3]]
+  })
+}
+
+test "retiring a name closes its postings and logs how many, unless it has a token" {
+  with_stopped_board(() => {
+    expect expect_refusal([both_tokens, "--retire", "acme"], 2).contains("can't retire acme")
+
+    since = checkpoint()
+    start(saving + [only_globex, "--retire", "acme,initech"])
+    expect since.was_logged("retired acme. Postings closed: 2")
+    expect since.was_logged("retired initech. Postings closed: 0")
+    expect listed_after_start() == [[], [3]]
+    expect publish("acme", "{job} | Next") == 4
+  })
+}
+
+test "a name whose postings have all expired needs no token" {
+  with_data(() => {
+    sign_in("acme")
+    for time in ["1h", "2h"] { _ = publish("acme", "{job} open={time} | Clerk") }
+    send_sigterm()
+    move_clock(1h)
+    expect expect_refusal([only_globex], 2).contains(no_token_for("acme", 1))
+    move_clock(1h)
+    start(saving)
+    expect find("ann").is_empty()
   })
 }
 
