@@ -1527,3 +1527,27 @@ test "whichever requests fail, and why, a restart doesn't change the list" (step
     expect send("acme", "list") == listed
   })
 }
+
+// ## Damage
+
+// Postings 2 to 10 are open, and the server is still running.
+fn with_ten_adverts(scenario: fn()) {
+  with_data(() => {
+    sign_in("acme")
+    for number in 1..=10 { _ = publish("acme", "{job} open=30d | Job {number}") }
+    expect send("acme", "close 1") == "closed 1\n"
+    scenario()
+  })
+}
+
+fn read_data(name: Str) -> List<u8> {
+  scenarios.read_file_bytes("board/{name}") else panic("there's no {name}")
+}
+
+test "after a clean stop, a data file that's cut short is refused" {
+  with_ten_adverts(() => {
+    send_sigterm()
+    scenarios.write_file("board/postings.0", read_data("postings.0")[..500])
+    _ = expect_refusal([], 4)
+  })
+}
