@@ -1551,3 +1551,76 @@ test "after a clean stop, a data file that's cut short is refused" {
     _ = expect_refusal([], 4)
   })
 }
+
+// Each file in the data folder, by its name.
+fn data_files() -> Map<Text, List<u8>> {
+  scenarios.main_host().edit_disk(disk => {
+    var files = Map<Text, List<u8>>()
+    for path, contents in disk.files {
+      if path.cut_text("board/").1 is some(name) { files[name] = contents }
+    }
+
+    files
+  })
+}
+
+type Damage = cut | flip | remove
+
+// The log ends in zeros, as room to grow, so `at` picks from what comes before them.
+fn damage(name: Str, kind: Damage, at: u16) {
+  var contents = read_data(name)
+  position = Int(at) / 8 % ((contents.find_last_where(byte => byte != 0) else 0) + 1)
+  match kind {
+    :cut => contents.truncate(position)
+    :flip => contents[position] ^= 1 << (at % 8)
+    :remove => return scenarios.remove_file("board/{name}")
+  }
+
+  scenarios.write_file("board/{name}", contents)
+}
+
+// Starts the server, and expects postings 2 to 10 with 11 to come, or else a refusal that's
+// repeated and changes no file. Returns whether it started.
+fn starts_whole_or_is_refused() -> Bool {
+  files = data_files()
+  since = checkpoint()
+  start(saving)
+  if not since.exit_codes().is_empty() {
+    _ = expect_refusal([], 4)
+    expect since.exit_codes() == [4, 4] and data_files() == files
+    return false
+  }
+
+  close("acme")
+  sign_in("acme")
+  expect listed_jobs() == List.filled_by(9, i => "{i + 2} {i + 2}")
+  expect publish("acme", "{job} | Next") == 11
+  true
+}
+
+test "after a clean stop, no damage to a file loses a confirmed change" (at: u16) {
+  with_ten_adverts(() => {
+    send_sigterm()
+
+    // A start that's refused mustn't make the next one any less careful.
+    if each(false, true) {
+      expect scenarios.run_command("{only_globex} {saving.join(" ")}").exit_code == 2
+    }
+
+    names = data_files().keys().sorted()
+    damage(names[each(0..3) % names.size], each(Damage.all), at)
+    _ = starts_whole_or_is_refused()
+  })
+}
+
+test "a folder that isn't damaged starts, however the server ended" {
+  with_ten_adverts(() => {
+    match each(0..3) {
+      0 => kill()
+      1 => power_loss()
+      else => send_sigterm()
+    }
+
+    expect starts_whole_or_is_refused()
+  })
+}
