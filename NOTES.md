@@ -33,6 +33,9 @@
 11. If I'm told `new 8`, then exactly 8 people were sent my job by that revision as a new posting.
 12. With `--data`, a restart never changes which postings are open, or their terms, except by expiry
     or `--retire`. That holds after a request that failed too.
+13. After a clean stop, a start that would lose a confirmed change is refused with exit code 4, each
+    time, and changes no file. A crash needs no repair by hand. README.md's Limits says which damage
+    can't be noticed.
 
 ## Other rules
 - A subscription ends with its connection, so a seeker only gets the one-off postings that are

@@ -135,6 +135,13 @@ such name and its number of postings, closes nothing and exits with code 2. Mend
 that employer has left, start once with `--retire NAME`. Retiring a name that has a token also gets
 exit code 2, and retiring one with no postings is harmless.
 
+The folder holds a log, in `postings.0` and `postings.1`, and `postings.count`, which says how long
+the log was when the server last started or stopped cleanly. Back up all three, while it's stopped.
+A start that finds less than that, or finds the count damaged or missing, exits with code 4 and
+leaves the files as they are. Restore a backup, or if just changes or the count are lost, run
+`echo 0 > postings.count` there to go on with what's left. A crash needs no repair. An older version's
+folder opens as it is, but that version can't open it again afterward.
+
 ## Limits
 
 **The promise of privacy is about one report. Comparing many can reveal one person's profile.** Gains
@@ -155,6 +162,11 @@ out, by admitting only known seekers at the proxy and by lowering `--daily-posti
 - **With `--data`, every client waits while a change is synced,** so a stalled disk stalls the server.
   If the disk won't even let a failed change be removed, and the server stops before it recovers, a
   change that got `error not saved` may be there after the restart.
+- **After a crash, damage to the end of the log can't be told from an unfinished write.** If it's then
+  cut short, or its last record is damaged, changes made since the last start can be lost with no
+  refusal. So it is after a stop at which the disk wouldn't take the count, which is logged, and for
+  an older version's folder until its first start. A folder that has lost both the count and the log's
+  record of it passes for an older or a new one.
 - **Seekers who are catching up leave room for fewer others.** Each needs about 40 bytes for each
   posting that they have yet to read. With `STET_MEMORY=256M` and 5,000 open postings, some 570 who
   don't read fit, and the next gets `bye server full`. Of those who have caught up, 1,279 fit.
@@ -256,8 +268,9 @@ result.
 - That postings close on time, what `list` sends, and the order of refusals.
 - That a request which fails for lack of memory leaves the same list before and after a restart.
 - That what's saved survives a kill, a power cut and failed writes, that no number is used twice, that
-  no profile is written, which starts are refused, and that `--retire` closes all of a name's. A data file that's later cut short does lose
-  changes, as REVIEWS.md shows.
+  no profile is written, which starts are refused, and that `--retire` closes all of a name's.
+- That after a clean stop, a file that's cut short, changed or removed is refused or loses nothing,
+  and that an older version's folder opens.
 - That the order for ties is pay, part time, max-hours, remote, travel, skills.
 - Which tokens are accepted, the size and length of the quota, and the operator's settings.
 - The time limits, saying goodbye to a seeker who was cut off, shutting down and restarting.
@@ -272,5 +285,5 @@ and offer, a report took about 0.5 s, during which other clients wait.
 
 In src/, pay, matching, concessions, report and notices are the rules. broker is the shared state, which
 hub lets connections read and change. backlog is a seeker's queue, and board is the open postings,
-which expiry closes on time and journal saves. owners checks their employers at the start. fields and protocol read and write lines, and talk,
+which expiry closes on time and journal saves, with tally to notice a lost end. owners checks their employers at the start. fields and protocol read and write lines, and talk,
 seeker and employer run the connections.

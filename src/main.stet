@@ -26,7 +26,12 @@ claim never uses broker.Broker.report_on except [employer.serve]
 claim never uses broker.Broker.close except [employer.serve, expiry.close_expired]
 
 // A request's change is only saved in the step that makes it.
-claim never uses Saved.save except [Shared.commit, expiry.close_expired, owners.check_and_retire]
+claim never uses Saved.save except [
+  Shared.commit,
+  expiry.close_expired,
+  owners.check_and_retire,
+  journal.update_tally,
+]
 
 data Options {
   listen: net.Address,      // where clients connect
@@ -51,7 +56,7 @@ fn read_tokens() -> config.Tokens {
 }
 
 fn keep_repairing() {
-  while tasks.sleep(1s) is :woke { Saved.repair() }
+  while tasks.sleep(1s) is :woke { _ = Saved.repair() }
 }
 
 // The exit code is 2 for a bad setting, 3 if the data is in use, 4 if it's damaged, and 1 for any
@@ -64,7 +69,8 @@ fn main() {
     daily_postings: options.daily_postings,
   }
 
-  var opened = journal.open(options.data.map(folder => folder.path()))
+  folder = options.data.map(given => given.path())
+  var opened = journal.open(folder)
   retired = Set.of(options.retire.flat_map(names => names.split(',').map(name => copy name)))
   owners.check_and_retire(edit opened, policy.tokens, retired)
 
@@ -73,6 +79,7 @@ fn main() {
       Shared = Hub(state),
       employer.Turns = semaphore.Semaphore.new(1),
       rate.Rates = rate.Meter.new() {
+    if folder is some(path) { journal.update_tally(path) }
     has_listened = listener.serve(
       options.listen.host,
       options.listen.port,
@@ -83,5 +90,6 @@ fn main() {
       background: () => { _ = tasks.all(expiry.keep_closing, keep_repairing) },
     )
     if not has_listened { tasks.quit(1) }
+    if folder is some(path) { journal.update_tally(path) }
   }
 }

@@ -1,4 +1,5 @@
 // These tests run the real main on a simulated network and clock.
+import codec
 import net
 import runtime
 import sim
@@ -1459,6 +1460,16 @@ test "the saved postings and the last number survive when the log is compacted" 
     start_again()
     expect listed_jobs() == ["1 Clerk", "2 {2199.zero_pad(2000)}"]
     expect publish("acme", "{job} | Next") == 5
+
+    // The count of records survives too, so losing just the last one is noticed.
+    expect publish("acme", "{job} open=1d | Latest") == 6
+    send_sigterm()
+    for name, contents in data_files() {
+      end = contents.find_bytes("Latest") else continue
+      scenarios.write_file("board/{name}", contents[..end])
+    }
+
+    expect expect_refusal([], 4).contains("the log has lost changes")
   })
 }
 
@@ -1622,5 +1633,70 @@ test "a folder that isn't damaged starts, however the server ended" {
     }
 
     expect starts_whole_or_is_refused()
+  })
+}
+
+test "a copy that stopped partway through the log, and never got to the tally, is refused" {
+  with_ten_adverts(() => {
+    send_sigterm()
+    scenarios.write_file("board/postings.0", read_data("postings.0")[..500])
+    scenarios.remove_file("board/postings.count")
+    expect not starts_whole_or_is_refused()
+
+    // The operator may choose to go on with what's left.
+    expect expect_refusal([], 4).contains("echo 0 > postings.count")
+    scenarios.write_file("board/postings.count", "0\n")
+    start_again()
+    expect listed_jobs().first() == "1 1"
+  })
+}
+
+test "a crash while the server starts or stops needs no repair by hand" {
+  with_ten_adverts(() => {
+    simulate(() => {
+      send_sigterm()
+      start(saving)
+    })
+
+    power_loss()
+    expect starts_whole_or_is_refused()
+  })
+}
+
+// What the version before the tally wrote for `publish {job} skills=sql<200B> open=30d | Clerk`.
+fn with_old_folder(scenario: fn()) {
+  parts = [
+    "0a323138343231333439362031200a0a3230323939313634363920313520c110a1860408060fd85ddab374f632",
+    "f888cb05f532df58d6759890c9b9beed2afa19a00f0082cc39efe619c409c00c9a0000614673716ce2808b19a0",
+    "0f44796f726b45436c65726b01fb4a1e8673ae68fe66064461636d650a0a313533303333333937203d3131390a",
+  ]
+  log = codec.from_hex(parts.join("")) else panic("not hex")
+  with_server(() => {
+    send_sigterm()
+    set_clock("2027-01-10T00:00:00Z")
+    scenarios.write_file("board/postings.0", log + List.filled(69_632 - log.size, u8(0)))
+    scenarios.write_file("board/postings.1", "\n{"-".repeat(62)}\n")
+    scenario()
+  })
+}
+
+const old_list = "open 1 closes=2027-02-08T13:18:44Z {terms}sql\u{200b} | Clerk\nend\n"
+
+test "an older version's folder opens, whatever fails in the first start" {
+  with_old_folder(() => {
+    simulate(() => start(saving))
+    power_loss()
+    start(saving)
+    sign_in("acme")
+    expect send("acme", "list") == old_list
+  })
+}
+
+test "an older version's folder is guarded once this version has stopped on it" {
+  with_old_folder(() => {
+    start(saving)
+    send_sigterm()
+    scenarios.write_file("board/postings.0", read_data("postings.0")[..50])
+    expect expect_refusal([], 4).contains("the log has lost changes")
   })
 }
