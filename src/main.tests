@@ -534,6 +534,22 @@ test "a seeker who reads nothing for a minute while postings wait is disconnecte
   })
 }
 
+// The network tells the server of a slow reader's progress only in large steps, minutes apart.
+test "a seeker whose reading only shows every few minutes gets all of the open postings" {
+  with_server(settings: ["--daily-postings", "1000"], () => {
+    sign_in("acme")
+    publish_many("acme", 1000, "{job} open=30d | {"x".repeat(500)}")
+    var ann = connect("subscribe")
+    for id in 1..=1000 {
+      if id % 213 == 1 { wait(213s) }
+      expect ann.read_line(1_000).starts_with("posting {id} ")
+    }
+
+    ann.send("subscribe\n")
+    expect ann.read_line(100) == "error already subscribed"
+  })
+}
+
 test "the quota is 200 by default, and lasts for a whole day" {
   with_server(() => {
     sign_in("acme")

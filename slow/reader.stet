@@ -1,0 +1,25 @@
+// A seeker reads 1,000 open postings at a line a second, on real sockets. This takes three minutes,
+// so run it by hand, after `stet build`:
+//
+//     PROGRAM=tmp/main PORT=7000 stet run slow/reader.stet
+import tasks
+import /test/harness { connect, expect_line, read_report, token, with_server }
+
+fn main() {
+  with_server("1G", port => {
+    var employer = connect(port, "employer {token}", "welcome acme")
+    for _ in 0..1000 {
+      employer.send("publish pay=25/hour hours=40 place=york open=30d | {"x".repeat(500)}\n")
+      _ = read_report(edit employer)
+    }
+
+    var seeker = connect(port, "subscribe", "subscribed")
+    for id in 1..=1000 {
+      expect_line(edit seeker, "posting {id} ")
+      if id <= 180 { _ = tasks.sleep(1s) }
+    }
+
+    seeker.send("subscribe\n")
+    expect_line(edit seeker, "error already subscribed")
+  })
+}
