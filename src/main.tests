@@ -550,6 +550,50 @@ test "a seeker whose reading only shows every few minutes gets all of the open p
   })
 }
 
+// The kinds of line that can be left waiting for a seeker.
+type Waiting = open_postings | new_postings | postings_owed | replies
+
+// Subscribes a seeker, and has more lines wait for them than the network holds. Returns how many.
+fn leave_lines_waiting(waiting: Waiting) -> (listener.Connection, Int) {
+  advert = "{job} open=1d | {"x".repeat(2000)}"
+  if waiting is :open_postings { publish_many("acme", 50, advert) }
+  var client = connect("subscribe skills=zither")
+  match waiting {
+    :open_postings => {}
+    :new_postings => publish_many("acme", 50, advert)
+    :postings_owed => {
+      publish_many("acme", 50, advert)
+      Net.shutdown(client.socket)
+    }
+    :replies => {
+      client.send("?\n".repeat(3000))
+      return (client, 3000)
+    }
+  }
+
+  (client, 50)
+}
+
+test "whatever is waiting, a seeker is dropped and logged just when none of it goes for ten minutes" {
+  with_server(() => {
+    sign_in("acme")
+    since = checkpoint()
+    var (ann, count) = leave_lines_waiting(each(Waiting.all))
+    is_stalled = each(false, true)
+    wait(if is_stalled { 10m + 5s } else { 10m - 5s }, jumps: 10)
+
+    var received = 0
+    while received < count {
+      _ = ann.read_line(4_000) catch _ { break }
+      received += 1
+    }
+
+    expect (received < count) == is_stalled
+    expect since.was_logged("dropped a stalled seeker") == is_stalled
+    expect not since.was_logged("zither")
+  })
+}
+
 test "the quota is 200 by default, and lasts for a whole day" {
   with_server(() => {
     sign_in("acme")
