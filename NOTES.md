@@ -25,8 +25,10 @@
 7. No two concessions win the same person, except that the raise and the longer week may both win
    someone with a yearly minimum.
 8. No other employer can revise, close or get a report on my posting.
-9. If I keep reading I'm never cut off, however many postings are open or close at once. Reading more
-   slowly than new postings and revisions arrive does get me cut off, at 1,000 behind.
+9. I'm only dropped as stalled after ten minutes in which none of my waiting lines could be sent. So if
+   I keep reading at the safe rate that README.md gives, I'm not, however many postings are open or
+   close at once. Reading more slowly than new postings and revisions arrive does get me cut off, at
+   1,000 behind.
 10. With `--data`, whatever an employer was told is published, revised or closed stays so after a
     restart or a crash, and no posting number is used twice. Seekers are sent nothing of a change
     that can't be saved.
@@ -54,8 +56,8 @@
 - A seeker who falls 1,000 postings or revisions behind gets those, then `bye too far behind`, and
   isn't counted for later ones. The postings that were open when they subscribed don't count, and nor
   does `closed N`. A longer queue is sent 1,000 lines at a time, and the count starts again with each
-  batch. One who reads nothing for a minute while lines wait is disconnected. That minute starts once
-  the network's buffers are full.
+  batch. The ten minutes of a stall start once the network's buffers are full, and it ends in a
+  reset, with no `bye`.
 - A posting closes exactly `open` after it was accepted, by the machine's clock, and `list` shows that
   time rounded down to a second. Postings that close together are closed lowest number first.
 - A seeker holds a posting once it's queued for them, so `new` doesn't count someone who has yet to

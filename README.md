@@ -68,6 +68,13 @@ is optional, and leaving out a condition means that anything will do.
 | `places=york,leeds` | Where they'll commute to (up to 100). `places=` means remote jobs only |
 | `travel=10` | The largest share of their time, in percent, that they'll spend on trips |
 
+**The slowest safe rate of reading is 700 bytes a second,** while lines are waiting. A seeker is dropped
+as stalled after ten minutes in which none of them could be sent, which is logged at most once a
+minute. The network only shows progress in steps, of up to about 360 KB with the default buffers, so
+a slower reader can look like a stopped one. In a trial 300 bytes a second was enough, and 150
+wasn't. A proxy or a larger receive buffer may make the steps larger. A seeker is also cut off, with
+`bye too far behind`, once 1,000 new postings or revisions are waiting.
+
 **An employer** sends `employer TOKEN`, gets `welcome NAME`, and then sends one line for each job:
 `publish FIELDS | DESCRIPTION`. The description has up to 2,000 bytes, and should say how to apply.
 
@@ -262,7 +269,7 @@ result.
 - That over a whole run of changes, a seeker who reads their lines holds exactly the open postings that
   suit them. Each step is proved, and runs of them are compared with a plain model.
 - That a burst of adverts, or any number of open or closing postings, doesn't cut off a seeker who
-  keeps reading, and that a server that's full of seekers still lets employers in.
+  keeps up, and that a server that's full of seekers still lets employers in.
 - That newcomers are turned away before their queues can fill the memory, so that employers get their
   replies and postings close while a crowd is catching up.
 - That postings close on time, what `list` sends, and the order of refusals.
@@ -273,6 +280,8 @@ result.
   and that an older version's folder opens.
 - That the order for ties is pay, part time, max-hours, remote, travel, skills.
 - Which tokens are accepted, the size and length of the quota, and the operator's settings.
+- That a slow reader stays, and a stalled one is dropped and logged. slow/reader.stet tries the first
+  on real sockets, and takes three minutes, so it's run by hand.
 - The time limits, saying goodbye to a seeker who was cut off, shutting down and restarting.
 
 The limits on pay, hours, percentages and the minimum group are checked at run time, as each value

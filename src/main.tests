@@ -516,7 +516,7 @@ test "a seeker who has been silent for a month still gets postings" {
   })
 }
 
-test "a seeker who reads nothing for a minute while postings wait is disconnected" {
+test "a seeker who reads nothing for ten minutes while postings wait is disconnected" {
   with_server(settings: ["--min-group", "2"], () => {
     for seeker in ["stalled", "keen-0", "keen-1"] { subscribe(seeker, "") }
     sign_in("acme")
@@ -526,7 +526,7 @@ test "a seeker who reads nothing for a minute while postings wait is disconnecte
     expect send("acme", batch).count("reach 3\n") == 50
     for seeker in ["keen-0", "keen-1"] { expect received_ids(seeker).size == 50 }
 
-    wait(57s)
+    wait(10m - 3s, jumps: 10)
     expect send("acme", "publish {job} | Clerk").lines()[1] == "reach 3"
     wait(5s)
     expect send("acme", "publish {job} | Clerk").lines()[1] == "reach 2"
@@ -591,6 +591,24 @@ test "whatever is waiting, a seeker is dropped and logged just when none of it g
     expect (received < count) == is_stalled
     expect since.was_logged("dropped a stalled seeker") == is_stalled
     expect not since.was_logged("zither")
+  })
+}
+
+test "stalled seekers are logged at most once a minute, and one who just leaves isn't" {
+  with_server(() => {
+    sign_in("acme")
+    publish_many("acme", 50, "{job} open=1d | {"x".repeat(2000)}")
+    since = checkpoint()
+    var seekers = List<listener.Connection>()
+    for pause in [0s, 1s, 55s, 10s, 70s] {
+      wait(pause)
+      seekers.push(connect("subscribe"))
+    }
+
+    wait(5m, jumps: 10)
+    Net.close(seekers[4].socket)
+    wait(10m, jumps: 600)
+    expect since.log_lines().count(line => line.contains("dropped a stalled seeker")) == 2
   })
 }
 

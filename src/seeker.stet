@@ -11,18 +11,25 @@ import ./protocol
 
 const write_size = 8 << 10
 
+// The network shows a reader's progress in steps of up to 360 KB, so a slow one looks stopped for
+// minutes at a time.
+const stall_limit = 10m
+
 // However the connection ends, this is dropped, and the broker forgets the profile.
 unique type Subscription { id: SeekerId } cleanup unsubscribe(id)
 
 fn unsubscribe(id: SeekerId) -> Backlog { hub.change((state, _) => state.unsubscribe(id)) }
 
 pub fn serve(edit connection: listener.Connection, profile: Profile, max_seekers: Int) {
+  claim never uses listener.Connection.send except [send, turn_away]
+
   _ = expiry.close_expired()
   if not has_memory_for_newcomer() { return turn_away(edit connection) }
   id = hub.change((state, _) => state.subscribe(profile, max_seekers))
     else return turn_away(edit connection)
   subscription = Subscription { id }
-  connection.send("subscribed\n")
+  connection.write_timeout = stall_limit
+  send(edit connection, "subscribed\n")
 
   push_notices(edit connection, subscription.id) catch reason {
     // Employers were told that these had reached the seeker, who may well be reading still. A
@@ -44,12 +51,32 @@ fn has_memory_for_newcomer() -> Bool {
 }
 
 fn turn_away(edit connection: listener.Connection) {
-  if rate.spend(rate.Rate { name: "full", n: 1, per: 1m }, "log", 1) {
+  if may_log("full") {
     count = hub.read(state => state.seeker_count())
     Log.line("full at {count} seekers. For more, raise the limits on memory and open files")
   }
 
   connection.send("bye server full\n")
+}
+
+// A stall fails just as a reset does, so it's known by how long it took.
+fn send(edit connection: listener.Connection, lines: Str) {
+  since = Clock.monotonic()
+  {
+    connection.send(lines)
+    connection.flush()
+  } catch reason {
+    if Clock.monotonic() - since >= stall_limit and may_log("stalled") {
+      Log.line("dropped a stalled seeker, since nothing could be sent to them for ten minutes")
+    }
+
+    fail reason
+  }
+}
+
+// Each topic is logged at most once a minute.
+fn may_log(topic: Str) -> Bool {
+  rate.spend(rate.Rate { name: "log", n: 1, per: 1m }, topic, 1)
 }
 
 // Lines are gathered, since a write for each would make a long queue slow to send.
@@ -58,11 +85,10 @@ fn send_notices(edit connection: listener.Connection, batch: Backlog) {
   for at in 0..batch.size() {
     lines.add(protocol.format_notice(batch.at(at)))
     if lines.size >= write_size or at == batch.size() - 1 {
-      connection.send(replace(edit lines, ""))
+      send(edit connection, replace(edit lines, ""))
     }
   }
 
-  connection.flush()
   connection.mark_idle()
 }
 
@@ -73,14 +99,13 @@ fn push_notices(edit connection: listener.Connection, id: SeekerId) {
   loop {
     batch = hub.change((state, _) => state.take_pending(id))
     send_notices(edit connection, batch.notices)
-    if batch.is_cut_off { return connection.send("bye too far behind\n") }
+    if batch.is_cut_off { return send(edit connection, "bye too far behind\n") }
 
     // The rest goes before any reply.
     if batch.notices.size() == backlog.max_batch_size { continue }
 
     if owes_reply {
-      connection.send("error already subscribed\n")
-      connection.flush()
+      send(edit connection, "error already subscribed\n")
       connection.mark_idle()
     }
 
