@@ -1778,3 +1778,36 @@ test "an older version's folder is guarded once this version has stopped on it" 
     expect expect_refusal([], 4).contains("the log has lost changes")
   })
 }
+
+// ## Invisible characters
+
+test "a skill or place with an invisible character or a wide comma is refused, and says which" {
+  with_server(() => {
+    sign_in("acme")
+    for (advert, refusal) in [
+      ("{job} skills=sql\u{200b}", "skills has the character U+200B"),
+      ("{job} skills=s\u{ad}ql", "skills has the character U+00AD"),
+      ("{job} skills=rust\u{ff0c}sql", "skills has the character U+FF0C"),
+      ("pay=25/hour hours=40 place=\u{feff}york", "place has the character U+FEFF"),
+    ] {
+      expect send("acme", "publish {advert} | Clerk") == "error {refusal}\n"
+    }
+
+    expect send("ann", "subscribe places=york\u{2060}") == "error places has the character U+2060\n"
+    subscribe("ann", "skills=a\u{200c}b")
+    expect publish("acme", "{job} skills=a\u{200c}b | Soft\u{ad}ware") == 1
+    expect receive("ann") == "posting 1 from=acme {terms}a\u{200c}b | Soft\u{ad}ware\n"
+  })
+}
+
+test "a posting that an older version saved with such a character is kept, and can be mended" {
+  with_old_folder(() => {
+    start(saving)
+    sign_in("acme")
+    expect send("acme", "list") == old_list
+    expect send("acme", "revise 1 {job} skills=sql\u{200b} | Clerk")
+      == "error skills has the character U+200B\n"
+    expect send("acme", "revise 1 {job} skills=sql | Clerk").starts_with("revised 1\n")
+    expect find("ann", "skills=sql") == ["posting 1 from=acme {terms}sql | Clerk"]
+  })
+}
