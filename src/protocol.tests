@@ -152,3 +152,64 @@ test "a posting shows the seeker the very terms that were matched" (terms: Offer
   offer = Offer { ..terms, place: "york", skills: ["rust", "c++"] }
   expect parse_advert("{format_offer(offer)} | Job").offer == offer
 }
+
+// ## Invisible characters
+
+// Default_Ignorable_Code_Point from Unicode's DerivedCoreProperties.txt, less the two joiners, and
+// then the two commas.
+const refused_ranges: List<(Int, Int)> = [
+  (0xad, 0xad),
+  (0x34f, 0x34f),
+  (0x61c, 0x61c),
+  (0x115f, 0x1160),
+  (0x17b4, 0x17b5),
+  (0x180b, 0x180f),
+  (0x200b, 0x200b),
+  (0x200e, 0x200f),
+  (0x202a, 0x202e),
+  (0x2060, 0x206f),
+  (0x3164, 0x3164),
+  (0xfe00, 0xfe0f),
+  (0xfeff, 0xfeff),
+  (0xffa0, 0xffa0),
+  (0xfff0, 0xfff8),
+  (0x1bca0, 0x1bca3),
+  (0x1d173, 0x1d17a),
+  (0xe0000, 0xe0fff),
+  (0x3001, 0x3001),
+  (0xff0c, 0xff0c),
+]
+
+// Each field that holds names, and what becomes of this value in it.
+fn name_errors(value: Str) -> List<(Text, Text)> {
+  [
+    ("skills", profile_error("skills={value}")),
+    ("places", profile_error("places={value}")),
+    ("skills", advert_error("{job} skills={value} | Job")),
+    ("place", advert_error("pay=25/hour hours=40 place={value} | Job")),
+  ]
+}
+
+test "every field of names refuses just the invisible characters and wide commas, wherever they are" {
+  for (first, last) in refused_ranges {
+    for code in first - 1..=last + 1 {
+      char = Char.of(u32(code)) else panic("not a character: {code}")
+      is_refused = refused_ranges.any(((low, high)) => low <= code <= high)
+      value = ["{char}sql", "s{char}ql", "sql{char}"][code % 3]
+      for (field, error) in name_errors(value) {
+        expect (error == "{field} has the character U+{code.hex(4).upper_ascii()}") == is_refused
+      }
+    }
+  }
+}
+
+test "the first such character is named, whatever else is wrong with the names" {
+  before = each("", "rust,", "a,,", "x".repeat(65), "a\u{200c}\u{200d}")
+  for (field, error) in name_errors("{before}\u{e0041}b\u{ad}") {
+    expect error == "{field} has the character U+E0041"
+  }
+}
+
+test "the two joiners are allowed in a name" {
+  expect name_errors("a\u{200c}b\u{200d}c").all(((_, error)) => error == "accepted")
+}
