@@ -77,6 +77,8 @@
   gains, and withheld ones, are listed in the order pay, part time, max-hours, remote, travel,
   skills.
 - Names are compared by Unicode's default rules for case, so `İstanbul` isn't `istanbul`.
+- A refused character is reported ahead of any other fault in its field. A posting that was saved with
+  one keeps it until it's revised. Employers' names aren't checked for them.
 - A tab or a mark that changes the direction of text isn't printable, even in a description.
 - An unknown or repeated field is refused, so that a misspelled condition can't be ignored.
 - A refused request doesn't use the quota or a posting number, even if it's refused as `not saved`.

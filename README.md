@@ -93,7 +93,10 @@ wasn't. A proxy or a larger receive buffer may make the steps larger. A seeker i
 
 A yearly salary is the pay for `hours`, and pay is converted by those hours and a year of 52 weeks. A
 posting shows `max-hours` straight after `hours`, and only when it's more. Skills and places are
-names of up to 64 bytes with no spaces, such as `new-york`, and case doesn't matter.
+names of up to 64 bytes with no spaces, such as `new-york`, and case doesn't matter. One that holds
+an invisible character (any of Unicode's default-ignorable ones) or the comma U+FF0C or U+3001 is
+refused, as in `error skills has the character U+200B`. U+200C and U+200D are allowed, since some
+languages spell with them, so a name with one doesn't match the same name without it.
 
 A report lists the largest gain first. Any figure under the minimum group size is `withheld`,
 including the reach, and the order of those says nothing. Someone with a yearly minimum may be won by
@@ -259,7 +262,8 @@ result.
 
 - Reading requests, with the defaults for missing fields, and writing postings and reports. These are
   compared with a plain model, from request text to reply text.
-- That pay with more than two digits after its point is refused.
+- That pay with more than two digits after its point is refused, and so is a skill or place with an
+  invisible character or a wide comma.
 - That an employer's connection carries out each valid request, once and as it was written, and that
   `revise N`, `report N` and `close N` act on posting N and not another of theirs. That a line that
   isn't printable costs them just that line.

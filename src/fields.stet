@@ -102,13 +102,27 @@ table time_unit(letter: Str) -> Duration? {
 }
 
 pub fn Fields.name(edit self, key: Str) -> Name? fails Invalid {
+  @check_characters(key)
   @optional(key, "a name of 1 to {max_name_size} bytes", parse_name)
 }
 
 // Reads names with commas between them, and drops any repeats.
 pub fn Fields.names(edit self, key: Str, max_count: Int) -> List<Name>? fails Invalid {
+  @check_characters(key)
   expected = "up to {max_count} names of 1 to {max_name_size} bytes, with commas between them"
   @optional(key, expected, text => parse_names(text, max_count))
+}
+
+// These would make a name look right, and match nobody. Some languages spell with the two joiners.
+fn is_misleading(char: Char) -> Bool {
+  char is '\u{ff0c}' | '\u{3001}'
+    or (unicode.is_default_ignorable(char) and char is not '\u{200c}' | '\u{200d}')
+}
+
+fn Fields.check_characters(self, key: Str) fails Invalid {
+  text = @unread.get(key) else return
+  char = text.chars.first_where(is_misleading) else return
+  fail Invalid { reason: "{key} has the character U+{Int(char).hex(4).upper_ascii()}" }
 }
 
 fn parse_names(text: Str, max_count: Int) -> List<Name>? {
