@@ -1,10 +1,7 @@
 # Notes
 
 ## Open questions
-- Should `new` be shown even when the reach less `new` is under the minimum group? The ticket only
-  withholds a small `new`, but `reach 11` with `new 9` gives away the 2 who kept the posting, against
-  rule 6. So it's `new withheld` then too. That includes a revision that nobody kept, since 0 is
-  withheld everywhere else. The cost is that `new withheld` can mean hardly anyone or nearly everyone.
+None.
 
 ## Rules that must always hold
 1. I only get a posting if I have the skills it asks for, its place and trips suit me, and some week
@@ -62,6 +59,8 @@
   time rounded down to a second. Postings that close together are closed lowest number first.
 - A seeker holds a posting once it's queued for them, so `new` doesn't count someone who has yet to
   read it. Like the reach, it leaves out anyone who has been cut off.
+- `new` is also withheld when the rest of the reach is under the minimum group, 0 included, since
+  subtracting would give that group away.
 - A revision that only changes `raise` or `open` sends seekers nothing. One that lists the same skills
   in another order changes the line, so it's sent.
 - Refusals come in the order shutting down, no such open posting, fields, too many open postings,
