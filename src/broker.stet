@@ -505,5 +505,9 @@ pub fn keeps_profiles_secret(
     report.tells_only_its_figures(posting.offer, posting.raise, profiles_a, profiles_b, min_group)
   }
 
+  prove if have_same_figures(old a, old b, posting, min_group) {
+    first.newly_reached == second.newly_reached
+  }
+
   proof_only(if have_same_figures(old a, old b, posting, min_group) { identical(first, second) })
 }

@@ -249,6 +249,7 @@ fn submit(posting: Frozen<Posting>, min_group: MinGroup) -> Receipt {
   // **Harm.** Neither the seekers nor the employer hear of a change unless it has been saved.
   claim never uses Shared except [hub.save_and_change]
   claim before hub.save_and_change(saved, _) { saved == journal.record_of(posting) }
+  claim if succeeds { hub.save_and_change returned _ }
 
   record = journal.record_of(posting)
   hub.save_and_change(
@@ -271,6 +272,7 @@ fn withdraw(id: Int) {
   claim before Broker.close(_, _, ids) { ids == [id] }
   claim never uses Shared except [hub.save_and_change]
   claim before hub.save_and_change(saved, _) { saved is :closed(ids) and ids == [id] }
+  claim if succeeds { hub.save_and_change returned _ }
 
   hub.save_and_change(:closed([id]), (state, tx) => state.close(edit tx, [id])) catch NotSaved(_) {
     fail not_saved()
