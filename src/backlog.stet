@@ -48,11 +48,7 @@ pub fn Backlog.push(edit self, take notice: Notice) {
 pub fn Backlog.extend(edit self, news: [Notice]) {
   claim identical(@items(), (old self).items() + news)
 
-  for at, notice in news {
-    invariant identical(@items(), (old self).items() + news[..at])
-
-    @push(notice)
-  }
+  for notice in news { @push(notice) }
 }
 
 // Removes the first 1,000 notices, or all of them, and returns them.

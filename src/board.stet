@@ -137,9 +137,7 @@ pub fn lowest_first(ids: [Int]) -> List<Int> {
   claim every at in 1..result.size { result[at - 1] < result[at] }
 
   // A Table doesn't claim to list each key just once, but a Set does.
-  sorted = Set.of(ids).keys().sorted()
-  prove sorted.all_distinct(id => id)
-  sorted
+  Set.of(ids).keys().sorted()
 }
 
 pub fn Board.owned_by(self, employer: Str) -> List<Frozen<Posting>> {

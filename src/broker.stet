@@ -499,15 +499,12 @@ pub fn keeps_profiles_secret(
   second = b.publish(edit tx, posting, min_group)
   spec profiles_a = (old a).profiles_of((old a).audience())
   spec profiles_b = (old b).profiles_of((old b).audience())
-  prove if have_same_figures(old a, old b, posting, min_group) {
-    first.report == second.report
-  } by {
+  spec look_alike = have_same_figures(old a, old b, posting, min_group)
+  prove if look_alike { first.report == second.report } by {
     report.tells_only_its_figures(posting.offer, posting.raise, profiles_a, profiles_b, min_group)
   }
 
-  prove if have_same_figures(old a, old b, posting, min_group) {
-    first.newly_reached == second.newly_reached
-  }
+  prove if look_alike { first.newly_reached == second.newly_reached }
 
-  proof_only(if have_same_figures(old a, old b, posting, min_group) { identical(first, second) })
+  proof_only(if look_alike { identical(first, second) })
 }
