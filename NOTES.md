@@ -31,7 +31,8 @@ None.
     that can't be saved.
 11. If I'm told `new 8`, then exactly 8 people were sent my job by that revision as a new posting.
 12. With `--data`, a restart never changes which postings are open, or their terms, except by expiry
-    or `--retire`. That holds after a request that failed too.
+    or `--retire`. That holds after a request that failed too, unless the disk won't even let its
+    record be removed before the server stops.
 13. After a clean stop, a start that would lose a confirmed change is refused with exit code 4, each
     time, and changes no file. A crash needs no repair by hand. README.md's Limits says which damage
     can't be noticed.
@@ -41,7 +42,8 @@ None.
   published while they're connected. Closing just the sending side of the connection also ends it.
 - Each subscribed connection counts as one person, and is reached once the posting is queued for it.
   However a subscription ends, what's queued is sent first, unless the connection has broken or
-  stalled. A shutdown allows about three seconds for that.
+  stalled. A shutdown allows about three seconds for that. The last lines are left with the operating
+  system, which may give up on a slow reader in less than ten minutes.
 - A seeker's further lines each get `error already subscribed`, which comes after everything that was
   queued for them when the line was read.
 - Seekers may hold 15 of every 16 connections that fit in the server's memory and open files, and

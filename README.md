@@ -68,8 +68,8 @@ is optional, and leaving out a condition means that anything will do.
 | `places=york,leeds` | Where they'll commute to (up to 100). `places=` means remote jobs only |
 | `travel=10` | The largest share of their time, in percent, that they'll spend on trips |
 
-**The slowest safe rate of reading is 700 bytes a second,** while lines are waiting. A seeker is dropped
-as stalled after ten minutes in which none of them could be sent, which is logged at most once a
+**The slowest safe rate of reading is 700 bytes a second.** A seeker is dropped as stalled after ten
+minutes in which none of their waiting lines could be sent, which is logged at most once a
 minute. The network only shows progress in steps, of up to about 360 KB with the default buffers, so
 a slower reader can look like a stopped one. In a trial 300 bytes a second was enough, and 150
 wasn't. A proxy or a larger receive buffer may make the steps larger. A seeker is also cut off, with
@@ -174,7 +174,7 @@ out, by admitting only known seekers at the proxy and by lowering `--daily-posti
   change that got `error not saved` may be there after the restart.
 - **After a crash, damage to the end of the log can't be told from an unfinished write.** If it's then
   cut short, or its last record is damaged, changes made since the last start can be lost with no
-  refusal. So it is after a stop at which the disk wouldn't take the count, which is logged, and for
+  refusal. The same goes for a stop at which the disk wouldn't take the count, which is logged, and for
   an older version's folder until its first start. A folder that has lost both the count and the log's
   record of it passes for an older or a new one.
 - **Seekers who are catching up leave room for fewer others.** Each needs about 40 bytes for each
@@ -296,7 +296,8 @@ and offer, a report took about 0.5 s, during which other clients wait.
 
 ## The code
 
-In src/, pay, matching, concessions, report and notices are the rules. broker is the shared state, which
-hub lets connections read and change. backlog is a seeker's queue, and board is the open postings,
-which expiry closes on time and journal saves, with tally to notice a lost end. owners checks their employers at the start. fields and protocol read and write lines, and talk,
-seeker and employer run the connections.
+In src/, pay, matching, concessions, report and notices are the rules. broker is the shared state,
+which hub lets connections read and change, and backlog is a seeker's queue. board is the open
+postings, which expiry closes on time and journal saves. At the start, tally notices a log that has
+lost its end, and owners checks the postings' employers. fields and protocol read and write lines,
+and talk, seeker and employer run the connections.

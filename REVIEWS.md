@@ -1,9 +1,10 @@
 # Reviews
 
 ## 2027-01-09, of 183263d
-Two more bugs, both seen on the built server and both open. CLERK stands for `pay=25/hour hours=40 place=york`.
+Two more bugs, both seen on the built server and both since fixed. Invisible characters are now refused.
+CLERK stands for `pay=25/hour hours=40 place=york`.
 
-### Bug: when memory is short, a request that failed takes effect at the next restart
+### Bug, since fixed: when memory is short, a request that failed takes effect at the next restart
 **Input.** Start with `STET_MEMORY=256M` and `--data DIR`. Have 25 employers each send
 `publish CLERK open=30d | …` 200 times, with descriptions of 500 bytes. As acme, publish one more, which
 is 5001. Connect 400 seekers who send `subscribe` and read at 100 KB a second. Two seconds later, send
@@ -24,7 +25,7 @@ While memory is that short, one posting whose time is up also stops everyone. On
 500 seekers who didn't read or even hold that posting, each `subscribe` and each employer's `list` got a
 reset. That lasted until those seekers timed out, and `closed N` came 37 s late, where README.md allows two.
 
-### Bug: a seeker who keeps reading is cut off, and loses most of the open postings
+### Bug, since fixed: a seeker who keeps reading is cut off, and loses most of the open postings
 **Input.** Start with `--daily-postings 2000`. As acme, send `publish CLERK open=30d | …` 1,000 times, with
 descriptions of 500 bytes, and then publish nothing more. Subscribe a seeker with no conditions, on a
 socket with the default buffers, who reads one line from it every second.
@@ -60,9 +61,11 @@ tried slow readers, and missed this.
 Not tried: a real power cut, a stalled disk, a real change of the clock, or a proxy in front.
 
 ## 2027-01-09, of 53aa912
-Two bugs, seen on the built server. The first is still open. CLERK stands for `pay=25/hour hours=40 place=york`.
+Two bugs, seen on the built server and both since fixed. The owner has settled the first two questions:
+`new` stays withheld, and closing a name's postings needs `--retire`. CLERK stands for
+`pay=25/hour hours=40 place=york`.
 
-### Bug: a data file that's cut short is accepted, and confirmed changes are undone
+### Bug, since fixed: a data file that's cut short is accepted, and confirmed changes are undone
 **Input.** Start with `--data DIR` on an empty folder. As acme, send `publish CLERK open=30d | Job N`
 for N from 1 to 10, and then `close 1`, waiting for each reply. Stop the server with SIGTERM. Run
 `truncate -s 500 DIR/postings.0`, as an interrupted copy or restore would leave it. Start it again,
