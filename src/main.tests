@@ -16,9 +16,18 @@ with scenarios
 // The fields that every advert needs.
 const job = "pay=25/hour hours=40 place=york"
 
+// Every token has this in it, so a test can see that none is logged.
+const secret = "0123456789abcdef"
+const acme_token = "acme-{secret}"
+const globex_token = "globex-{secret}"
+const both_tokens = "EMPLOYER_TOKENS=acme:{acme_token},globex:{globex_token}"
+const only_globex = "EMPLOYER_TOKENS=globex:{globex_token}"
+
+// The line that signs acme in.
+const acme_greeting = "employer {acme_token}"
+
 fn with_server(settings: [Str] = [], scenario: fn()) {
-  tokens = "EMPLOYER_TOKENS=acme:acme-0123456789abcdef,globex:globex-0123456789abcdef"
-  scenarios.run(main, settings: [tokens, "--listen", "127.0.0.1:8090"] + settings, scenario)
+  scenarios.run(main, settings: [both_tokens, "--listen", "127.0.0.1:8090"] + settings, scenario)
 }
 
 // Sends a line on the named connection, which stays open, and returns what arrives within a second.
@@ -30,7 +39,12 @@ fn receive(connection: Str) -> Text { write_bytes(connection, "", 1s).bytes().ut
 
 // Opens a connection that's named after the employer.
 fn sign_in(employer: Str) {
-  expect send(employer, "employer {employer}-0123456789abcdef") == "welcome {employer}\n"
+  expect send(employer, "employer {employer}-{secret}") == "welcome {employer}\n"
+}
+
+fn sign_in_again(employer: Str) {
+  close(employer)
+  sign_in(employer)
 }
 
 fn subscribe(seeker: Str, fields: Str) {
@@ -50,19 +64,21 @@ fn connect(greeting: Str) -> listener.Connection {
   client
 }
 
+// Expects the text to begin with this word and a posting's number, and returns the number.
+fn id_after(word: Str, text: Str) -> Int {
+  [first, id, ..] = text.words().list() else panic("expected {word}, but got {text}")
+  expect first == word
+  id.to_int() else panic("not an id: {id}")
+}
+
 // Returns the posting's id.
 fn publish(employer: Str, advert: Str) -> Int {
-  reply = send(employer, "publish {advert}")
-  ["published", id, ..] = reply.words().list() else panic("not published: {reply}")
-  id.to_int() else panic("not an id: {id}")
+  id_after("published", send(employer, "publish {advert}"))
 }
 
 // The ids of the postings that have arrived since the last look.
 fn received_ids(seeker: Str) -> List<Int> {
-  receive(seeker).lines().map(line => {
-    ["posting", id, ..] = line.words().list() else panic("not a posting: {line}")
-    id.to_int() else panic("not an id: {id}")
-  })
+  receive(seeker).lines().map(line => id_after("posting", line))
 }
 
 test "a seeker can correct a refused subscription, and subscribes once" {
@@ -187,8 +203,8 @@ test "whatever spoils an employer's line, and wherever, it costs them just that 
 
 test "before sign-in, a line that isn't printable ends the connection" {
   with_server(() => {
-    greeting = "employer acme-0123456789abcdef\n"
-    reply = write_bytes("typist", concat(["employer ", each(unprintables()), "x\n", greeting]), 1s)
+    lines = concat(["employer ", each(unprintables()), "x\n{acme_greeting}\n"])
+    reply = write_bytes("typist", lines, 1s)
     expect reply.bytes() == "bye not printable text\n" and reply.is_closed()
   })
 }
@@ -358,8 +374,7 @@ test "each employer has a daily quota, which a refused advert doesn't use" {
     expect received_ids("ann") == [1, 2]
 
     wait(24h, jumps: 10)
-    close("acme")
-    sign_in("acme")
+    sign_in_again("acme")
     expect publish("acme", "{job} | Clerk") == 3
   })
 }
@@ -367,7 +382,7 @@ test "each employer has a daily quota, which a refused advert doesn't use" {
 test "an employer's connections share one quota, even when they publish at once" {
   with_server(settings: ["--daily-postings", "2"], () => {
     subscribe("ann", "")
-    request = "employer acme-0123456789abcdef\npublish {job} | Clerk"
+    request = "{acme_greeting}\npublish {job} | Clerk"
     replies = simulate(only: [], () => tasks.map_index(3, i => send("acme-{i}", request)))
     expect replies.count(reply => reply == "welcome acme\nerror daily quota reached\n") == 1
     expect received_ids("ann") == [1, 2]
@@ -432,7 +447,7 @@ test "seekers who subscribe during a posting are counted exactly if they get it"
 // Each of these connections sends its adverts at the same moment. Returns what the seeker gets.
 fn receive_burst(seeker: Str, connections: Size, adverts_each: Size) -> Text {
   var employers = List<listener.Connection>()
-  for _ in 0..connections { employers.push(connect("employer acme-0123456789abcdef")) }
+  for _ in 0..connections { employers.push(connect(acme_greeting)) }
   for edit employer in employers {
     employer.send("publish {job} | Clerk\n".repeat(adverts_each))
   }
@@ -499,7 +514,7 @@ test "an employer may be silent for ten minutes after each line" {
 
 test "anyone who stops partway through a line has a minute to go on" {
   with_server(() => {
-    greeting = each("", "subscribe\n", "employer acme-0123456789abcdef\n")
+    greeting = each("", "subscribe\n", "{acme_greeting}\n")
     _ = write_bytes("slow", greeting, 1s)
     expect write_bytes("slow", "pub", 1s).bytes() == ""
     expect_idle_limit("slow", 59s)
@@ -654,8 +669,7 @@ test "a restart ends subscriptions, resets the quotas and numbers postings from 
     if each(false, true) { kill() } else { send_sigterm() }
     start(["--listen", "127.0.0.1:8090", "--min-group", "2", "--daily-postings", "1"])
     expect write_bytes("local-0", "", 1s).is_closed()
-    close("acme")
-    sign_in("acme")
+    sign_in_again("acme")
     expect send("acme", "publish {job} | Clerk").starts_with("published 1\nreach withheld\n")
   })
 }
@@ -694,7 +708,7 @@ type Ending = shutdown | half_close | long_line
 fn end_during_adverts(ending: Ending, delay: Int) -> (List<Text>, List<List<Text>>) {
   var seekers = List<listener.Connection>()
   for _ in 0..3 { seekers.push(connect("subscribe")) }
-  var employer = connect("employer acme-0123456789abcdef")
+  var employer = connect(acme_greeting)
 
   employer.send("publish {job} | Clerk\n".repeat(20))
   pass_turns(delay)
@@ -732,7 +746,7 @@ test "however and whenever a subscription ends, the reach is the number who are 
 test "a shutdown during a run of adverts accepts none once the seekers have been sent away" {
   with_server(settings: ["--min-group", "2"], () => {
     subscribe_group("local", 2, "")
-    var employer = connect("employer acme-0123456789abcdef")
+    var employer = connect(acme_greeting)
     batch = "publish {job} | Clerk\n".repeat(50)
     _ = simulate(only: [], () => tasks.all(() => employer.send(batch), () => send_sigterm()))
     reply = read_until_closed(edit employer).join("\n")
@@ -747,7 +761,7 @@ test "a shutdown during a run of adverts accepts none once the seekers have been
 const terms = "pay=25.00/hour hours=40 part-time=no place=york remote=no travel=0 skills="
 
 // Subscribes a seeker, and returns the lines that come straight after `subscribed`.
-fn find(seeker: Str, fields: Str = "") -> List<Text> {
+fn subscribe_and_read(seeker: Str, fields: Str = "") -> List<Text> {
   lines = send(seeker, "subscribe {fields}").lines()
   expect lines.first() == "subscribed"
   lines[1..].map(line => copy line)
@@ -772,8 +786,8 @@ test "a seeker who subscribes later gets the open postings that suit them, and n
     expect publish("acme", "pay=30/hour hours=40 place=leeds open=1h | Analyst") == 3
 
     analyst: Text = "posting 3 from=acme pay=30.00/hour hours=40 part-time=no place=leeds remote=no travel=0 skills= | Analyst"
-    expect find("ann") == ["posting 1 from=acme {terms} | Clerk", analyst]
-    expect find("bo", "pay=26/hour") == [analyst]
+    expect subscribe_and_read("ann") == ["posting 1 from=acme {terms} | Clerk", analyst]
+    expect subscribe_and_read("bo", "pay=26/hour") == [analyst]
   })
 }
 
@@ -811,7 +825,7 @@ test "an employer may have 1,000 postings open, and a newcomer gets every employ
 
     expect send("acme", "publish {job} open=1d | Clerk") == "error too many open postings\n"
     expect publish("acme", "{job} | Temp") == 2001
-    expect find("ann") == List.filled_by(
+    expect subscribe_and_read("ann") == List.filled_by(
       2000,
       i => "posting {i + 1} from={if i < 1000 { "acme" } else { "globex" }} {terms} | Clerk",
     )
@@ -826,7 +840,7 @@ test "an employer's connections share the limit of 1,000, even when they publish
   with_server(settings: ["--daily-postings", "2000"], () => {
     sign_in("acme")
     publish_many("acme", 998, "{job} open=1d | Clerk")
-    request = "employer acme-0123456789abcdef\npublish {job} open=1d | Clerk"
+    request = "{acme_greeting}\npublish {job} open=1d | Clerk"
     replies = tasks.map_index(5, i => send("acme-{i}", request))
     expect replies.count(reply => reply == "welcome acme\nerror too many open postings\n") == 3
     expect send("acme", "list").count("open ") == 1000
@@ -841,13 +855,13 @@ test "closing a posting tells those who hold it, and it can't be found or closed
     subscribe("distant", "places=leeds")
     sign_in("acme")
     expect publish("acme", "{job} open=1d | Clerk") == 1
-    expect received_ids("early") == [1] and find("late").size == 1
+    expect received_ids("early") == [1] and subscribe_and_read("late").size == 1
 
     expect send("acme", "close 1 now") == "error expected key=value, but found now\n"
     expect send("acme", "close 1") == "closed 1\n"
     expect send("acme", "close 1") == no_such_posting
     for seeker in ["early", "late"] { expect receive(seeker) == "closed 1\n" }
-    expect receive("distant") == "" and find("new").is_empty()
+    expect receive("distant") == "" and subscribe_and_read("new").is_empty()
     expect send("acme", "list") == "end\n"
   })
 }
@@ -876,8 +890,8 @@ test "a request can only name one of the employer's own open postings" {
 
     expect send("acme", "revise 1 {job} max-hours=30 | Clerk")
       == "error max-hours must be at least hours\n"
-    expect find("ann") == ["posting 1 from=acme {terms} | Clerk"]
-    expect send("acme-2", "employer acme-0123456789abcdef\nclose 1") == "welcome acme\nclosed 1\n"
+    expect subscribe_and_read("ann") == ["posting 1 from=acme {terms} | Clerk"]
+    expect send("acme-2", "{acme_greeting}\nclose 1") == "welcome acme\nclosed 1\n"
   })
 }
 
@@ -901,7 +915,7 @@ test "a posting closes when its time is up, with nobody sending anything" {
     expect 3s <= Clock.now() - since <= 5s
 
     expect receive("distant") == ""
-    expect find("new") == ["posting 2 from=acme {terms} | Temp"]
+    expect subscribe_and_read("new") == ["posting 2 from=acme {terms} | Temp"]
     expect send("acme", "report 1") == no_such_posting
   })
 }
@@ -955,7 +969,7 @@ fn expect_group_gets(name: Str, count: Size, text: Str) {
 }
 
 // How a report on `job` ends, if nobody minds its pay or its hours.
-const rest = "gain withheld pay=27.50/hour\ngain withheld part-time=yes\nend\n"
+const report_ending = "gain withheld pay=27.50/hour\ngain withheld part-time=yes\nend\n"
 
 const job_in_leeds = "pay=25/hour hours=40 place=leeds"
 
@@ -965,35 +979,36 @@ test "a revision is new to some seekers, revised for some and closed for others"
     subscribe_group("leeds", 6, "places=leeds")
     sign_in("acme")
     expect send("acme", "publish {job} open=30d | Clerk")
-      == "published 1\nreach 5\ngain 6 remote=yes\n{rest}"
+      == "published 1\nreach 5\ngain 6 remote=yes\n{report_ending}"
     expect_group_gets("york", 5, "posting 1 from=acme {terms} | Clerk\n")
 
-    expect send("acme", "revise 1 {job} remote=yes | Clerk") == "revised 1\nreach 11\nnew 6\n{rest}"
-    expect send("acme", "report 1") == "report 1\nreach 11\n{rest}"
+    expect send("acme", "revise 1 {job} remote=yes | Clerk")
+      == "revised 1\nreach 11\nnew 6\n{report_ending}"
+    expect send("acme", "report 1") == "report 1\nreach 11\n{report_ending}"
     remote = "1 from=acme {terms.replace("remote=no", "remote=yes")} | Clerk\n"
     expect_group_gets("york", 5, "revised {remote}")
     expect_group_gets("leeds", 6, "posting {remote}")
 
     expect send("acme", "revise 1 {job} remote=yes | Clerk")
-      == "revised 1\nreach 11\nnew withheld\n{rest}"
+      == "revised 1\nreach 11\nnew withheld\n{report_ending}"
     expect_group_gets("york", 5, "")
     expect_group_gets("leeds", 6, "")
 
     expect send("acme", "revise 1 {job} remote=yes | Typist")
-      == "revised 1\nreach 11\nnew withheld\n{rest}"
+      == "revised 1\nreach 11\nnew withheld\n{report_ending}"
     expect_group_gets("york", 5, "revised {remote.replace("Clerk", "Typist")}")
     expect_group_gets("leeds", 6, "revised {remote.replace("Clerk", "Typist")}")
     expect send("acme", "revise 2 {job} | Typist") == no_such_posting
 
     expect send("acme", "revise 1 {job_in_leeds} | Clerk")
-      == "revised 1\nreach 6\nnew withheld\ngain 5 remote=yes\n{rest}"
+      == "revised 1\nreach 6\nnew withheld\ngain 5 remote=yes\n{report_ending}"
     expect_group_gets("york", 5, "closed 1\n")
     expect_group_gets("leeds", 6, "revised 1 from=acme {terms.replace("york", "leeds")} | Clerk\n")
 
     expect send("acme", "close 1") == "closed 1\n"
     expect_group_gets("york", 5, "")
     expect_group_gets("leeds", 6, "closed 1\n")
-    expect find("new").is_empty()
+    expect subscribe_and_read("new").is_empty()
     expect send("acme", "close 1") == no_such_posting
   })
 }
@@ -1007,11 +1022,11 @@ test "a job that moves is new to those it didn't suit, even if they lost it earl
     in_york = "1 from=acme {terms} | Clerk\n"
     in_leeds = in_york.replace("york", "leeds")
     expect send("acme", "publish {job} open=30d | Clerk")
-      == "published 1\nreach 13\ngain 8 remote=yes\n{rest}"
+      == "published 1\nreach 13\ngain 8 remote=yes\n{report_ending}"
     expect send("acme", "revise 1 {job_in_leeds} | Clerk")
-      == "revised 1\nreach 15\nnew 8\ngain 6 remote=yes\n{rest}"
+      == "revised 1\nreach 15\nnew 8\ngain 6 remote=yes\n{report_ending}"
     expect send("acme", "revise 1 {job} | Clerk")
-      == "revised 1\nreach 13\nnew 6\ngain 8 remote=yes\n{rest}"
+      == "revised 1\nreach 13\nnew 6\ngain 8 remote=yes\n{report_ending}"
 
     expect_group_gets("york", 6, "posting {in_york}closed 1\nposting {in_york}")
     expect_group_gets("either", 7, "posting {in_york}revised {in_leeds}revised {in_york}")
@@ -1024,11 +1039,13 @@ test "a revision isn't new to those who found the posting on subscribing" {
     sign_in("acme")
     expect publish("acme", "{job} open=30d | Clerk") == 1
     for i in 0..9 {
-      expect find("york-{i}", "places=york") == ["posting 1 from=acme {terms} | Clerk"]
+      expect subscribe_and_read("york-{i}", "places=york")
+        == ["posting 1 from=acme {terms} | Clerk"]
     }
 
     subscribe_group("leeds", 5, "places=leeds")
-    expect send("acme", "revise 1 {job} remote=yes | Clerk") == "revised 1\nreach 14\nnew 5\n{rest}"
+    expect send("acme", "revise 1 {job} remote=yes | Clerk")
+      == "revised 1\nreach 14\nnew 5\n{report_ending}"
   })
 }
 
@@ -1040,7 +1057,7 @@ test "a revision that's new to fewer than the minimum group withholds how many" 
     sign_in("acme")
     expect publish("acme", "{job} open=30d | Clerk") == 1
     expect send("acme", "revise 1 {job} remote=yes | Clerk")
-      == "revised 1\nreach 12\nnew {figure}\n{rest}"
+      == "revised 1\nreach 12\nnew {figure}\n{report_ending}"
   })
 }
 
@@ -1052,7 +1069,7 @@ test "the reach less the new readers doesn't give away a small group who kept th
     sign_in("acme")
     expect publish("acme", "{job} open=30d | Clerk") == 1
     expect send("acme", "revise 1 {job} remote=yes | Clerk")
-      == "revised 1\nreach 11\nnew {if kept == 5 { "6" } else { "withheld" }}\n{rest}"
+      == "revised 1\nreach 11\nnew {if kept == 5 { "6" } else { "withheld" }}\n{report_ending}"
   })
 }
 
@@ -1061,7 +1078,7 @@ test "a revision replaces the raise, and open= counts from then, but seekers hea
     sign_in("acme")
     set_clock("2027-01-09T10:00:00Z")
     expect publish("acme", "{job} raise=8 open=30d | Clerk") == 1
-    expect find("ann").size == 1
+    expect subscribe_and_read("ann").size == 1
 
     set_clock("2027-01-10T12:00:00Z")
     expect send("acme", "revise 1 {job} | Clerk").contains(" pay=27.50/hour\n")
@@ -1098,7 +1115,7 @@ test "a seeker who has been cut off isn't counted as new, or as keeping the post
     publish_many("acme", 1200, "{job} remote=yes skills=sql | {"x".repeat(1000)}")
 
     expect send("acme", "revise 1 {job} remote=yes | Clerk")
-      == "revised 1\nreach {kept + 3}\nnew {if kept == 2 { "3" } else { "withheld" }}\n{rest}"
+      == "revised 1\nreach {kept + 3}\nnew {if kept == 2 { "3" } else { "withheld" }}\n{report_ending}"
   })
 }
 
@@ -1108,7 +1125,7 @@ test "when two revisions race with a newcomer, just one counts each person that 
     subscribe_group("leeds", 2, "places=leeds")
     sign_in("acme")
     expect publish("acme", "{job} open=1d | Clerk") == 1
-    revision = "employer acme-0123456789abcdef\nrevise 1 {job} remote=yes | Clerk"
+    revision = "{acme_greeting}\nrevise 1 {job} remote=yes | Clerk"
     requests: List<Text> = [revision, revision, "subscribe places=leeds"]
     replies = simulate(only: [], () => tasks.map_index(3, i => send("client-{i}", requests[i])))
 
@@ -1124,7 +1141,7 @@ test "when two revisions race with a newcomer, just one counts each person that 
 
 test "during a shutdown, every command is refused" {
   with_server(() => {
-    var employer = connect("employer acme-0123456789abcdef")
+    var employer = connect(acme_greeting)
     employer.send("publish {job} open=1d | Clerk\n")
     while employer.read_line(100) != "end" {}
 
@@ -1226,10 +1243,9 @@ test "seekers who subscribe while a posting is revised and closed hear a story t
   with_server(() => {
     sign_in("acme")
     expect publish("acme", "{job} open=1d | Clerk") == 1
-    greeting = "employer acme-0123456789abcdef"
     requests: List<Text> = [
-      "{greeting}\nrevise 1 {job} | Typist",
-      "{greeting}\nclose 1",
+      "{acme_greeting}\nrevise 1 {job} | Typist",
+      "{acme_greeting}\nclose 1",
       "subscribe",
       "subscribe",
     ]
@@ -1249,7 +1265,7 @@ test "seekers who subscribe while a posting is revised and closed hear a story t
 
 // ## Saving
 
-const saving: List<Text> = ["--listen", "127.0.0.1:8090", "--data", "board"]
+const saving_options: List<Text> = ["--listen", "127.0.0.1:8090", "--data", "board"]
 
 fn with_data(settings: [Str] = [], scenario: fn()) {
   with_server(["--data", "board"] + settings, scenario)
@@ -1257,9 +1273,8 @@ fn with_data(settings: [Str] = [], scenario: fn()) {
 
 // Starts the server on the same folder, and signs acme in again.
 fn start_again() {
-  start(saving)
-  close("acme")
-  sign_in("acme")
+  start(saving_options)
+  sign_in_again("acme")
 }
 
 test "what an employer was told stays so after a restart, and time runs on meanwhile" {
@@ -1281,7 +1296,8 @@ test "what an employer was told stays so after a restart, and time runs on meanw
 
     wait(3s)
     start_again()
-    expect find("new") == ["posting 1 from=acme {terms.replace("remote=no", "remote=yes")} | Clerk"]
+    expect subscribe_and_read("new")
+      == ["posting 1 from=acme {terms.replace("remote=no", "remote=yes")} | Clerk"]
     expect send("acme", "list") == "{listed}\nend\n"
     expect send("acme", "report 1").contains(" pay=30.00/hour\n")
     expect publish("acme", "{job} | Next") == 5
@@ -1296,7 +1312,7 @@ test "without --data, nothing is saved" {
     expect publish("acme", "{job} open=1d | Clerk") == 1
     send_sigterm()
     start(["--listen", "127.0.0.1:8090"])
-    expect find("ann").is_empty() and scenarios.count_writes_containing("Clerk") == 0
+    expect subscribe_and_read("ann").is_empty() and scenarios.count_writes_containing("Clerk") == 0
   })
 }
 
@@ -1304,7 +1320,7 @@ test "a change that can't be saved is refused, and uses no quota and no number" 
   with_data(settings: ["--daily-postings", "2"], () => {
     sign_in("acme")
     expect publish("acme", "{job} open=1d | Clerk") == 1
-    expect find("ann").size == 1
+    expect subscribe_and_read("ann").size == 1
     listed = send("acme", "list")
 
     set_disk_fault(each(scenarios.DiskFault.full, scenarios.DiskFault.error))
@@ -1334,7 +1350,7 @@ test "a posting closes on time even if the disk is full" {
   with_data(() => {
     sign_in("acme")
     expect publish("acme", "{job} open=3s | Clerk") == 1
-    expect find("ann").size == 1
+    expect subscribe_and_read("ann").size == 1
     set_disk_fault(:full)
     wait(4s)
     expect receive("ann") == "closed 1\n"
@@ -1353,7 +1369,6 @@ test "setting the clock back doesn't reopen a posting" {
   })
 }
 
-const only_globex = "EMPLOYER_TOKENS=globex:globex-0123456789abcdef"
 const retiring_acme: List<Text> = [only_globex, "--retire", "acme"]
 
 test "at the start, the postings of an employer who is retired are closed for good" {
@@ -1364,12 +1379,12 @@ test "at the start, the postings of an employer who is retired are closed for go
     }
 
     kill()
-    start(saving + retiring_acme)
-    expect find("ann") == ["posting 2 from=globex {terms} | Clerk"]
+    start(saving_options + retiring_acme)
+    expect subscribe_and_read("ann") == ["posting 2 from=globex {terms} | Clerk"]
 
     power_loss()
-    start(saving + ["EMPLOYER_TOKENS=acme:acme-0123456789abcdef,globex:a-new-0123456789abcdef"])
-    expect find("bo") == ["posting 2 from=globex {terms} | Clerk"]
+    start(saving_options + ["EMPLOYER_TOKENS=acme:{acme_token},globex:a-new-{secret}"])
+    expect subscribe_and_read("bo") == ["posting 2 from=globex {terms} | Clerk"]
   })
 }
 
@@ -1382,14 +1397,10 @@ test "the server won't start if it can't save those closings, or if its folder i
     kill()
     set_disk_fault(:full)
     since = checkpoint()
-    start(saving + retiring_acme)
+    start(saving_options + retiring_acme)
     expect since.exit_codes() == [1] and since.was_logged("couldn't close the postings")
   })
 }
-
-const acme_token = "acme-0123456789abcdef"
-const globex_token = "globex-0123456789abcdef"
-const both_tokens = "EMPLOYER_TOKENS=acme:{acme_token},globex:{globex_token}"
 
 // Acme has postings 1 and 2, and globex has 3.
 fn with_stopped_board(scenario: fn()) {
@@ -1401,21 +1412,21 @@ fn with_stopped_board(scenario: fn()) {
   })
 }
 
-// Returns what was logged.
-fn expect_refusal(settings: [Text], code: Int) -> Text {
+// Starts the server on the same folder, and expects it to exit with this code. Returns what it
+// logged.
+fn expect_refused_start(settings: [Text], code: Int) -> Text {
   since = checkpoint()
-  start(saving + settings)
+  start(saving_options + settings)
   expect since.exit_codes() == [code]
   since.log_lines().join("\n")
 }
 
 // Starts the server with both tokens, and returns the numbers that acme's and globex's lists show.
 fn listed_after_start() -> List<List<Int>> {
-  start(saving + [both_tokens])
+  start(saving_options + [both_tokens])
   ["acme", "globex"].map(employer => {
-    close(employer)
-    sign_in(employer)
-    send(employer, "list").lines().filter_map(line => line.words().get(1)?.to_int())
+    sign_in_again(employer)
+    listed_postings(employer).map(((id, _)) => id)
   })
 }
 
@@ -1425,23 +1436,23 @@ fn no_token_for(name: Str, count: Int) -> Text {
 
 test "a slip in EMPLOYER_TOKENS stops the server from starting, and closes nothing" {
   with_stopped_board(() => {
-    capital = expect_refusal([both_tokens.replace("acme:", "Acme:")], 2)
+    capital = expect_refused_start([both_tokens.replace("acme:", "Acme:")], 2)
     expect capital.contains(no_token_for("acme", 2))
-    space = expect_refusal([both_tokens.replace(",", " ")], 2)
+    space = expect_refused_start([both_tokens.replace(",", " ")], 2)
     expect space.contains(no_token_for("globex", 1))
-    both = expect_refusal(["EMPLOYER_TOKENS=initech:{acme_token}"], 2)
+    both = expect_refused_start(["EMPLOYER_TOKENS=initech:{acme_token}"], 2)
     expect both.contains(no_token_for("acme", 2)) and both.contains(no_token_for("globex", 1))
-    expect not (capital + space + both).contains("0123456789abcdef")
+    expect not (capital + space + both).contains(secret)
     expect listed_after_start() == [[1, 2], [3]]
   })
 }
 
 test "retiring a name closes its postings and logs how many, unless it has a token" {
   with_stopped_board(() => {
-    expect expect_refusal([both_tokens, "--retire", "acme"], 2).contains("can't retire acme")
+    expect expect_refused_start([both_tokens, "--retire", "acme"], 2).contains("can't retire acme")
 
     since = checkpoint()
-    start(saving + [only_globex, "--retire", "acme,initech"])
+    start(saving_options + [only_globex, "--retire", "acme,initech"])
     expect since.was_logged("retired acme. Postings closed: 2")
     expect since.was_logged("retired initech. Postings closed: 0")
     expect listed_after_start() == [[], [3]]
@@ -1455,10 +1466,10 @@ test "a name whose postings have all expired needs no token" {
     for time in ["1h", "2h"] { _ = publish("acme", "{job} open={time} | Clerk") }
     send_sigterm()
     move_clock(1h)
-    expect expect_refusal([only_globex], 2).contains(no_token_for("acme", 1))
+    expect expect_refused_start([only_globex], 2).contains(no_token_for("acme", 1))
     move_clock(1h)
-    start(saving)
-    expect find("ann").is_empty()
+    start(saving_options)
+    expect subscribe_and_read("ann").is_empty()
   })
 }
 
@@ -1466,14 +1477,14 @@ test "whatever the settings, a start only closes the postings of those whom it w
   with_stopped_board(() => {
     names = ["initech", each("acme", "Acme", "zeta"), each("globex", "globex.")]
     retired = each<List<Text>>([], ["acme"], ["ACME"], ["globex"], ["globex", "hooli", "acme"])
-    tokens = names.map(name => "{name}:0123456789abcdef-{name}").join(",")
+    tokens = names.map(name => "{name}:{secret}-{name}").join(",")
     option: List<Text> = if retired.is_empty() { [] } else { ["--retire", retired.join(",")] }
 
     since = checkpoint()
-    start(saving + ["EMPLOYER_TOKENS={tokens}"] + option)
+    start(saving_options + ["EMPLOYER_TOKENS={tokens}"] + option)
     may_start = ["acme", "globex"].all(name => names.has(name) != retired.has(name))
     expect since.exit_codes() == if may_start { [] } else { [2] }
-    expect not since.was_logged("0123456789abcdef")
+    expect not since.was_logged(secret)
 
     expect listed_after_start() == [
       if may_start and retired.has("acme") { [] } else { [1, 2] },
@@ -1482,18 +1493,26 @@ test "whatever the settings, a start only closes the postings of those whom it w
   })
 }
 
-// What `list` shows, as each posting's number and description.
-fn listed_jobs() -> List<Text> {
-  lines = send("acme", "list").lines()
+// Sends `list`, and returns each posting's number and description.
+fn listed_postings(employer: Str) -> List<(Int, Text)> {
+  lines = send(employer, "list").lines()
   expect lines.last() == "end"
-  lines[..lines.size - 1].map(line => "{line.words().get(1) else ""} {line.words().last() else ""}")
+  lines[..lines.size - 1].map(line => {
+    description = line.cut_text(" | ").1 else panic("no description: {line}")
+    (id_after("open", line), copy description)
+  })
+}
+
+// Acme's open postings, as in `1 Clerk`.
+fn listed_jobs() -> List<Text> {
+  listed_postings("acme").map(((id, description)) => "{id} {description}")
 }
 
 test "whatever fails, a change that was confirmed stays, and one that was refused never shows" {
   with_data(() => {
     sign_in("acme")
     for description in ["Clerk", "Filled"] { _ = publish("acme", "{job} open=1d | {description}") }
-    expect find("ann").size == 2
+    expect subscribe_and_read("ann").size == 2
 
     // Each request, the line that a seeker gets for it, and the list once it has been done.
     (request, notice, done) = each(
@@ -1547,7 +1566,7 @@ test "the saved postings and the last number survive when the log is compacted" 
       scenarios.write_file("board/{name}", contents[..end])
     }
 
-    expect expect_refusal([], 4).contains("the log has lost changes")
+    expect expect_refused_start([], 4).contains("the log has lost changes")
   })
 }
 
@@ -1560,8 +1579,7 @@ test "an advert that fails for lack of memory isn't open after a restart" {
     expect reply.bytes() == "" and reply.is_closed()
     runtime.simulate_memory_shortage(false)
 
-    close("acme")
-    sign_in("acme")
+    sign_in_again("acme")
     expect listed_jobs() == []
     start_again()
     expect listed_jobs() == []
@@ -1606,8 +1624,7 @@ test "whichever requests fail, and why, a restart doesn't change the list" (step
     publish_many("acme", steps.size, "{job} open=1d | Clerk")
     for at, (request, trouble) in steps {
       during(trouble, () => { _ = send("acme", request.line(at)) })
-      close("acme")
-      sign_in("acme")
+      sign_in_again("acme")
     }
 
     listed = send("acme", "list")
@@ -1637,7 +1654,7 @@ test "after a clean stop, a data file that's cut short is refused" {
   with_ten_adverts(() => {
     send_sigterm()
     scenarios.write_file("board/postings.0", read_data("postings.0")[..500])
-    _ = expect_refusal([], 4)
+    _ = expect_refused_start([], 4)
   })
 }
 
@@ -1673,16 +1690,15 @@ fn damage(name: Str, kind: Damage, at: u16) {
 fn starts_whole_or_is_refused() -> Bool {
   files = data_files()
   since = checkpoint()
-  start(saving)
+  start(saving_options)
   if not since.exit_codes().is_empty() {
-    _ = expect_refusal([], 4)
+    _ = expect_refused_start([], 4)
     expect since.exit_codes() == [4, 4] and data_files() == files
     return false
   }
 
-  close("acme")
-  sign_in("acme")
-  expect listed_jobs() == List.filled_by(9, i => "{i + 2} {i + 2}")
+  sign_in_again("acme")
+  expect listed_jobs() == List.filled_by(9, i => "{i + 2} Job {i + 2}")
   expect publish("acme", "{job} | Next") == 11
   true
 }
@@ -1693,7 +1709,7 @@ test "after a clean stop, no damage to a file loses a confirmed change" (at: u16
 
     // A start that's refused mustn't make the next one any less careful.
     if each(false, true) {
-      expect scenarios.run_command("{only_globex} {saving.join(" ")}").exit_code == 2
+      expect scenarios.run_command("{only_globex} {saving_options.join(" ")}").exit_code == 2
     }
 
     names = data_files().keys().sorted()
@@ -1722,10 +1738,10 @@ test "a copy that stopped partway through the log, and never got to the tally, i
     expect not starts_whole_or_is_refused()
 
     // The operator may choose to go on with what's left.
-    expect expect_refusal([], 4).contains("echo 0 > postings.count")
+    expect expect_refused_start([], 4).contains("echo 0 > postings.count")
     scenarios.write_file("board/postings.count", "0\n")
     start_again()
-    expect listed_jobs().first() == "1 1"
+    expect listed_jobs().first() == "1 Job 1"
   })
 }
 
@@ -1733,7 +1749,7 @@ test "a crash while the server starts or stops needs no repair by hand" {
   with_ten_adverts(() => {
     simulate(() => {
       send_sigterm()
-      start(saving)
+      start(saving_options)
     })
 
     power_loss()
@@ -1762,9 +1778,9 @@ const old_list = "open 1 closes=2027-02-08T13:18:44Z {terms}sql\u{200b} | Clerk\
 
 test "an older version's folder opens, whatever fails in the first start" {
   with_old_folder(() => {
-    simulate(() => start(saving))
+    simulate(() => start(saving_options))
     power_loss()
-    start(saving)
+    start(saving_options)
     sign_in("acme")
     expect send("acme", "list") == old_list
   })
@@ -1772,10 +1788,10 @@ test "an older version's folder opens, whatever fails in the first start" {
 
 test "an older version's folder is guarded once this version has stopped on it" {
   with_old_folder(() => {
-    start(saving)
+    start(saving_options)
     send_sigterm()
     scenarios.write_file("board/postings.0", read_data("postings.0")[..50])
-    expect expect_refusal([], 4).contains("the log has lost changes")
+    expect expect_refused_start([], 4).contains("the log has lost changes")
   })
 }
 
@@ -1802,12 +1818,12 @@ test "a skill or place with an invisible character or a wide comma is refused, a
 
 test "a posting that an older version saved with such a character is kept, and can be mended" {
   with_old_folder(() => {
-    start(saving)
+    start(saving_options)
     sign_in("acme")
     expect send("acme", "list") == old_list
     expect send("acme", "revise 1 {job} skills=sql\u{200b} | Clerk")
       == "error skills has the character U+200B\n"
     expect send("acme", "revise 1 {job} skills=sql | Clerk").starts_with("revised 1\n")
-    expect find("ann", "skills=sql") == ["posting 1 from=acme {terms}sql | Clerk"]
+    expect subscribe_and_read("ann", "skills=sql") == ["posting 1 from=acme {terms}sql | Clerk"]
   })
 }
