@@ -4,82 +4,22 @@ import net
 import runtime
 import sim
 import tasks
-import time
 import server/listener
 import server/scenarios {
-  checkpoint, power_loss, set_disk_fault, close, kill, move_clock, send_sigterm, start, wait,
+  checkpoint, close, kill, move_clock, power_loss, send_sigterm, set_disk_fault, start, wait,
   write_bytes,
+}
+import ./scenes/data_helpers {
+  data_files, expect_refused_start, read_data, saving_options, start_again, with_data,
+}
+import ./scenes/helpers {
+  acme_greeting, acme_token, both_tokens, connect, expect_lines, job, listed_jobs, listed_postings,
+  no_such_posting, only_globex, publish, publish_many, receive, received_ids, secret, send,
+  send_all, set_clock, sign_in, sign_in_again, subscribe, subscribe_and_read, subscribe_group,
+  terms, with_server,
 }
 
 with scenarios
-
-// The fields that every advert needs.
-const job = "pay=25/hour hours=40 place=york"
-
-// Every token has this in it, so a test can see that none is logged.
-const secret = "0123456789abcdef"
-const acme_token = "acme-{secret}"
-const globex_token = "globex-{secret}"
-const both_tokens = "EMPLOYER_TOKENS=acme:{acme_token},globex:{globex_token}"
-const only_globex = "EMPLOYER_TOKENS=globex:{globex_token}"
-
-// The line that signs acme in.
-const acme_greeting = "employer {acme_token}"
-
-fn with_server(settings: [Str] = [], scenario: fn()) {
-  scenarios.run(main, settings: [both_tokens, "--listen", "127.0.0.1:8090"] + settings, scenario)
-}
-
-// Sends a line on the named connection, which stays open, and returns what arrives within a second.
-fn send(connection: Str, line: Str) -> Text {
-  write_bytes(connection, "{line}\n", 1s).bytes().utf8_lossy()
-}
-
-fn receive(connection: Str) -> Text { write_bytes(connection, "", 1s).bytes().utf8_lossy() }
-
-// Opens a connection that's named after the employer.
-fn sign_in(employer: Str) {
-  expect send(employer, "employer {employer}-{secret}") == "welcome {employer}\n"
-}
-
-fn sign_in_again(employer: Str) {
-  close(employer)
-  sign_in(employer)
-}
-
-fn subscribe(seeker: Str, fields: Str) {
-  expect send(seeker, "subscribe {fields}") == "subscribed\n"
-}
-
-// Subscribes a group whose connections are called NAME-0, NAME-1 and so on.
-fn subscribe_group(name: Str, count: Size, fields: Str) {
-  for i in 0..count { subscribe("{name}-{i}", fields) }
-}
-
-// A connection whose writes don't wait for a reply, so that several can arrive together.
-fn connect(greeting: Str) -> listener.Connection {
-  var client = listener.wrap_outgoing(net.connect("127.0.0.1", 8090).into_id(), 5s)
-  client.send("{greeting}\n")
-  expect client.read_line(100).utf8_lossy() is "subscribed" | "welcome acme"
-  client
-}
-
-// Expects the text to begin with this word and a posting's number, and returns the number.
-fn id_after(word: Str, text: Str) -> Int {
-  [first, id, ..] = text.words().list() else panic("expected {word}, but got {text}")
-  expect first == word
-  id.to_int() else panic("not an id: {id}")
-}
-
-// Returns the posting's id.
-fn publish(employer: Str, advert: Str) -> Int {
-  id_after("published", send(employer, "publish {advert}"))
-}
-
-// The ids of the postings that have arrived since the last look.
-fn received_ids(seeker: Str) -> List<Int> {
-  receive(seeker).lines().map(line => id_after("posting", line))
-}
 
 test "a seeker can correct a refused subscription, and subscribes once" {
   with_server(() => {
@@ -474,8 +414,6 @@ test "however a burst is spread over connections, a seeker who keeps reading get
   })
 }
 
-// ## Time limits
-
 // Expects the connection to stay open until just before `limit` from now, and to be closed by then.
 fn expect_idle_limit(connection: Str, limit: Duration) {
   wait(limit - 3s)
@@ -641,8 +579,6 @@ test "the quota is 200 by default, and lasts for a whole day" {
   })
 }
 
-// ## Endings
-
 test "closing just the sending side ends a subscription" {
   with_server(() => {
     subscribe_group("local", 5, "")
@@ -755,29 +691,6 @@ test "a shutdown during a run of adverts accepts none once the seekers have been
   })
 }
 
-// ## Open postings
-
-// How a posting shows `job`.
-const terms = "pay=25.00/hour hours=40 part-time=no place=york remote=no travel=0 skills="
-
-// Subscribes a seeker, and returns the lines that come straight after `subscribed`.
-fn subscribe_and_read(seeker: Str, fields: Str = "") -> List<Text> {
-  lines = send(seeker, "subscribe {fields}").lines()
-  expect lines.first() == "subscribed"
-  lines[1..].map(line => copy line)
-}
-
-// Sends each request, a hundred at a time so that the replies fit in the network's buffers.
-fn send_all(employer: Str, requests: [Text]) -> Text {
-  var replies = ""
-  for batch in requests.chunks(100) { replies.add(send(employer, batch.join("\n"))) }
-  replies
-}
-
-fn publish_many(employer: Str, count: Size, advert: Str) {
-  expect send_all(employer, List.filled(count, "publish {advert}")).count("published ") == count
-}
-
 test "a seeker who subscribes later gets the open postings that suit them, and no one-off" {
   with_server(() => {
     sign_in("acme")
@@ -789,11 +702,6 @@ test "a seeker who subscribes later gets the open postings that suit them, and n
     expect subscribe_and_read("ann") == ["posting 1 from=acme {terms} | Clerk", analyst]
     expect subscribe_and_read("bo", "pay=26/hour") == [analyst]
   })
-}
-
-fn set_clock(to: Str) {
-  moment = time.parse(to) else panic("not a time: {to}")
-  move_clock(moment - Clock.now())
 }
 
 test "list gives an employer's own open postings, with their closing times" {
@@ -846,8 +754,6 @@ test "an employer's connections share the limit of 1,000, even when they publish
     expect send("acme", "list").count("open ") == 1000
   })
 }
-
-const no_such_posting = "error no such open posting\n"
 
 test "closing a posting tells those who hold it, and it can't be found or closed again" {
   with_server(() => {
@@ -970,7 +876,6 @@ fn expect_group_gets(name: Str, count: Size, text: Str) {
 
 // How a report on `job` ends, if nobody minds its pay or its hours.
 const report_ending = "gain withheld pay=27.50/hour\ngain withheld part-time=yes\nend\n"
-
 const job_in_leeds = "pay=25/hour hours=40 place=leeds"
 
 test "a revision is new to some seekers, revised for some and closed for others" {
@@ -1165,12 +1070,6 @@ fn with_full_board(scenario: fn()) {
   })
 }
 
-fn expect_lines(edit seeker: listener.Connection, word: Str, first: Int, last: Int) {
-  for id in first..=last {
-    expect "{seeker.read_line(400).utf8_lossy()} ".starts_with("{word} {id} ")
-  }
-}
-
 test "a seeker who is still reading the open postings keeps up with as many new ones" {
   with_full_board(() => {
     var ann = connect("subscribe")
@@ -1261,20 +1160,6 @@ test "seekers who subscribe while a posting is revised and closed hear a story t
 
     for reply in replies[2..] { expect stories.any(story => reply == "subscribed\n{story}") }
   })
-}
-
-// ## Saving
-
-const saving_options: List<Text> = ["--listen", "127.0.0.1:8090", "--data", "board"]
-
-fn with_data(settings: [Str] = [], scenario: fn()) {
-  with_server(["--data", "board"] + settings, scenario)
-}
-
-// Starts the server on the same folder, and signs acme in again.
-fn start_again() {
-  start(saving_options)
-  sign_in_again("acme")
 }
 
 test "what an employer was told stays so after a restart, and time runs on meanwhile" {
@@ -1412,15 +1297,6 @@ fn with_stopped_board(scenario: fn()) {
   })
 }
 
-// Starts the server on the same folder, and expects it to exit with this code. Returns what it
-// logged.
-fn expect_refused_start(settings: [Text], code: Int) -> Text {
-  since = checkpoint()
-  start(saving_options + settings)
-  expect since.exit_codes() == [code]
-  since.log_lines().join("\n")
-}
-
 // Starts the server with both tokens, and returns the numbers that acme's and globex's lists show.
 fn listed_after_start() -> List<List<Int>> {
   start(saving_options + [both_tokens])
@@ -1491,21 +1367,6 @@ test "whatever the settings, a start only closes the postings of those whom it w
       if may_start and retired.has("globex") { [] } else { [3] },
     ]
   })
-}
-
-// Sends `list`, and returns each posting's number and description.
-fn listed_postings(employer: Str) -> List<(Int, Text)> {
-  lines = send(employer, "list").lines()
-  expect lines.last() == "end"
-  lines[..lines.size - 1].map(line => {
-    description = line.cut_text(" | ").1 else panic("no description: {line}")
-    (id_after("open", line), copy description)
-  })
-}
-
-// Acme's open postings, as in `1 Clerk`.
-fn listed_jobs() -> List<Text> {
-  listed_postings("acme").map(((id, description)) => "{id} {description}")
 }
 
 test "whatever fails, a change that was confirmed stays, and one that was refused never shows" {
@@ -1596,7 +1457,9 @@ test "a newcomer is turned away while memory is short" {
 }
 
 type Request = publish | publish_one_off | revise | close
+
 type Trouble = nothing | short_memory | full_disk
+
 type Steps = List<(Request, Trouble)> where it.size <= 5
 
 fn Request.line(self, step: Int) -> Text {
@@ -1634,8 +1497,6 @@ test "whichever requests fail, and why, a restart doesn't change the list" (step
   })
 }
 
-// ## Damage
-
 // Postings 2 to 10 are open, and the server is still running.
 fn with_ten_adverts(scenario: fn()) {
   with_data(() => {
@@ -1646,27 +1507,11 @@ fn with_ten_adverts(scenario: fn()) {
   })
 }
 
-fn read_data(name: Str) -> List<u8> {
-  scenarios.read_file_bytes("board/{name}") else panic("there's no {name}")
-}
-
 test "after a clean stop, a data file that's cut short is refused" {
   with_ten_adverts(() => {
     send_sigterm()
     scenarios.write_file("board/postings.0", read_data("postings.0")[..500])
     _ = expect_refused_start([], 4)
-  })
-}
-
-// Each file in the data folder, by its name.
-fn data_files() -> Map<Text, List<u8>> {
-  scenarios.main_host().edit_disk(disk => {
-    var files = Map<Text, List<u8>>()
-    for path, contents in disk.files {
-      if path.cut_text("board/").1 is some(name) { files[name] = contents }
-    }
-
-    files
   })
 }
 
@@ -1794,8 +1639,6 @@ test "an older version's folder is guarded once this version has stopped on it" 
     expect expect_refused_start([], 4).contains("the log has lost changes")
   })
 }
-
-// ## Invisible characters
 
 test "a skill or place with an invisible character or a wide comma is refused, and says which" {
   with_server(() => {
