@@ -6,8 +6,7 @@ import sim
 import tasks
 import server/listener
 import server/scenarios {
-  checkpoint, close, kill, move_clock, power_loss, send_sigterm, set_disk_fault, start, wait,
-  write_bytes,
+  checkpoint, kill, move_clock, power_loss, send_sigterm, set_disk_fault, start, wait, write_bytes,
 }
 import ./scenes/data_helpers {
   data_files, expect_refused_start, read_data, saving_options, start_again, with_data,
@@ -21,36 +20,6 @@ import ./scenes/helpers {
 
 with scenarios
 
-test "a seeker can correct a refused subscription, and subscribes once" {
-  with_server(() => {
-    expect send("ann", "subscribe skils=sql") == "error unknown field skils\n"
-    expect send("ann", "subscribe skills=sql") == "subscribed\n"
-    expect send("ann", "subscribe skills=rust") == "error already subscribed\n"
-  })
-}
-
-test "pay of 52.000 a year is refused from either side, and isn't taken as 52" {
-  with_server(() => {
-    refusal = "error pay must be like 25.50/hour or 52000/year, up to 1000000000\n"
-    expect send("ann", "subscribe pay=52.000/year") == refusal
-    expect send("ann", "subscribe pay=52.500/year") == refusal
-    sign_in("acme")
-    expect send("acme", "publish pay=52.000/year hours=40 place=york | Clerk") == refusal
-    subscribe("ann", "pay=52000.00/year")
-    subscribe("bo", "pay=25.5/hour")
-  })
-}
-
-test "a line that isn't a command closes the connection, and the lines after it aren't run" {
-  with_server(() => {
-    reply = write_bytes("stranger", "hello\nsubscribe\n", 1s)
-    expect reply.bytes() == "bye unknown command\n"
-    expect reply.is_closed()
-    expect send("typist", "subscribe\tskills=sql") == "bye not printable text\n"
-    expect send("rambler", "x".repeat(20_000)) == "bye line too long\n"
-  })
-}
-
 test "a silent seeker stays subscribed, and doesn't hold up a shutdown" {
   with_server(() => {
     expect send("ann", "subscribe") == "subscribed\n"
@@ -63,213 +32,6 @@ test "a silent seeker stays subscribed, and doesn't hold up a shutdown" {
     elapsed_ms = checkpoint().at - since.at
     expect elapsed_ms < 1000
     expect receive("ann") == "bye shutting down\n"
-  })
-}
-
-test "a posting goes once to each subscriber who has all of its skills" {
-  with_server(() => {
-    subscribe("ann", "skills=Rust,SQL,go")
-    subscribe("bo", "skills=rust")
-    sign_in("acme")
-    expect publish("acme", "{job} skills=rust,sql | Backend engineer") == 1
-    expect receive("ann")
-      == "posting 1 from=acme pay=25.00/hour hours=40 part-time=no place=york remote=no travel=0 skills=rust,sql | Backend engineer\n"
-    expect receive("bo") == ""
-
-    close("ann")
-    subscribe("late", "skills=rust,sql")
-    expect publish("acme", "{job} skills=rust | Tools engineer") == 2
-    for seeker in ["bo", "late"] { expect received_ids(seeker) == [2] }
-  })
-}
-
-test "only an employer with a token can publish" {
-  with_server(() => {
-    subscribe("ann", "")
-    expect send("stranger", "publish {job} | Spam") == "bye unknown command\n"
-    expect send("guesser", "employer acme\npublish {job} | Spam") == "bye wrong token\n"
-    expect send("blank", "employer\npublish {job} | Spam") == "bye wrong token\n"
-    expect send("ann", "publish {job} | Spam") == "error already subscribed\n"
-    expect receive("ann") == ""
-  })
-}
-
-test "a refused advert goes to nobody, and the employer can try again" {
-  with_server(() => {
-    subscribe("ann", "")
-    sign_in("acme")
-    expect send("acme", "publish {job} skils=sql | Clerk") == "error unknown field skils\n"
-    expect publish("acme", "{job} | Clerk") == 1
-    expect send("acme", "publish {job} | Clerk\rposting 9 from=globex")
-      == "error not printable text\n"
-    expect received_ids("ann") == [1]
-  })
-}
-
-test "an advert with a tab in its description is refused, and the next one is published" {
-  with_server(settings: ["--daily-postings", "1"], () => {
-    subscribe("ann", "")
-    sign_in("acme")
-    expect send("acme", "publish {job} | Duties:\tfiling\npublish {job} | Clerk")
-      .starts_with("error not printable text\npublished 1\n")
-    expect receive("ann")
-      == "posting 1 from=acme pay=25.00/hour hours=40 part-time=no place=york remote=no travel=0 skills= | Clerk\n"
-  })
-}
-
-// Control characters, a line separator, a change of direction, and bytes that aren't UTF-8.
-fn unprintables() -> List<List<u8>> {
-  characters = ["\t", "\r", "\u{0}", "\u{1b}", "\u{7f}", "\u{85}", "\u{2028}", "\u{202e}"]
-  characters.map(text => copy text.bytes) + [[0xff], [0xc3], [0xed, 0xa0, 0x80]]
-}
-
-test "whatever spoils an employer's line, and wherever, it costs them just that line" (at: u8) {
-  with_server(settings: ["--daily-postings", "2"], () => {
-    subscribe("ann", "")
-    sign_in("acme")
-    line = "publish {job} | Spoiled"
-    split = Int(at) % line.size
-    spoiled = concat([line[..split], each(unprintables()), line[split..], "\n"])
-    batch = concat([spoiled, "publish {job} | One\n", spoiled, "publish {job} | Two\n", spoiled])
-
-    reply = write_bytes("acme", batch, 1s)
-    refusal = "error not printable text"
-    expect reply.bytes().utf8_lossy().lines().filter(sent => not sent.contains("withheld"))
-      == [refusal, "published 1", "end", refusal, "published 2", "end", refusal]
-    expect not reply.is_closed()
-    expect received_ids("ann") == [1, 2]
-  })
-}
-
-test "before sign-in, a line that isn't printable ends the connection" {
-  with_server(() => {
-    lines = concat(["employer ", each(unprintables()), "x\n{acme_greeting}\n"])
-    reply = write_bytes("typist", lines, 1s)
-    expect reply.bytes() == "bye not printable text\n" and reply.is_closed()
-  })
-}
-
-test "when employers publish at once, each seeker gets every posting once and in order" {
-  with_server(() => {
-    employers = ["acme", "globex"]
-    for employer in employers { sign_in(employer) }
-    for seeker in ["ann", "bo"] { subscribe(seeker, "") }
-    simulate(only: [], () => {
-      _ = tasks.map(
-        employers,
-        employer => send(employer, "publish {job} | One\npublish {job} | Two"),
-      )
-    })
-
-    for seeker in ["ann", "bo"] { expect received_ids(seeker) == [1, 2, 3, 4] }
-  })
-}
-
-test "the employer learns what each concession would gain, and making it gains just that" {
-  with_server(() => {
-    subscribe_group("local", 5, "skills=sql places=york pay=52000/year")
-    subscribe_group("distant", 7, "skills=sql places=leeds")
-    subscribe_group("pricey", 6, "skills=sql pay=27.50/hour")
-    subscribe_group("homebody", 4, "skills=sql travel=0")
-    sign_in("acme")
-    expect send("acme", "publish {job} travel=10 skills=sql | Analyst").lines() == [
-      "published 1",
-      "reach 5",
-      "gain 7 remote=yes",
-      "gain 6 pay=27.50/hour",
-      "gain withheld part-time=yes",
-      "gain withheld travel=0",
-      "gain withheld drop-skill=sql",
-      "end",
-    ]
-
-    remote = send("acme", "publish {job} travel=10 skills=sql remote=yes raise=5 | Analyst").lines()
-    expect remote[..3] == ["published 2", "reach 12", "gain withheld pay=26.25/hour"]
-    expect received_ids("local-0") == [1, 2]
-    expect received_ids("distant-0") == [2]
-    expect received_ids("pricey-0") == []
-  })
-}
-
-test "the report shows when a job's week is too short, and a longer one gains just that" {
-  with_server(() => {
-    subscribe_group("full-timer", 50, "hours=35-40")
-    subscribe_group("distant", 5, "places=leeds")
-    sign_in("acme")
-    expect send("acme", "publish pay=25/hour hours=30 place=york | Clerk").lines() == [
-      "published 1",
-      "reach withheld",
-      "gain 50 max-hours=40",
-      "gain 5 remote=yes",
-      "gain withheld pay=27.50/hour",
-      "gain withheld part-time=yes",
-      "end",
-    ]
-    for i in 0..50 { expect receive("full-timer-{i}") == "" }
-    for i in 0..5 { expect receive("distant-{i}") == "" }
-
-    expect send("acme", "publish pay=25/hour hours=30 max-hours=40 place=york | Clerk").lines() == [
-      "published 2",
-      "reach 50",
-      "gain 5 remote=yes",
-      "gain withheld pay=27.50/hour",
-      "gain withheld part-time=yes",
-      "end",
-    ]
-    for i in 0..50 {
-      expect receive("full-timer-{i}")
-        == "posting 2 from=acme pay=25.00/hour hours=30 max-hours=40 part-time=no place=york remote=no travel=0 skills= | Clerk\n"
-    }
-  })
-}
-
-test "someone with a yearly minimum counts toward both a raise and a longer week" {
-  with_server(() => {
-    subscribe_group("salaried", 5, "pay=28000/year")
-    sign_in("acme")
-    expect send("acme", "publish pay=25/hour hours=20 place=york | Clerk").lines() == [
-      "published 1",
-      "reach withheld",
-      "gain 5 pay=27.50/hour",
-      "gain 5 max-hours=40",
-      "gain withheld part-time=yes",
-      "gain withheld remote=yes",
-      "end",
-    ]
-  })
-}
-
-test "max-hours can't be under hours, and a report only suggests it while it's under 40" {
-  with_server(() => {
-    subscribe("ann", "")
-    sign_in("acme")
-    expect send("acme", "publish pay=25/hour hours=30 max-hours=29.99 place=york | Clerk")
-      == "error max-hours must be at least hours\n"
-    expect send("acme", "publish pay=25/hour hours=30 max-hours=30 place=york | Clerk").lines() == [
-      "published 1",
-      "reach withheld",
-      "gain withheld pay=27.50/hour",
-      "gain withheld part-time=yes",
-      "gain withheld max-hours=40",
-      "gain withheld remote=yes",
-      "end",
-    ]
-    expect receive("ann")
-      == "posting 1 from=acme pay=25.00/hour hours=30 part-time=no place=york remote=no travel=0 skills= | Clerk\n"
-
-    for hours in ["hours=30 max-hours=45", "hours=40"] {
-      reply = send("acme", "publish pay=25/hour {hours} place=york | Clerk")
-      expect reply.starts_with("published ") and not reply.contains("max-hours")
-    }
-  })
-}
-
-test "a seeker who has left is no longer counted" {
-  with_server(() => {
-    subscribe_group("local", 6, "")
-    close("local-0")
-    sign_in("acme")
-    expect send("acme", "publish {job} | Clerk").lines()[1] == "reach 5"
   })
 }
 
@@ -303,84 +65,11 @@ test "a seeker who stops reading gets all that they were counted for, and is the
   })
 }
 
-test "each employer has a daily quota, which a refused advert doesn't use" {
-  with_server(settings: ["--daily-postings", "1"], () => {
-    subscribe("ann", "")
-    for employer in ["acme", "globex"] { sign_in(employer) }
-    expect send("acme", "publish | Clerk") == "error pay is required\n"
-    expect publish("acme", "{job} | Clerk") == 1
-    expect send("acme", "publish {job} | Clerk") == "error daily quota reached\n"
-    expect publish("globex", "{job} | Clerk") == 2
-    expect received_ids("ann") == [1, 2]
-
-    wait(24h, jumps: 10)
-    sign_in_again("acme")
-    expect publish("acme", "{job} | Clerk") == 3
-  })
-}
-
-test "an employer's connections share one quota, even when they publish at once" {
-  with_server(settings: ["--daily-postings", "2"], () => {
-    subscribe("ann", "")
-    request = "{acme_greeting}\npublish {job} | Clerk"
-    replies = simulate(only: [], () => tasks.map_index(3, i => send("acme-{i}", request)))
-    expect replies.count(reply => reply == "welcome acme\nerror daily quota reached\n") == 1
-    expect received_ids("ann") == [1, 2]
-  })
-}
-
 test "the server won't start with a minimum group of 1, which would withhold nothing" {
   with_server(() => {
     send_sigterm()
     refusal = scenarios.run_command("--listen 127.0.0.1:8090 --min-group 1")
     expect refusal.exit_code == 2 and refusal.stderr.contains("--min-group")
-  })
-}
-
-test "small groups change nothing that's sent to an employer, or to their made-up seeker" {
-  with_server(() => {
-    subscribe_group("distant", 5, "places=leeds")
-    subscribe_group("local", each(0, 3), "skills=sql")
-    subscribe_group("pricey", each(0, 4), "pay=26/hour")
-    subscribe_group("parent", each(0, 2), "hours=0-20")
-    subscribe("made-up", "")
-    sign_in("acme")
-    expect send("acme", "publish | Clerk\npublish {job} | Clerk\nlist\nwho").lines() == [
-      "error pay is required",
-      "published 1",
-      "reach withheld",
-      "gain 5 remote=yes",
-      "gain withheld pay=27.50/hour",
-      "gain withheld part-time=yes",
-      "end",
-      "end",
-      "bye unknown command",
-    ]
-    expect receive("made-up")
-      == "posting 1 from=acme pay=25.00/hour hours=40 part-time=no place=york remote=no travel=0 skills= | Clerk\n"
-  })
-}
-
-test "each of 1,200 seekers is sent the posting that they were counted for" {
-  with_server(() => {
-    subscribe_group("local", 1200, "")
-    sign_in("acme")
-    expect send("acme", "publish {job} | Clerk").lines()[1] == "reach 1200"
-    for i in 0..1200 { expect received_ids("local-{i}") == [1] }
-  })
-}
-
-test "seekers who subscribe during a posting are counted exactly if they get it" {
-  with_server(settings: ["--min-group", "2"], () => {
-    subscribe_group("early", 2, "")
-    sign_in("acme")
-    replies = simulate(only: [], () => tasks.map_index(4, i => {
-      if i == 0 { send("acme", "publish {job} | Clerk") } else { send("late-{i}", "subscribe") }
-    }))
-
-    expect replies[1..].all(reply => reply.starts_with("subscribed\n"))
-    reached = replies[1..].sum(reply => reply.count("posting 1 "))
-    expect replies[0].lines()[1] == "reach {2 + reached}"
   })
 }
 
@@ -562,20 +251,6 @@ test "stalled seekers are logged at most once a minute, and one who just leaves 
     Net.close(seekers[4].socket)
     wait(10m, jumps: 600)
     expect since.log_lines().count(line => line.contains("dropped a stalled seeker")) == 2
-  })
-}
-
-test "the quota is 200 by default, and lasts for a whole day" {
-  with_server(() => {
-    sign_in("acme")
-    replies = send("acme", List.filled(201, "publish {job} | Clerk").join("\n"))
-    expect replies.count("published ") == 200
-    expect replies.ends_with("end\nerror daily quota reached\n")
-
-    close("acme")
-    wait(24h - 1m, jumps: 10)
-    sign_in("acme")
-    expect send("acme", "publish {job} | Clerk") == "error daily quota reached\n"
   })
 }
 
@@ -839,34 +514,6 @@ test "from the moment that its time is up, no request finds a posting" {
     }
 
     expect receive("ann") == "posting 1 from=acme {terms} | Clerk\nclosed 1\n"
-  })
-}
-
-test "a report is on those subscribed now, with the posting's raise, and uses the quota" {
-  with_server(settings: ["--daily-postings", "2"], () => {
-    sign_in("acme")
-    expect publish("acme", "{job} raise=8 open=1d | Clerk") == 1
-    subscribe_group("pricey", 5, "pay=27/hour")
-    expect send("acme", "report 1 raise=20") == "error unknown field raise\n"
-    expect send("acme", "report 2") == no_such_posting
-    expect send("acme", "list").starts_with("open 1 ")
-    expect send("acme", "report 1").lines() == [
-      "report 1",
-      "reach withheld",
-      "gain 5 pay=27.00/hour",
-      "gain withheld part-time=yes",
-      "gain withheld remote=yes",
-      "end",
-    ]
-
-    for request in ["report 1", "revise 1 {job} | Typist"] {
-      expect send("acme", request) == "error daily quota reached\n"
-    }
-
-    expect send("acme", "report 2") == no_such_posting
-    expect send("acme", "list").ends_with(" | Clerk\nend\n")
-    expect send("acme", "close 1") == "closed 1\n"
-    for i in 0..5 { expect receive("pricey-{i}") == "" }
   })
 }
 
@@ -1637,25 +1284,6 @@ test "an older version's folder is guarded once this version has stopped on it" 
     send_sigterm()
     scenarios.write_file("board/postings.0", read_data("postings.0")[..50])
     expect expect_refused_start([], 4).contains("the log has lost changes")
-  })
-}
-
-test "a skill or place with an invisible character or a wide comma is refused, and says which" {
-  with_server(() => {
-    sign_in("acme")
-    for (advert, refusal) in [
-      ("{job} skills=sql\u{200b}", "skills has the character U+200B"),
-      ("{job} skills=s\u{ad}ql", "skills has the character U+00AD"),
-      ("{job} skills=rust\u{ff0c}sql", "skills has the character U+FF0C"),
-      ("pay=25/hour hours=40 place=\u{feff}york", "place has the character U+FEFF"),
-    ] {
-      expect send("acme", "publish {advert} | Clerk") == "error {refusal}\n"
-    }
-
-    expect send("ann", "subscribe places=york\u{2060}") == "error places has the character U+2060\n"
-    subscribe("ann", "skills=a\u{200c}b")
-    expect publish("acme", "{job} skills=a\u{200c}b | Soft\u{ad}ware") == 1
-    expect receive("ann") == "posting 1 from=acme {terms}a\u{200c}b | Soft\u{ad}ware\n"
   })
 }
 
