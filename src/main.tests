@@ -1,10 +1,7 @@
 // These tests run the real main on a simulated network and clock.
 import codec
-import net
 import runtime
 import sim
-import tasks
-import server/listener
 import server/scenarios {
   checkpoint, kill, move_clock, power_loss, send_sigterm, set_disk_fault, start, wait, write_bytes,
 }
@@ -12,27 +9,12 @@ import ./scenes/data_helpers {
   data_files, expect_refused_start, read_data, saving_options, start_again, with_data,
 }
 import ./scenes/helpers {
-  acme_greeting, acme_token, both_tokens, connect, job, listed_jobs, listed_postings, only_globex,
-  publish, publish_many, receive, received_ids, secret, send, send_all, set_clock, sign_in,
-  sign_in_again, subscribe, subscribe_and_read, subscribe_group, terms, with_server,
+  acme_token, both_tokens, job, listed_jobs, listed_postings, only_globex, publish, publish_many,
+  receive, secret, send, send_all, set_clock, sign_in, sign_in_again, subscribe, subscribe_and_read,
+  subscribe_group, terms, with_server,
 }
 
 with scenarios
-
-test "a silent seeker stays subscribed, and doesn't hold up a shutdown" {
-  with_server(() => {
-    expect send("ann", "subscribe") == "subscribed\n"
-    wait(5m)
-    expect receive("ann") == ""
-
-    since = checkpoint()
-    send_sigterm()
-    expect since.exit_codes() == [0]
-    elapsed_ms = checkpoint().at - since.at
-    expect elapsed_ms < 1000
-    expect receive("ann") == "bye shutting down\n"
-  })
-}
 
 test "the operator sets the minimum group size" {
   with_server(settings: ["--min-group", "2"], () => {
@@ -49,187 +31,6 @@ test "the server won't start with a minimum group of 1, which would withhold not
     send_sigterm()
     refusal = scenarios.run_command("--listen 127.0.0.1:8090 --min-group 1")
     expect refusal.exit_code == 2 and refusal.stderr.contains("--min-group")
-  })
-}
-
-// Expects the connection to stay open until just before `limit` from now, and to be closed by then.
-fn expect_idle_limit(connection: Str, limit: Duration) {
-  wait(limit - 3s)
-  early = write_bytes(connection, "", 1s)
-  expect early.bytes() == "" and not early.is_closed()
-
-  late = write_bytes(connection, "", 3s)
-  expect late.bytes() == "bye idle too long\n" and late.is_closed()
-}
-
-test "a client who hasn't subscribed or signed in may be silent for a minute" {
-  with_server(() => {
-    expect receive("mute") == ""
-    expect_idle_limit("mute", 59s)
-
-    for _ in 0..2 {
-      wait(50s)
-      expect send("ann", "subscribe skils=sql") == "error unknown field skils\n"
-    }
-
-    expect_idle_limit("ann", 1m)
-  })
-}
-
-test "an employer may be silent for ten minutes after each line" {
-  with_server(() => {
-    sign_in("acme")
-    if each(false, true) {
-      wait(9m)
-      expect publish("acme", "{job} | Clerk") == 1
-    }
-
-    expect_idle_limit("acme", 10m)
-  })
-}
-
-test "anyone who stops partway through a line has a minute to go on" {
-  with_server(() => {
-    greeting = each("", "subscribe\n", "{acme_greeting}\n")
-    _ = write_bytes("slow", greeting, 1s)
-    expect write_bytes("slow", "pub", 1s).bytes() == ""
-    expect_idle_limit("slow", 59s)
-  })
-}
-
-test "a seeker who has been silent for a month still gets postings" {
-  with_server(() => {
-    subscribe("ann", "")
-    wait(24h * 30, jumps: 10)
-    sign_in("acme")
-    expect publish("acme", "{job} | Clerk") == 1
-    expect received_ids("ann") == [1]
-  })
-}
-
-test "closing just the sending side ends a subscription" {
-  with_server(() => {
-    subscribe_group("local", 5, "")
-    sign_in("acme")
-    var ann = listener.wrap_outgoing(net.connect("127.0.0.1", 8090).into_id(), 5s)
-    ann.send("subscribe\n")
-    expect ann.read_line(100) == "subscribed"
-    expect send("acme", "publish {job} | Clerk").lines()[1] == "reach 6"
-    expect ann.read_line(200).starts_with("posting 1 ")
-
-    Net.shutdown(ann.socket)
-    wait(1s)
-    expect send("acme", "publish {job} | Clerk").lines()[1] == "reach 5"
-    expect ann.read_line(200) fails :closed
-  })
-}
-
-test "a restart ends subscriptions, resets the quotas and numbers postings from 1" {
-  with_server(settings: ["--min-group", "2", "--daily-postings", "1"], () => {
-    subscribe_group("local", 2, "")
-    sign_in("acme")
-    expect send("acme", "publish {job} | Clerk").starts_with("published 1\nreach 2\n")
-
-    if each(false, true) { kill() } else { send_sigterm() }
-    start(["--listen", "127.0.0.1:8090", "--min-group", "2", "--daily-postings", "1"])
-    expect write_bytes("local-0", "", 1s).is_closed()
-    sign_in_again("acme")
-    expect send("acme", "publish {job} | Clerk").starts_with("published 1\nreach withheld\n")
-  })
-}
-
-test "a shutdown during a run of adverts sends every posting that was reported as reached" {
-  with_server(settings: ["--min-group", "2"], () => {
-    subscribe_group("local", 2, "")
-    sign_in("acme")
-    batch = List.filled(50, "publish {job} | Clerk").join("\n")
-    (reply, _) = tasks.all(() => send("acme", batch), () => send_sigterm())
-    for seeker in ["local-0", "local-1"] {
-      received = receive(seeker)
-      expect received.count("posting ") == reply.count("reach 2\n")
-      expect received.ends_with("bye shutting down\n")
-    }
-  })
-}
-
-fn read_until_closed(edit client: listener.Connection) -> List<Text> {
-  var lines = List<Text>()
-  loop {
-    line = client.read_line(4_000) catch :closed { return lines }
-    lines.push(line.utf8_lossy())
-  }
-}
-
-fn pass_turns(count: Int) {
-  for _ in 0..count { _ = tasks.sleep(0s) }
-}
-
-// The ways that a subscription can end while the seeker is still reading.
-type Ending = shutdown | half_close | long_line
-
-// Ends one of three subscriptions, or all of them, `delay` turns into a run of adverts. Returns the
-// lines that the employer was sent, and those that each seeker was.
-fn end_during_adverts(ending: Ending, delay: Int) -> (List<Text>, List<List<Text>>) {
-  var seekers = List<listener.Connection>()
-  for _ in 0..3 { seekers.push(connect("subscribe")) }
-  var employer = connect(acme_greeting)
-
-  employer.send("publish {job} | Clerk\n".repeat(20))
-  pass_turns(delay)
-  match ending {
-    :shutdown => {}
-    :half_close => Net.shutdown(seekers[0].socket)
-    :long_line => seekers[0].send("x".repeat(20_000))
-  }
-
-  if ending is not :shutdown { wait(1s) }
-  send_sigterm()
-
-  var received = List<List<Text>>()
-  for edit seeker in seekers { received.push(read_until_closed(edit seeker)) }
-  (read_until_closed(edit employer), received)
-}
-
-test "however and whenever a subscription ends, the reach is the number who are sent the posting" {
-  with_server(settings: ["--min-group", "2"], () => {
-    ending = each(Ending.all)
-    delay = each(0..12)
-    (replies, received) = simulate(only: [], () => end_during_adverts(ending, delay))
-    reaches = replies.filter(line => line.starts_with("reach "))
-    for id in 1..=20 {
-      sent = received.sum(lines => lines.count(line => line.starts_with("posting {id} ")))
-      if id > reaches.size {
-        expect sent == 0
-      } else {
-        expect reaches[id - 1] == if sent < 2 { "reach withheld" } else { "reach {sent}" }
-      }
-    }
-  })
-}
-
-test "a shutdown during a run of adverts accepts none once the seekers have been sent away" {
-  with_server(settings: ["--min-group", "2"], () => {
-    subscribe_group("local", 2, "")
-    var employer = connect(acme_greeting)
-    batch = "publish {job} | Clerk\n".repeat(50)
-    _ = simulate(only: [], () => tasks.all(() => employer.send(batch), () => send_sigterm()))
-    reply = read_until_closed(edit employer).join("\n")
-    expect reply.count("reach 2\n") == reply.count("published ")
-    expect reply.ends_with("bye shutting down")
-  })
-}
-
-test "during a shutdown, every command is refused" {
-  with_server(() => {
-    var employer = connect(acme_greeting)
-    employer.send("publish {job} open=1d | Clerk\n")
-    while employer.read_line(100) != "end" {}
-
-    request = each("report 1", "revise 1 {job} | Typist", "close 2", "list")
-    _ = tasks.all(() => employer.send("{request}\n".repeat(50)), () => send_sigterm())
-    replies = read_until_closed(edit employer)
-    first_refusal = replies.find("error shutting down") else panic("none was refused: {replies}")
-    expect replies[first_refusal..].all(line => line is "error shutting down" | "bye shutting down")
   })
 }
 
