@@ -1,6 +1,8 @@
 // The operator's settings. The other tests of the whole server are in scenes/, by subject.
-import server/scenarios { send_sigterm }
-import ./scenes/helpers { job, send, sign_in, subscribe, subscribe_group, with_server }
+import server/scenarios { checkpoint, send_sigterm, start }
+import ./scenes/helpers {
+  acme_greeting, acme_token, job, secret, send, sign_in, subscribe, subscribe_group, with_server,
+}
 
 with scenarios
 
@@ -19,5 +21,24 @@ test "the server won't start with a minimum group of 1, which would withhold not
     send_sigterm()
     refusal = scenarios.run_command("--listen 127.0.0.1:8090 --min-group 1")
     expect refusal.exit_code == 2 and refusal.stderr.contains("--min-group")
+  })
+}
+
+fn start_with_employer(name: Str) {
+  start(["EMPLOYER_TOKENS={name}:{acme_token}", "--listen", "127.0.0.1:8090"])
+}
+
+test "an employer's name is a single word of up to 64 bytes" {
+  with_server(() => {
+    send_sigterm()
+    since = checkpoint()
+    start_with_employer(each<Text>("acme ltd", "a".repeat(65)))
+    expect since.exit_codes() == [2]
+    expect since.was_logged("isn't a single word of up to 64 bytes")
+    expect not since.was_logged(secret)
+
+    longest = "a".repeat(64)
+    start_with_employer(longest)
+    expect send("employer", acme_greeting) == "welcome {longest}\n"
   })
 }

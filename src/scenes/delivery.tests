@@ -24,6 +24,17 @@ test "a posting goes once to each subscriber who has all of its skills" {
   })
 }
 
+test "a dotted capital I doesn't match a plain one, and zeros after the hours don't matter" {
+  with_server(() => {
+    subscribe("plain", "places=istanbul")
+    subscribe("dotted", "places=\u{130}STANBUL hours=37.5-37.5")
+    sign_in("acme")
+    expect publish("acme", "pay=25/hour hours=37.500 place=\u{130}stanbul | Clerk") == 1
+    expect receive("plain") == ""
+    expect receive("dotted").starts_with("posting 1 from=acme pay=25.00/hour hours=37.5 ")
+  })
+}
+
 test "when employers publish at once, each seeker gets every posting once and in order" {
   with_server(() => {
     employers = ["acme", "globex"]

@@ -44,7 +44,7 @@ test "an older version's folder is guarded once this version has stopped on it" 
   })
 }
 
-test "a posting that an older version saved with such a character is kept, and can be mended" {
+test "a posting that an older version saved with an invisible character is kept, and can be mended" {
   with_old_folder(() => {
     start(saving_options)
     sign_in("acme")

@@ -2,7 +2,8 @@
 import tasks
 import server/scenarios { close, wait }
 import ./helpers {
-  acme_greeting, job, publish, received_ids, send, sign_in, sign_in_again, subscribe, with_server,
+  acme_greeting, job, publish, publish_many, received_ids, send, sign_in, sign_in_again, subscribe,
+  with_server,
 }
 
 with scenarios
@@ -44,5 +45,17 @@ test "an employer's connections share one quota, even when they publish at once"
     replies = simulate(only: [], () => tasks.map_index(3, i => send("acme-{i}", request)))
     expect replies.count(reply => reply == "welcome acme\nerror daily quota reached\n") == 1
     expect received_ids("ann") == [1, 2]
+  })
+}
+
+test "bad fields and too many open postings are refused ahead of the quota, and close uses none" {
+  with_server(settings: ["--daily-postings", "1000"], () => {
+    sign_in("acme")
+    publish_many("acme", 1000, "{job} open=1d | Clerk")
+    expect send("acme", "publish hours=40 place=york open=1d | Clerk") == "error pay is required\n"
+    expect send("acme", "publish {job} open=1d | Clerk") == "error too many open postings\n"
+    expect send("acme", "publish {job} | Clerk") == "error daily quota reached\n"
+    expect send("acme", "close 1") == "closed 1\n"
+    expect send("acme", "publish {job} open=1d | Clerk") == "error daily quota reached\n"
   })
 }

@@ -1,7 +1,8 @@
 // Who may send a request, and what happens to a line that is refused.
 import server/scenarios { write_bytes }
 import ./helpers {
-  acme_greeting, job, publish, receive, received_ids, send, sign_in, subscribe, terms, with_server,
+  acme_greeting, job, no_such_posting, publish, receive, received_ids, send, sign_in, sign_in_again,
+  subscribe, terms, with_server,
 }
 
 with scenarios
@@ -58,6 +59,41 @@ test "a refused advert goes to nobody, and the employer can try again" {
     expect send("acme", "publish {job} | Clerk\rposting 9 from=globex")
       == "error not printable text\n"
     expect received_ids("ann") == [1]
+  })
+}
+
+test "an employer's blank line or unknown command ends the connection, after what came before it" {
+  with_server(() => {
+    subscribe("ann", "")
+    sign_in("acme")
+    lines = "publish {job} open=1d | Clerk\n{each("", "Apply by email")}\npublish {job} | Typist\n"
+    reply = write_bytes("acme", lines, 1s)
+    expect reply.bytes().utf8_lossy().lines().filter(line => not line.contains("withheld"))
+      == ["published 1", "end", "bye unknown command"]
+    expect reply.is_closed()
+    expect receive("ann") == "posting 1 from=acme {terms} | Clerk\n"
+
+    sign_in_again("acme")
+    expect publish("acme", "{job} | Typist") == 2
+  })
+}
+
+test "a line may end with a carriage return, which isn't sent on" {
+  with_server(() => {
+    expect send("acme", "{acme_greeting}\r") == "welcome acme\n"
+    subscribe("ann", "places=york\r")
+    expect publish("acme", "{job} | Clerk\r") == 1
+    expect receive("ann") == "posting 1 from=acme {terms} | Clerk\n"
+  })
+}
+
+test "a posting's number may begin with zeros, but has no sign or point" {
+  with_server(() => {
+    sign_in("acme")
+    expect publish("acme", "{job} open=1d | Clerk") == 1
+    for request in ["report +1", "close 1.0"] { expect send("acme", request) == no_such_posting }
+    expect send("acme", "report 01").starts_with("report 1\n")
+    expect send("acme", "close 001") == "closed 1\n"
   })
 }
 

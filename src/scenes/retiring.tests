@@ -91,6 +91,17 @@ test "retiring a name closes its postings and logs how many, unless it has a tok
   })
 }
 
+test "--retire may be given more than once" {
+  with_stopped_board(() => {
+    since = checkpoint()
+    only_initech: Text = "EMPLOYER_TOKENS=initech:{acme_token}"
+    start(saving_options + [only_initech, "--retire", "acme", "--retire", "globex"])
+    expect since.was_logged("retired acme. Postings closed: 2")
+    expect since.was_logged("retired globex. Postings closed: 1")
+    expect subscribe_and_read("ann").is_empty()
+  })
+}
+
 test "the server won't start if it can't save those closings, or if its folder is in use" {
   with_data(() => {
     sign_in("acme")

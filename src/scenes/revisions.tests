@@ -3,7 +3,7 @@ import tasks
 import server/scenarios
 import ./helpers {
   acme_greeting, job, no_such_posting, publish, publish_many, receive, received_ids, send,
-  set_clock, sign_in, subscribe_and_read, subscribe_group, terms, with_server,
+  set_clock, sign_in, subscribe, subscribe_and_read, subscribe_group, terms, with_server,
 }
 
 with scenarios
@@ -96,6 +96,20 @@ test "a revision replaces the raise, and open= counts from then, but seekers hea
     expect send("acme", "report 1").contains(" pay=30.00/hour\n")
     expect send("acme", "report 1") == "error daily quota reached\n"
     expect receive("ann") == ""
+  })
+}
+
+test "a revision is sent if it reorders the skills, but not if it only repeats or respells them" {
+  with_server(() => {
+    subscribe("ann", "skills=rust,sql")
+    sign_in("acme")
+    expect publish("acme", "{job} skills=rust,sql open=1d | Clerk") == 1
+    expect received_ids("ann") == [1]
+
+    expect send("acme", "revise 1 {job} skills=RUST,sql,rust | Clerk").starts_with("revised 1\n")
+    expect receive("ann") == ""
+    expect send("acme", "revise 1 {job} skills=sql,rust | Clerk").starts_with("revised 1\n")
+    expect receive("ann") == "revised 1 from=acme {terms}sql,rust | Clerk\n"
   })
 }
 
