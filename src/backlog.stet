@@ -1,6 +1,6 @@
-// A seeker's queue of notices. A change to the broker copies each queue that it touches, so a long
-// one is kept in frozen pages, which the copy shares. A batch keeps its pages, since a task pays
-// about 100 bytes for each different Frozen that it holds.
+// A backlog is a seeker's queue of notices. A change to the broker copies each queue that it
+// touches, so a long one is kept in frozen pages, which the copy shares. A batch keeps its pages,
+// since a task pays about 100 bytes for each different Frozen that it holds.
 import ./notices { Notice }
 
 const page_size = 100

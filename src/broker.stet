@@ -7,7 +7,7 @@ import ./matching { Profile }
 import ./notices { Change, Notice }
 import ./report { Figure, MinGroup, Report }
 
-const max_pending = 1_000  // A seeker who falls this many postings behind is cut off.
+const max_behind = 1_000  // A seeker is cut off when their `behind` reaches this.
 const notice_queued = tasks.Notify.new()
 
 // These were measured. The second is what a connection adds while it waits for its seeker to read.
@@ -63,7 +63,7 @@ fn Subscriber.tell(edit self, changes: [Change]) -> Bool {
   news = changes.filter_map(change => notices.notice_of(change, @profile))
   @backlog.extend(news)
   @behind += news.count(notice => notice is not :closed(_))
-  if @behind >= max_pending { @is_cut_off = true }
+  if @behind >= max_behind { @is_cut_off = true }
   not news.is_empty()
 }
 
@@ -80,7 +80,7 @@ spec fn was_taken(batch: Batch, before: Subscriber, after: Subscriber) -> Bool {
 
 // A long queue goes in batches, so that reading one that's long from the start counts as keeping
 // up.
-fn Subscriber.take_pending(edit self) -> Batch {
+fn Subscriber.take_batch(edit self) -> Batch {
   claim was_taken(result, old self, self)
 
   taken = @backlog.take_batch()
@@ -190,7 +190,7 @@ pub fn Broker.seeker_count(self) -> Size { @subscribers.size() }
 // the batch that's being sent.
 pub fn Broker.memory_to_spare(self) -> Int {
   seekers = @subscribers.size() + 1
-  var count = 2 * @board.open.size() + seekers * (2 * max_pending + backlog.max_batch_size)
+  var count = 2 * @board.open.size() + seekers * (2 * max_behind + backlog.max_batch_size)
   @subscribers.each((_, subscriber) => count += subscriber.backlog.size())
   count * memory_per_notice + seekers * memory_for_sending
 }
@@ -219,20 +219,20 @@ spec fn Broker.backlog_size(self, id: SeekerId) -> Int {
   if @subscribers.get(id) is some(subscriber) { subscriber.backlog.items().size } else { 0 }
 }
 
-pub fn Broker.has_pending(self, id: SeekerId) -> Bool {
+pub fn Broker.has_backlog(self, id: SeekerId) -> Bool {
   claim result == (@backlog_size(id) > 0)
 
   @subscribers.at(id).backlog.size() > 0
 }
 
-pub fn Broker.take_pending(edit self, id: SeekerId) -> Batch {
+pub fn Broker.take_batch(edit self, id: SeekerId) -> Batch {
   // A seeker gets their own queue, in order, and can't get any of it again.
   claim (old @subscribers).get(id) is some(before)
     and @subscribers.get(id) is some(after)
     and was_taken(result, before, after)
   claim changes_only(id, old self, self)
 
-  @subscribers.at_to_edit(id).take_pending()
+  @subscribers.at_to_edit(id).take_batch()
 }
 
 // ## Employers

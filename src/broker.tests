@@ -259,7 +259,7 @@ fn compare_with_model(seed: u32) -> Text {
       edit lines = owed.get_or_insert(id, "")
       if suits(job, seeker) { lines.add(expected_posting(posting_id, job)) }
       if posting_id < 8 and rng.below(3) == 0 { continue }
-      expect lines_of(state.take_pending(id).notices).join("") == lines
+      expect lines_of(state.take_batch(id).notices).join("") == lines
       lines.clear()
     }
   }
@@ -304,7 +304,7 @@ fn World.read_all(edit self) -> List<Text> {
   var words = List<Text>()
   for id in @readers.keys() {
     edit reader = @readers.get(id) else panic("no reader")
-    for line in lines_of(@state.take_pending(id).notices) { words.push(reader.read(line)) }
+    for line in lines_of(@state.take_batch(id).notices) { words.push(reader.read(line)) }
 
     var expected = Map<Int, Text>()
     for number, (job, _) in @open {

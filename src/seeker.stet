@@ -97,7 +97,7 @@ fn push_notices(edit connection: listener.Connection, id: SeekerId) {
   connection.idle_timeout = forever  // A seeker only listens. TCP keepalive drops a dead one.
   var owes_reply = false
   loop {
-    batch = hub.change((state, _) => state.take_pending(id))
+    batch = hub.change((state, _) => state.take_batch(id))
     send_notices(edit connection, batch.notices)
     if batch.is_cut_off { return send(edit connection, "bye too far behind\n") }
 
@@ -112,7 +112,7 @@ fn push_notices(edit connection: listener.Connection, id: SeekerId) {
     line = connection.read_line_or(
       protocol.max_line_size,
       broker.news_for(id),
-      () => hub.read(state => state.has_pending(id)),
+      () => hub.read(state => state.has_backlog(id)),
     )
 
     // A line can be read while notices are waiting, so the reply has to wait for the next batch.
