@@ -7,12 +7,8 @@ import ./matching { Profile }
 import ./notices { Change, Notice }
 import ./report { Figure, MinGroup, Report }
 
-const max_behind = 1_000  // A seeker is cut off when their `behind` reaches this.
+pub const max_behind = 1_000  // A seeker is cut off when their `behind` reaches this.
 const notice_queued = tasks.Notify.new()
-
-// These were measured. The second is what a connection adds while it waits for its seeker to read.
-const memory_per_notice = 20
-const memory_for_sending = 32 << 10
 
 pub type SeekerId = distinct Int
 
@@ -185,14 +181,11 @@ fn Broker.open_to(self, profile: Profile) -> Backlog {
 
 pub fn Broker.seeker_count(self) -> Size { @subscribers.size() }
 
-// How many bytes to keep free, if one more seeker joins and is sent every open posting. Each seeker
-// may fall 1,000 further behind, and then hear that all they have yet to read has closed, including
-// the batch that's being sent.
-pub fn Broker.memory_to_spare(self) -> Int {
-  seekers = @subscribers.size() + 1
-  var count = 2 * @board.open.size() + seekers * (2 * max_behind + backlog.max_batch_size)
+// How many notices are waiting, in all of the backlogs together.
+pub fn Broker.queued_count(self) -> Int {
+  var count = 0
   @subscribers.each((_, subscriber) => count += subscriber.backlog.size())
-  count * memory_per_notice + seekers * memory_for_sending
+  count
 }
 
 // Returns what was still queued, which the seeker has been counted for.

@@ -1,7 +1,7 @@
 // A job seeker's connection, from the moment that they subscribe.
-import runtime
 import server/listener
 import server/rate
+import ./admission
 import ./backlog { Backlog }
 import ./broker { SeekerId }
 import ./expiry
@@ -20,13 +20,11 @@ unique type Subscription { id: SeekerId } cleanup unsubscribe(id)
 
 fn unsubscribe(id: SeekerId) -> Backlog { hub.change((state, _) => state.unsubscribe(id)) }
 
-pub fn serve(edit connection: listener.Connection, profile: Profile, max_seekers: Int) {
+pub fn serve(edit connection: listener.Connection, profile: Profile) {
   claim never uses listener.Connection.send except [send, turn_away]
 
   _ = expiry.close_expired()
-  if not has_memory_for_newcomer() { return turn_away(edit connection) }
-  id = hub.change((state, _) => state.subscribe(profile, max_seekers))
-    else return turn_away(edit connection)
+  id = admission.admit(profile) else return turn_away(edit connection)
   subscription = Subscription { id }
   connection.write_timeout = stall_limit
   send(edit connection, "subscribed\n")
@@ -38,16 +36,6 @@ pub fn serve(edit connection: listener.Connection, profile: Profile, max_seekers
     if reason is not :aborted { as_cleanup(() => send_notices(edit connection, owed)) }
     fail reason
   }
-}
-
-// Requests start to fail once memory is three quarters full, so the queues have to stay short of
-// that.
-fn has_memory_for_newcomer() -> Bool {
-  limit = runtime.read(:memory_limit) else return true
-
-  // The first figure covers everything, but may be 10 ms old.
-  used = max(runtime.read(:memory) else 0, runtime.read(:memory_long_lived) else 0)
-  used + hub.read(state => state.memory_to_spare()) <= limit / 10 * 7
 }
 
 fn turn_away(edit connection: listener.Connection) {

@@ -1,21 +1,15 @@
 // The start and the end of every connection.
 import net
 import server/listener
+import ./admission
 import ./employer
 import ./protocol
 import ./seeker
 
 pub const options: listener.Options = listener.Options {
+  ..admission.connection_costs,
   read_timeout: 60s,  // Otherwise a seeker, who may idle forever, could take forever over a line.
   shutdown_timeout: 4s,
-  files_per_connection: 0,
-  memory_per_connection: 96 << 10,  // The largest profile takes about 80 KB in all.
-}
-
-// Seekers may stay for good, so a sixteenth of the connections is kept for employers and newcomers.
-fn max_seekers() -> Int {
-  connections = options.effective_max_connections()
-  connections - connections.ceil_div(16)
 }
 
 pub fn handle_connection(edit connection: listener.Connection, policy: employer.Policy) {
@@ -29,7 +23,7 @@ pub fn handle_connection(edit connection: listener.Connection, policy: employer.
           continue
         }
 
-        return seeker.serve(edit connection, profile, max_seekers())
+        return seeker.serve(edit connection, profile)
       }
       some(("employer", token)) => return employer.serve(edit connection, token, policy)
 
