@@ -18,6 +18,7 @@ import ./owners
 import ./report { MinGroup }
 import ./seeker
 import ./talk
+import ./tally
 
 // Only these reach the subscribers, so nothing can get round the claims of `employer.serve`.
 claim never uses Shared except [seeker.serve, employer.serve, expiry.keep_closing]
@@ -30,7 +31,7 @@ claim never uses Saved.save except [
   Shared.commit,
   expiry.close_expired,
   owners.check_and_retire,
-  journal.update_tally,
+  tally.update_file,
 ]
 
 data Options {
@@ -59,6 +60,20 @@ fn keep_repairing() {
   while tasks.sleep(1s) is :woke { _ = Saved.repair() }
 }
 
+// Returns after a shutdown.
+fn serve(address: net.Address, policy: employer.Policy) {
+  has_listened = listener.serve(
+    address.host,
+    address.port,
+    talk.options,
+    port => Console.line("listening on {address.line_with_port(port)}"),
+    connection => talk.handle_connection(edit connection, policy),
+    talk.send_goodbye,
+    background: () => { _ = tasks.all(expiry.keep_closing, keep_repairing) },
+  )
+  if not has_listened { tasks.quit(1) }
+}
+
 // The exit code is 2 for a bad setting, 3 if the data is in use, 4 if it's damaged, and 1 for any
 // other failure.
 fn main() {
@@ -69,8 +84,7 @@ fn main() {
     daily_postings: options.daily_postings,
   }
 
-  folder = options.data.map(given => given.path())
-  var opened = journal.open(folder)
+  var opened = journal.open(options.data.map(given => given.path()))
   retired = Set.of(options.retire.flat_map(names => names.split(',').map(name => copy name)))
   owners.check_and_retire(edit opened, policy.tokens, retired)
 
@@ -79,17 +93,6 @@ fn main() {
       Shared = Hub(state),
       employer.Turns = semaphore.Semaphore.new(1),
       rate.Rates = rate.Meter.new() {
-    if folder is some(path) { journal.update_tally(path) }
-    has_listened = listener.serve(
-      options.listen.host,
-      options.listen.port,
-      talk.options,
-      port => Console.line("listening on {options.listen.line_with_port(port)}"),
-      connection => talk.handle_connection(edit connection, policy),
-      talk.send_goodbye,
-      background: () => { _ = tasks.all(expiry.keep_closing, keep_repairing) },
-    )
-    if not has_listened { tasks.quit(1) }
-    if folder is some(path) { journal.update_tally(path) }
+    tally.keep_around(() => serve(options.listen, policy))
   }
 }
