@@ -12,9 +12,8 @@ import ./fields { Invalid }
 import ./hub { NotSaved, Shared }
 import ./journal
 import ./protocol
+import ./quota { DailyPostings }
 import ./report { MinGroup }
-
-pub type DailyPostings = Int where 1 <= it <= 1_000_000
 
 // What the operator has decided about employers.
 pub data Policy { tokens: config.Tokens, min_group: MinGroup, daily_postings: DailyPostings }
@@ -89,19 +88,17 @@ fn answer(
   text: Str,
   policy: Policy,
 ) {
-  claim before publish(employer, _, used, _) { employer == name and identical(used, policy) }
-  claim before revise(employer, _, used, _) { employer == name and identical(used, policy) }
+  claim publish.calls.size <= 1
+  claim before publish(word, draft, used) {
+    draft.employer == name
+      and identical(used, policy)
+      and word == if command is :revise { "revised" } else { "published" }
+  }
+
   claim before report_on(employer, _, used) { employer == name and identical(used, policy) }
   claim before close(employer, _) { employer == name }
   claim before Board.owned_by(_, employer) { employer == name }
-  claim never uses Shared except [
-    publish,
-    revise,
-    report_on,
-    close,
-    read_board,
-    expiry.close_expired,
-  ]
+  claim never uses Shared except [publish, report_on, close, read_board, expiry.close_expired]
 
   // **Harm.** A shutdown sends the seekers away, so an advert must never be accepted during one.
   claim before submit(_, _) { last listener.is_stopping() returned false }
@@ -118,52 +115,52 @@ fn answer(
   now = expiry.close_expired()
   if listener.is_stopping() { fail Invalid { reason: "shutting down" } }
   match command {
-    :publish => connection.send(publish(name, text, policy, now))
-    :revise => connection.send(revise(name, text, policy, now))
+    :publish => connection.send(publish("published", draft_new(name, text, now), policy))
+    :revise => connection.send(publish("revised", draft_revision(name, text, now), policy))
     :report => connection.send(report_on(name, text, policy))
     :close => connection.send(close(name, text))
     :list => list(edit connection, name, text)
   }
 }
 
-// Returns the reply.
-fn publish(name: Str, text: Str, policy: Policy, now: Moment) -> Text {
-  // The subscribers are consulted at most once, after any refusal, and that gives the whole reply.
-  claim never uses Shared except [submit, read_board]
-  claim submit.calls.size <= 1
-  claim every submit(_, _) returned receipt {
-    succeeds and result == protocol.format_receipt("published", receipt)
-  }
+// ## Commands
 
-  claim before submit(posting, min_group) {
-    posting.employer == name and min_group == policy.min_group and has_quota(name)
-  }
-
-  claim after submit(_, _) returned _ { rate.spend(_, name, 1) returned true }
-
+// Returns the posting that a `publish` asks for.
+fn draft_new(name: Str, text: Str, now: Moment) -> Posting {
   advert = protocol.parse_advert(text)
-  draft = read_board(postings => postings.draft(name, advert, now))
+  read_board(postings => postings.draft(name, advert, now))
     else fail Invalid { reason: "too many open postings" }
-  posting = Frozen.of(draft)
-  protocol.format_receipt("published", submit_and_charge(posting, policy))
 }
 
-fn revise(name: Str, text: Str, policy: Policy, now: Moment) -> Text {
-  claim never uses Shared except [submit, read_board]
+// Returns the posting that a `revise` asks for.
+fn draft_revision(name: Str, text: Str, now: Moment) -> Posting {
+  (current, rest) = find_own(name, text)
+  board.revised(current, protocol.parse_advert(rest), now)
+}
+
+// Publishes either kind of draft, and returns the reply, which begins with `word`.
+fn publish(word: Str, take draft: Posting, policy: Policy) -> Text {
+  // The subscribers are consulted at most once, after any refusal, and that gives the whole reply.
+  claim never uses Shared except [submit]
   claim submit.calls.size <= 1
   claim every submit(_, _) returned receipt {
-    succeeds and result == protocol.format_receipt("revised", receipt)
+    succeeds and result == protocol.format_receipt(word, receipt)
   }
 
+  spec name = (old draft).employer
   claim before submit(posting, min_group) {
     posting.employer == name and min_group == policy.min_group and has_quota(name)
   }
 
   claim after submit(_, _) returned _ { rate.spend(_, name, 1) returned true }
 
-  (current, rest) = find_own(name, text)
-  posting = Frozen.of(board.revised(current, protocol.parse_advert(rest), now))
-  protocol.format_receipt("revised", submit_and_charge(posting, policy))
+  posting = Frozen.of(draft)
+  receipt = quota.charge_for(
+    posting.employer,
+    policy.daily_postings,
+    () => submit(posting, policy.min_group),
+  )
+  protocol.format_receipt(word, receipt)
 }
 
 fn report_on(name: Str, text: Str, policy: Policy) -> Text {
@@ -181,30 +178,8 @@ fn report_on(name: Str, text: Str, policy: Policy) -> Text {
 
   (posting, rest) = find_own(name, text)
   protocol.check_no_fields(rest)
-  check_quota(name, policy)
-  charge(name, policy)
+  quota.charge(name, policy.daily_postings)
   protocol.format_receipt("report", consult(posting, policy.min_group))
-}
-
-// Every report says a little about the subscribers, so an employer can't have them without end.
-fn Policy.quota(self) -> rate.Rate { rate.Rate { name: "postings", n: @daily_postings, per: 24h } }
-
-fn check_quota(name: Str, policy: Policy) {
-  if rate.remaining(policy.quota(), name).n < 1 { fail Invalid { reason: "daily quota reached" } }
-}
-
-fn charge(name: Str, policy: Policy) {
-  if not rate.spend(policy.quota(), name, 1) {
-    panic("nothing waits after check_quota, so some is left")
-  }
-}
-
-// The quota can't be refunded, so it's only spent once the posting is saved.
-fn submit_and_charge(posting: Frozen<Posting>, policy: Policy) -> Receipt {
-  check_quota(posting.employer, policy)
-  receipt = submit(posting, policy.min_group)
-  charge(posting.employer, policy)
-  receipt
 }
 
 fn close(name: Str, text: Str) -> Text {

@@ -15,6 +15,7 @@ import ./fields
 import ./hub { Hub, Shared }
 import ./journal { Saved }
 import ./owners
+import ./quota
 import ./report { MinGroup }
 import ./seeker
 import ./talk
@@ -38,7 +39,7 @@ data Options {
   listen: net.Address,      // where clients connect
   min_group: MinGroup = 5,  // the fewest people that an employer is given a figure for
   // the most adverts, revisions and reports that one employer may have in 24 hours
-  daily_postings: employer.DailyPostings = 200,
+  daily_postings: quota.DailyPostings = 200,
   data: cli.File?,     // the folder where open postings are saved
   retire: List<Text>,  // employers whose postings to close for good, with commas between them
 }
