@@ -51,8 +51,12 @@ pub fn serve(edit connection: listener.Connection, token: Str, policy: Policy) {
 
     command = Command.from_name(word) else return connection.send("bye unknown command\n")
     wait_for_turn()
-    answer(edit connection, name, command, text, policy) catch Invalid(refusal) {
-      connection.send("error {refusal.reason}\n")
+    answer(edit connection, name, command, text, policy) catch e {
+      match e {
+        Invalid(refusal) => connection.send("error {refusal.reason}\n")
+        NotSaved(_) => connection.send("error not saved\n")
+        listener.EndReason(ended) => fail ended
+      }
     }
   }
 }
@@ -104,8 +108,6 @@ fn answer(
   claim before submit(_, _) { last listener.is_stopping() returned false }
   claim before consult(_, _) { last listener.is_stopping() returned false }
   claim before withdraw(_) { last listener.is_stopping() returned false }
-
-  // **Harm.** Neither the seekers nor the employer hear of a change unless it has been saved.
 
   // **Harm.** No other employer can revise, close or get a report on a posting.
   claim before submit(posting, _) { is_new(posting.id) or is_own(name, posting.id) }
@@ -212,6 +214,8 @@ fn list(edit connection: listener.Connection, name: Str, text: Str) {
   connection.send("end\n")
 }
 
+// ## The only ways to the broker
+
 // `f` is given just the board, so what it returns can't depend on the subscribers.
 fn read_board<T: Owned>(f: pure fn(Board) -> T) -> T { hub.read(state => f(state.board)) }
 
@@ -227,12 +231,7 @@ fn submit(posting: Frozen<Posting>, min_group: MinGroup) -> Receipt {
   claim if succeeds { hub.save_and_change returned _ }
 
   record = journal.record_of(posting)
-  hub.save_and_change(
-    record,
-    (state, tx) => state.publish(edit tx, posting, min_group),
-  ) catch NotSaved(_) {
-    fail not_saved()
-  }
+  hub.save_and_change(record, (state, tx) => state.publish(edit tx, posting, min_group))
 }
 
 fn consult(posting: Posting, min_group: MinGroup) -> Receipt {
@@ -245,13 +244,11 @@ fn consult(posting: Posting, min_group: MinGroup) -> Receipt {
 
 fn withdraw(id: Int) {
   claim before Broker.close(_, _, ids) { ids == [id] }
+
+  // **Harm.** Nobody hears of a closing unless it has been saved.
   claim never uses Shared except [hub.save_and_change]
   claim before hub.save_and_change(saved, _) { saved is :closed(ids) and ids == [id] }
   claim if succeeds { hub.save_and_change returned _ }
 
-  hub.save_and_change(:closed([id]), (state, tx) => state.close(edit tx, [id])) catch NotSaved(_) {
-    fail not_saved()
-  }
+  hub.save_and_change(:closed([id]), (state, tx) => state.close(edit tx, [id]))
 }
-
-fn not_saved() -> Invalid { Invalid { reason: "not saved" } }
