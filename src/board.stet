@@ -1,6 +1,7 @@
 // The postings that are open. Nothing here knows of the subscribers.
 import shared_state { Table, Visitor }
 import ./matching { Offer, Percent }
+import ./tables
 
 const max_open = 1_000  // for each employer
 
@@ -120,24 +121,15 @@ pub fn Board.find(self, employer: Str, id: Int) -> Frozen<Posting>? {
   if posting.employer == employer { posting } else { none }
 }
 
-// Returns the open postings that have these numbers, lowest first.
-fn Board.in_order(self, ids: [Int]) -> List<Frozen<Posting>> {
-  claim every posting in result {
-    ids.has(posting.id) and identical(@open.get(posting.id), some(posting))
+// Returns the numbers of the open postings that match, lowest first.
+pub fn Board.ids_where(self, matches: pure fn(Posting) -> Bool) -> List<Int> {
+  claim every id: Int {
+    result.has(id) == (@open.get(id) is some(posting) and matches(posting))
   }
 
-  claim every id in ids { @open.get(id) is some(posting) and result.has(posting) }
-  claim every at in 1..result.size { result[at - 1].id < result[at].id }
-
-  lowest_first(ids).map(id => @open.at(id))
-}
-
-pub fn lowest_first(ids: [Int]) -> List<Int> {
-  claim every id: Int { result.has(id) == ids.has(id) }
   claim every at in 1..result.size { result[at - 1] < result[at] }
 
-  // A Table doesn't claim to list each key just once, but a Set does.
-  Set.of(ids).keys().sorted()
+  tables.distinct_keys_where(@open, posting => matches(posting)).sorted()
 }
 
 pub fn Board.owned_by(self, employer: Str) -> List<Frozen<Posting>> {
@@ -151,16 +143,7 @@ pub fn Board.owned_by(self, employer: Str) -> List<Frozen<Posting>> {
 
   claim every at in 1..result.size { result[at - 1].id < result[at].id }
 
-  ids = @open.keys_where((_, posting) => posting.employer == employer)
-  prove every id in ids {
-    @open.get(id) is some(posting) and posting.employer == employer
-  }
-
-  prove every id: Int {
-    if @open.get(id) is some(posting) and posting.employer == employer { ids.has(id) }
-  }
-
-  @in_order(ids)
+  @ids_where(posting => posting.employer == employer).map(id => @open.at(id))
 }
 
 // Returns the numbers of the postings whose time is up, lowest first.
@@ -170,16 +153,5 @@ pub fn Board.expired(self, now: Moment) -> List<Int> {
       == (@open.get(id) is some(posting) and posting.closes_at is some(time) and time <= now)
   }
 
-  ids = @open.keys_where((_, posting) => posting.closes_at is some(time) and time <= now)
-  prove every id in ids {
-    @open.get(id) is some(posting) and posting.closes_at is some(time) and time <= now
-  }
-
-  prove every id: Int {
-    if @open.get(id) is some(posting) and posting.closes_at is some(time) and time <= now {
-      ids.has(id)
-    }
-  }
-
-  @in_order(ids).map(posting => posting.id)
+  @ids_where(posting => posting.closes_at is some(time) and time <= now)
 }

@@ -6,6 +6,7 @@ import ./board { Board, Posting }
 import ./matching { Profile }
 import ./notices { Change, Notice }
 import ./report { Figure, MinGroup, Report }
+import ./tables
 
 pub const max_behind = 1_000  // A seeker is cut off when their `behind` reaches this.
 const notice_queued = tasks.Notify.new()
@@ -153,24 +154,14 @@ fn Broker.open_to(self, profile: Profile) -> Backlog {
     found[at - 1] is :posting(earlier) and found[at] is :posting(later) and earlier.id < later.id
   }
 
-  ids = @board.open.keys_where((_, posting) => matching.is_match(posting.offer, profile))
-  prove every id in ids {
-    @board.open.get(id) is some(posting) and matching.is_match(posting.offer, profile)
-  }
-
-  prove every id: Int {
-    if @board.open.get(id) is some(posting) and matching.is_match(posting.offer, profile) {
-      ids.has(id)
-    }
-  }
+  ids = @board.ids_where(posting => matching.is_match(posting.offer, profile))
 
   // They're queued one by one, so that this task never holds them all (see backlog.stet).
-  sorted = board.lowest_first(ids)
   var queue = Backlog()
-  for at, id in sorted {
+  for at, id in ids {
     invariant queue.items().size == at and every done in 0..at {
       queue.items()[done] is :posting(posting)
-        and identical(@board.open.get(sorted[done]), some(posting))
+        and identical(@board.open.get(ids[done]), some(posting))
     }
 
     queue.push(:posting(@board.open.at(id)))
@@ -243,13 +234,7 @@ fn Broker.audience(self) -> List<SeekerId> {
 
   claim result.all_distinct(id => id)
 
-  ids = @subscribers.keys_where((_, subscriber) => not subscriber.is_cut_off)
-  prove every id in ids { @is_in_audience(id) }
-  prove every id: SeekerId {
-    if @is_in_audience(id) { ids.has(id) }
-  }
-
-  Set.of(ids).keys()  // A Table doesn't claim to list each key just once, but a Set does.
+  tables.distinct_keys_where(@subscribers, subscriber => not subscriber.is_cut_off)
 }
 
 fn Broker.profiles_of(self, ids: [SeekerId]) -> List<Frozen<Profile>> {
