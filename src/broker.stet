@@ -8,6 +8,8 @@ import ./notices { Change, Notice }
 import ./report { Figure, MinGroup, Report }
 import ./tables
 
+part broker_proofs
+
 pub const max_behind = 1_000  // A seeker is cut off when their `behind` reaches this.
 const notice_queued = tasks.Notify.new()
 
@@ -340,6 +342,10 @@ fn Broker.change_made_by(self, posting: Frozen<Posting>) -> Change {
   }
 }
 
+spec fn was_sent_more(id: SeekerId, before: Broker, after: Broker) -> Bool {
+  after.backlog_size(id) > before.backlog_size(id)
+}
+
 // The seeker's queue has gained just a `posting` line for it.
 spec fn was_sent_as_new(
   posting: Frozen<Posting>,
@@ -352,6 +358,55 @@ spec fn was_sent_as_new(
     and later.backlog.items() == earlier.backlog.items() + [Notice.posting(posting)]
 }
 
+// The report is on these profiles, and only a revision says how many of them it was new to.
+spec fn is_receipt_for(
+  receipt: Receipt,
+  posting: Posting,
+  before: Board,
+  profiles: [Frozen<Profile>],
+  min_group: MinGroup,
+) -> Bool {
+  has_right_new = if before.open.get(posting.id) is some(replaced) {
+    count = report.tellable_new_size(replaced.offer, posting.offer, profiles, min_group)
+    receipt.newly_reached is some(figure) and report.tells(figure, count, min_group)
+  } else {
+    receipt.newly_reached is none
+  }
+
+  receipt.posting_id == posting.id
+    and receipt.report == report.make(posting.offer, posting.raise, profiles, min_group)
+    and has_right_new
+}
+
+// The receipt's figures are true of what was queued for the audience.
+spec fn agrees_with_queues(
+  receipt: Receipt,
+  posting: Frozen<Posting>,
+  audience: [SeekerId],
+  before: Broker,
+  after: Broker,
+  min_group: MinGroup,
+) -> Bool {
+  // **Harm.** The employer is never told that a new posting reached a reader who was sent nothing,
+  // or the other way round.
+  sent = audience.count(id => was_sent_more(id, before, after))
+  has_true_reach =
+    before.board.open.has(posting.id) or report.tells(receipt.report.reach, sent, min_group)
+
+  // **Harm.** An employer who is told `new 8` has just had the job sent to exactly 8 as a new
+  // posting. Neither that figure nor the reach less it is the size of a small group.
+  has_true_new = if receipt.newly_reached is some(:shown(count)) {
+    count == audience.count(id => was_sent_as_new(posting, id, before, after))
+      and count >= min_group
+      and receipt.report.reach is :shown(reach)
+      and reach - count >= min_group
+  } else {
+    true
+  }
+
+  has_true_reach and has_true_new
+}
+
 // Publishes a new posting, or a revision of the open one that has its number. It tells the
 // subscribers, and reports on those same subscribers.
 pub fn Broker.publish(
@@ -360,51 +415,13 @@ pub fn Broker.publish(
   posting: Frozen<Posting>,
   min_group: MinGroup,
 ) -> Receipt {
-  claim result.posting_id == posting.id and board.was_put(posting, old @board, @board)
-  claim were_announced([(old self).change_made_by(posting)], old self, self)
-
-  // The report is about that same audience.
-  claim result.report == report.make(
-    posting.offer,
-    posting.raise,
-    (old self).profiles_of((old self).audience()),
-    min_group,
-  )
-
-  // Only a revision says how many of them it was new to.
-  claim if (old @board).open.get(posting.id) is some(before) {
-    result.newly_reached is some(figure)
-      and report.tells(
-        figure,
-        report.tellable_new_size(
-          before.offer,
-          posting.offer,
-          (old self).profiles_of((old self).audience()),
-          min_group,
-        ),
-        min_group,
-      )
-  } else {
-    result.newly_reached is none
-  }
-
-  // **Harm.** An employer who is told `new 8` has just had the job sent to exactly 8 as a new
-  // posting. Neither that figure nor the reach less it is the size of a small group.
-  claim if result.newly_reached is some(:shown(count)) {
-    count == (old self).audience().count(id => was_sent_as_new(posting, id, old self, self))
-      and count >= min_group
-      and result.report.reach is :shown(reach)
-      and reach - count >= min_group
-  }
-
-  // **Harm.** The employer is never told that a new posting reached a reader who was sent nothing,
-  // or the other way round.
-  claim (old @board).open.has(posting.id)
-    or report.tells(
-      result.report.reach,
-      (old self).audience().count(id => @backlog_size(id) > (old self).backlog_size(id)),
-      min_group,
-    )
+  spec earlier = old self
+  spec told = earlier.audience()
+  spec change = earlier.change_made_by(posting)
+  claim board.was_put(posting, earlier.board, @board)
+  claim were_announced([change], earlier, self)
+  claim is_receipt_for(result, posting, earlier.board, earlier.profiles_of(told), min_group)
+  claim agrees_with_queues(result, posting, told, earlier, self, min_group)
 
   audience = @audience()
   profiles = @profiles_of(audience)
@@ -415,74 +432,6 @@ pub fn Broker.publish(
 
   @announce(edit tx, [@change_made_by(posting)], audience)
   @board.put(posting)
-  spec is_new = not (old @board).open.has(posting.id)
-  prove every at, id in audience {
-    if is_new {
-      (@backlog_size(id) > (old self).backlog_size(id))
-        == matching.is_match(posting.offer, profiles[at])
-    }
-  }
-
-  prove if is_new {
-    audience.count(id => @backlog_size(id) > (old self).backlog_size(id))
-      == report.audience_size(posting.offer, profiles)
-  }
-
-  prove every at, id in audience {
-    if (old @board).open.get(posting.id) is some(before) {
-      was_sent_as_new(posting, id, old self, self)
-        == (matching.is_match(posting.offer, profiles[at])
-          and not matching.is_match(before.offer, profiles[at]))
-    }
-  }
-
-  prove if (old @board).open.get(posting.id) is some(before) {
-    audience.count(id => was_sent_as_new(posting, id, old self, self))
-      == report.new_size(before.offer, posting.offer, profiles)
-  }
-
+  proof queues_agree_with_profiles(change, audience, profiles, earlier, self)
   receipt
-}
-
-// Two brokers would show the same figures for this posting.
-spec fn have_same_figures(a: Broker, b: Broker, posting: Posting, min_group: MinGroup) -> Bool {
-  profiles_a = a.profiles_of(a.audience())
-  profiles_b = b.profiles_of(b.audience())
-  has_same_new = match (a.board.open.get(posting.id), b.board.open.get(posting.id)) {
-    (none, none) => true
-    (some(before_a), some(before_b)) => report.is_same_figure(
-      report.tellable_new_size(before_a.offer, posting.offer, profiles_a, min_group),
-      report.tellable_new_size(before_b.offer, posting.offer, profiles_b, min_group),
-      min_group,
-    )
-    else => false
-  }
-
-  has_same_new
-    and report.have_same_figures(posting.offer, posting.raise, profiles_a, profiles_b, min_group)
-}
-
-// **Harm.** Whoever is subscribed, the same figures give the employer the very same receipt.
-// Nothing calls this, since it's only here to be proved.
-pub fn keeps_profiles_secret(
-  edit a: Broker,
-  edit b: Broker,
-  edit tx: Tx,
-  posting: Frozen<Posting>,
-  min_group: MinGroup,
-) -> ProofOnly<Bool> fails nothing {
-  claim result
-
-  first = a.publish(edit tx, posting, min_group)
-  second = b.publish(edit tx, posting, min_group)
-  spec profiles_a = (old a).profiles_of((old a).audience())
-  spec profiles_b = (old b).profiles_of((old b).audience())
-  spec look_alike = have_same_figures(old a, old b, posting, min_group)
-  prove if look_alike { first.report == second.report } by {
-    report.tells_only_its_figures(posting.offer, posting.raise, profiles_a, profiles_b, min_group)
-  }
-
-  prove if look_alike { first.newly_reached == second.newly_reached }
-
-  proof_only(if look_alike { identical(first, second) })
 }
