@@ -3,17 +3,16 @@
 //
 //     PROGRAM=tmp/main PORT=7000 stet run slow/reader.stet
 import tasks
-import /test/harness { connect, expect_line, read_report, token, with_server }
+import /test/harness { clerk, expect_line, expect_report, sign_in, subscribe, with_server }
 
 fn main() {
   with_server("1G", port => {
-    var employer = connect(port, "employer {token}", "welcome acme")
+    var employer = sign_in(port, "acme")
     for _ in 0..1000 {
-      employer.send("publish pay=25/hour hours=40 place=york open=30d | {"x".repeat(500)}\n")
-      _ = read_report(edit employer)
+      expect_report(edit employer, "publish {clerk} open=30d | {"x".repeat(500)}", "published ")
     }
 
-    var seeker = connect(port, "subscribe", "subscribed")
+    var seeker = subscribe(port)
     for id in 1..=1000 {
       expect_line(edit seeker, "posting {id} ")
       if id <= 180 { _ = tasks.sleep(1s) }

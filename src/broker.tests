@@ -285,7 +285,7 @@ test "the model's runs show a figure for every kind of concession" {
 // A seeker who keeps what they're sent, as each posting's line without its first word.
 data Reader { seeker: Seeker, holds: Map<Int, Text> = Map() }
 
-// The broker, and beside it what the ticket says that it should have. Time is in seconds.
+// The broker, and beside it what README.md says that it should have. Time is in seconds.
 data World {
   state: Broker = Broker {},
   readers: Map<SeekerId, Reader> = Map(),

@@ -3,19 +3,8 @@ import net
 import tasks
 import server/listener
 import ./harness {
-  connect, expect_line, other_employers, read_line, read_report, token, with_server,
-}
-
-const clerk = "pay=25/hour hours=40 place=york"
-
-fn sign_in(port: net.Port, name: Str) -> listener.Connection {
-  connect(port, "employer {token}{if name == "acme" { "" } else { name }}", "welcome {name}")
-}
-
-fn expect_report(edit employer: listener.Connection, request: Str, first_line: Str) {
-  employer.send("{request}\n")
-  expect_line(edit employer, first_line)
-  _ = read_report(edit employer)
+  clerk, expect_line, expect_report, largest_profile, other_employers, read_report, sign_in,
+  try_to_subscribe, with_server,
 }
 
 // Each of the other employers opens this many postings, which close by the deadline, or within a
@@ -31,17 +20,10 @@ fn publish_all(edit employers: List<listener.Connection>, count: Size, deadline:
 }
 
 // Returns those who got in. None of them reads any further, and the rest were told why not.
-fn try_to_subscribe(port: net.Port, count: Size, fields: Str = "") -> List<listener.Connection> {
+fn send_crowd(port: net.Port, count: Size, fields: Str = "") -> List<listener.Connection> {
   var seekers = List<listener.Connection>()
   for _ in 0..count {
-    var seeker = listener.wrap_outgoing(net.connect("127.0.0.1", port).into_id(), 60s)
-    seeker.send("subscribe {fields}\n")
-    reply = read_line(edit seeker)
-    match reply {
-      "subscribed" => seekers.push(seeker)
-      "bye server full" => Net.close(seeker.socket)
-      else => panic("expected subscribed, but got {reply}")
-    }
+    if try_to_subscribe(port, fields) is some(seeker) { seekers.push(seeker) }
   }
 
   seekers
@@ -53,7 +35,7 @@ fn crowd_in(port: net.Port, time_open: Duration) -> List<listener.Connection> {
   publish_all(edit others, 200, Clock.now() + 720h)
   var acme = sign_in(port, "acme")
   expect_report(edit acme, "publish {clerk} open={time_open.seconds()}s | Clerk", "published 5001")
-  seekers = try_to_subscribe(port, 600)
+  seekers = send_crowd(port, 600)
   if seekers.size < 400 { panic("only {seekers.size} seekers got in") }
   seekers
 }
@@ -85,7 +67,7 @@ fn check_expiry(port: net.Port) {
   var acme = sign_in(port, "acme")
   acme.send("list\n")
   expect_line(edit acme, "end")
-  _ = try_to_subscribe(port, 1, "places=leeds")
+  _ = try_to_subscribe(port, "places=leeds")
 }
 
 // More seekers come than the server has room for, and none reads. Then they all fall nearly
@@ -94,7 +76,7 @@ fn check_worst_crowd(port: net.Port, postings_each: Size, fields: Str) {
   var others = other_employers.map(name => sign_in(port, name))
   deadline = Clock.now() + 3s + 10ms * postings_each
   publish_all(edit others, postings_each, deadline)
-  seekers = try_to_subscribe(port, 320, fields)
+  seekers = send_crowd(port, 320, fields)
   if seekers.size < 50 { panic("only {seekers.size} seekers got in") }
 
   publish_all(edit others, 39, deadline)
@@ -108,7 +90,7 @@ fn check_worst_crowd(port: net.Port, postings_each: Size, fields: Str) {
   expect_report(edit acme, "publish {clerk} open=1d | Clerk", "published ")
   for seeker in seekers { Net.close(seeker.socket) }
   _ = tasks.sleep(500ms)
-  if try_to_subscribe(port, 50, fields).size < 50 { panic("those who left still take up room") }
+  if send_crowd(port, 50, fields).size < 50 { panic("those who left still take up room") }
 }
 
 fn main() {
@@ -116,8 +98,7 @@ fn main() {
   with_server("256M", ["--data", "changes"], check_only_revision_is_listed)
   with_server("256M", ["--data", "expiry"], check_expiry)
 
-  names = List.filled_by(99, i => i.zero_pad(64)).join(",")
-  largest = "skills={names} places=york,{names}"
+  largest = largest_profile("york")
   for (postings_each, fields) in [(0, largest), (80, ""), (400, ""), (400, largest)] {
     with_server("64M", port => check_worst_crowd(port, Size(postings_each), fields))
   }

@@ -4,17 +4,12 @@ import net
 import tasks
 import server/listener
 import ./harness {
-  connect, expect_line, given_port, read_line, read_report, start_server, token, with_server,
+  expect_line, expect_report, given_port, largest_profile, long_name, long_names, read_line,
+  read_report, sign_in, start_server, subscribe, try_to_subscribe, with_server,
 }
 
 const group_size = 200    // Four groups stay under the usual limit of 1,024 open files.
 const burst_size = 1_500  // This is more than a seeker may fall behind.
-
-fn long_name(number: Int) -> Text { number.zero_pad(64) }
-
-fn long_names(first: Int, count: Size) -> Text {
-  List.filled_by(count, i => long_name(first + i)).join(",")
-}
 
 fn largest_advert(fill: Str) -> Text {
   terms = "pay=1000000000/year hours=168 travel=100 place={long_name(0)} skills={long_names(0, 20)}"
@@ -23,23 +18,20 @@ fn largest_advert(fill: Str) -> Text {
 
 // Every list and name is as long as it may be.
 fn check_largest_requests(port: net.Port) {
-  skilled = "skills={long_names(0, 100)}"
-  local = "places={long_names(0, 100)}"
+  suited = largest_profile(long_name(0))
   profiles = [
-    "{skilled} {local}",
-    "{skilled} places={long_names(1, 100)}",
-    "skills={long_names(1, 100)} {local}",
-    "{skilled} {local} pay=1000000000/hour",
+    suited,
+    largest_profile(long_name(100)),
+    "skills={long_names(1, 100)} places={long_names(0, 100)}",
+    "{suited} pay=1000000000/hour",
   ]
 
   var seekers = List<listener.Connection>()
   for profile in profiles {
-    for _ in 0..group_size {
-      seekers.push(connect(port, "subscribe {profile}", "subscribed"))
-    }
+    for _ in 0..group_size { seekers.push(subscribe(port, profile)) }
   }
 
-  var employer = connect(port, "employer {token}", "welcome acme")
+  var employer = sign_in(port, "acme")
   employer.send("publish {largest_advert("x")}\n")
   report = read_report(edit employer)
   expected: List<Text> = [
@@ -58,8 +50,7 @@ fn check_largest_requests(port: net.Port) {
   }
 
   // Allowing remote work wins the second group, and the first keeps the posting.
-  employer.send("publish open=1d {largest_advert("x")}\n")
-  _ = read_report(edit employer)
+  expect_report(edit employer, "publish open=1d {largest_advert("x")}", "published 2")
   employer.send("revise 2 remote=yes {largest_advert("x")}\nclose 2\n")
   revised = read_report(edit employer)
   if revised[1] != "reach {2 * group_size}" or revised[2] != "new {group_size}" {
@@ -72,13 +63,13 @@ fn check_largest_requests(port: net.Port) {
 
 // A seeker who keeps reading isn't cut off, however fast the postings come.
 fn check_burst(port: net.Port) {
-  var seeker = connect(port, "subscribe", "subscribed")
+  var seeker = subscribe(port)
   _ = tasks.all(
     () => {
       for i in 0..burst_size { expect_line(edit seeker, "posting {i + 3} ") }
     },
     () => {
-      var employer = connect(port, "employer {token}", "welcome acme")
+      var employer = sign_in(port, "acme")
       employer.send("publish pay=1/hour hours=1 place=a | x\n".repeat(burst_size))
       for _ in 0..burst_size { _ = read_report(edit employer) }
     },
@@ -89,11 +80,10 @@ fn check_burst(port: net.Port) {
 // next lines race with it.
 fn check_replies_follow_postings(port: net.Port) {
   var seekers = List<listener.Connection>()
-  for _ in 0..group_size { seekers.push(connect(port, "subscribe", "subscribed")) }
-  var employer = connect(port, "employer {token}", "welcome acme")
+  for _ in 0..group_size { seekers.push(subscribe(port)) }
+  var employer = sign_in(port, "acme")
   for id in 1..=50 {
-    employer.send("publish pay=1/hour hours=1 place=a | x\n")
-    _ = read_report(edit employer)
+    expect_report(edit employer, "publish pay=1/hour hours=1 place=a | x", "published {id}")
     for edit seeker in seekers { seeker.send("subscribe\n") }
     for edit seeker in seekers {
       expect_line(edit seeker, "posting {id} ")
@@ -104,26 +94,23 @@ fn check_replies_follow_postings(port: net.Port) {
 
 // Opens as many of the largest postings as an employer may have, and then changes some.
 fn fill_board(port: net.Port) {
-  var employer = connect(port, "employer {token}", "welcome acme")
+  var employer = sign_in(port, "acme")
   for _ in 0..1000 {
-    employer.send("publish open=90d {largest_advert("x")}\n")
-    _ = read_report(edit employer)
+    expect_report(edit employer, "publish open=90d {largest_advert("x")}", "published ")
   }
 
-  employer.send("revise 1 {largest_advert("y")}\nclose 1000\n")
-  _ = read_report(edit employer)
+  expect_report(edit employer, "revise 1 {largest_advert("y")}\nclose 1000", "revised 1")
   expect_line(edit employer, "closed 1000")
 }
 
 // Checks what `fill_board` left, and that a posting closes on time by the real clock.
 fn check_saved_board(port: net.Port) {
-  var employer = connect(port, "employer {token}", "welcome acme")
+  var employer = sign_in(port, "acme")
   employer.send("list\n")
   for id in 1..1000 { expect_line(edit employer, "open {id} closes=") }
   expect_line(edit employer, "end")
 
-  largest = "subscribe skills={long_names(0, 100)} places={long_names(0, 100)}"
-  var seeker = connect(port, largest, "subscribed")
+  var seeker = subscribe(port, largest_profile(long_name(0)))
   if not read_line(edit seeker).ends_with("y") { panic("the revision was lost") }
   for id in 2..1000 { expect_line(edit seeker, "posting {id} ") }
 
@@ -137,14 +124,8 @@ fn check_saved_board(port: net.Port) {
 // Subscribes seekers until one is turned away.
 fn fill_with_seekers(port: net.Port) -> List<listener.Connection> {
   var seekers = List<listener.Connection>()
-  loop {
-    var seeker = listener.wrap_outgoing(net.connect("127.0.0.1", port).into_id(), 60s)
-    seeker.send("subscribe\n")
-    reply = read_line(edit seeker)
-    if reply == "bye server full" { return seekers }
-    if reply != "subscribed" { panic("expected subscribed, but got {reply}") }
-    seekers.push(seeker)
-  }
+  while try_to_subscribe(port) is some(seeker) { seekers.push(seeker) }
+  seekers
 }
 
 // Seekers may stay for good, so they mustn't be able to keep the employers out. But they should get
@@ -155,7 +136,7 @@ fn check_full_server(port: net.Port, connections: Int) {
   if count * 10 < connections * 9 { panic("only {count} seekers fit in {connections}") }
 
   for _ in 0..2 {
-    var employer = connect(port, "employer {token}", "welcome acme")
+    var employer = sign_in(port, "acme")
     employer.send("publish pay=1/hour hours=1 place=a | x\n")
     report = read_report(edit employer)
     if report[1] != "reach {count}" { panic("wrong report for {count} seekers: {report}") }
