@@ -122,14 +122,14 @@ pub fn Board.find(self, employer: Str, id: Int) -> Frozen<Posting>? {
 }
 
 // Returns the numbers of the open postings that match, lowest first.
-pub fn Board.ids_where(self, matches: pure fn(Posting) -> Bool) -> List<Int> {
+pub fn Board.ids_where(self, matches: pure fn(Frozen<Posting>) -> Bool) -> List<Int> {
   claim every id: Int {
     result.has(id) == (@open.get(id) is some(posting) and matches(posting))
   }
 
   claim every at in 1..result.size { result[at - 1] < result[at] }
 
-  tables.distinct_keys_where(@open, posting => matches(posting)).sorted()
+  tables.distinct_keys_where(@open, matches).sorted()
 }
 
 pub fn Board.owned_by(self, employer: Str) -> List<Frozen<Posting>> {
