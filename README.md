@@ -1,28 +1,27 @@
 # Jobs That Match Both Ways
 
-A job broker on TCP. Job seekers subscribe with their skills and their conditions on pay, hours and
-travel, and employers publish offers with requirements of their own. A posting is delivered only
-where both sides are satisfied. The employer is then told how many more people each single
-concession would have reached. A job can be kept open, so that it's found later, revised and closed.
-A report shows nobody's profile, but a determined employer can work one out from many reports: see
-[Limits](#limits).
+This is a job broker, which a job board runs as a TCP server. It answers an employer's question of
+why a posting reached so few people.
 
-## Running it
+Job seekers subscribe with their skills and their conditions on pay, hours and travel, and employers
+publish offers with requirements of their own. A posting is delivered only where both sides are
+satisfied. The employer is then told how many more people each single concession, such as allowing
+remote work, would have reached. A job can be kept open, so that it's found later, revised and
+closed. A report shows nobody's profile, but a determined employer can work one out from many
+reports, as [Limits](#limits) explains.
+
+## Try it
+
+Run these commands in bash, from the top of the project. They build the server, and start it with
+one employer, called acme.
 
     stet build
-    export TOKEN=$(od -An -N16 -tx1 /dev/urandom | tr -d ' ')
+    TOKEN=$(od -An -N16 -tx1 /dev/urandom | tr -d ' ')
     EMPLOYER_TOKENS=acme:$TOKEN tmp/main --listen 127.0.0.1:7000 --min-group 2 &
+    sleep 1
 
-| Setting | Meaning |
-|-|-|
-| `EMPLOYER_TOKENS` | Who may publish, as `name:token` pairs with commas between them |
-| `--listen HOST:PORT` | Where clients connect. There's no TLS, so put a TLS proxy before a public port, and have it limit each address's connections |
-| `--min-group N` | The fewest people that an employer is given a figure for: 5 by default, and at least 2 |
-| `--daily-postings N` | The most `publish`, `revise` and `report` requests that one employer may make in 24 hours: 200 by default |
-| `--data DIR` | Where to save the open postings and the last posting number. Without it, nothing is saved |
-| `--retire NAMES` | Employers, with commas between them, whose saved postings are to be closed for good. It logs how many for each. None of them may have a token |
-
-Once it's listening, try this in the same bash session. Two seekers live near the job, and two don't.
+In the same session, subscribe two seekers who live near the job and two who don't. Then sign in as
+acme, publish the job, and stop the server.
 
     exec 3<>/dev/tcp/127.0.0.1/7000 4<>/dev/tcp/127.0.0.1/7000
     exec 5<>/dev/tcp/127.0.0.1/7000 6<>/dev/tcp/127.0.0.1/7000
@@ -34,8 +33,9 @@ Once it's listening, try this in the same bash session. Two seekers live near th
     echo 'publish pay=25/hour hours=40 place=york skills=sql | Analyst, jobs@acme.example' >&7
     sed '/^end$/q' <&7
     head -1 <&3
+    kill $!
 
-After four lines of `subscribed`, it prints the employer's report, and what the first seeker gets:
+After four lines of `subscribed`, this prints the employer's report, and what the first seeker gets:
 
     welcome acme
     published 1
@@ -47,14 +47,20 @@ After four lines of `subscribed`, it prints the employer's report, and what the 
     end
     posting 1 from=acme pay=25.00/hour hours=40 part-time=no place=york remote=no travel=0 skills=sql | Analyst, jobs@acme.example
 
+The job reached the two seekers in York, and allowing remote work would reach two more. The other
+gains are withheld, since each is smaller than the minimum group of two.
+
 ## The protocol
 
-A request is a line of printable UTF-8, of up to 16 KB. `error REASON` refuses it and changes
-nothing. After `bye REASON`, the server closes the connection. A line that isn't printable, such as
-one with a tab in it, gets `error not printable text` once an employer has signed in, and ends the
-connection before that.
+A request is a line of printable UTF-8, of up to 16 KB, which ends with a line feed or with a
+carriage return and a line feed. The reply `error REASON` refuses it and changes nothing. After
+`bye REASON`, the server closes the connection. A line that isn't printable, such as one with a tab
+in it, gets `error not printable text` once an employer has signed in, and ends the connection
+before that.
 
-**A seeker** sends `subscribe FIELDS`, gets `subscribed`, and then gets a `posting` line for each
+### Seekers
+
+A seeker sends `subscribe FIELDS`, gets `subscribed`, and then gets a `posting` line for each
 match until they close the connection. The open postings that suit them come first, lowest number
 first. If one of those that they hold changes, they get its new line with `revised` as the first word,
 and if it closes or no longer suits them, `closed N`. To change a profile, connect again. Every field
@@ -68,15 +74,17 @@ is optional, and leaving out a condition means that anything will do.
 | `places=york,leeds` | Where they'll commute to (up to 100). `places=` means remote jobs only |
 | `travel=10` | The largest share of their time, in percent, that they'll spend on trips |
 
-**The slowest safe rate of reading is 700 bytes a second.** A seeker is dropped as stalled after ten
-minutes in which none of their waiting lines could be sent, which is logged at most once a
-minute. The network only shows progress in steps, of up to about 360 KB with the default buffers, so
-a slower reader can look like a stopped one. In a trial 300 bytes a second was enough, and 150
-wasn't. A proxy or a larger receive buffer may make the steps larger. A seeker is also cut off, with
-`bye too far behind`, once 1,000 new postings or revisions are waiting.
+### Employers
 
-**An employer** sends `employer TOKEN`, gets `welcome NAME`, and then sends one line for each job:
-`publish FIELDS | DESCRIPTION`. The description has up to 2,000 bytes, and should say how to apply.
+An employer sends `employer TOKEN`, and gets `welcome NAME`. A wrong token gets `bye wrong token`.
+After 30 wrong tokens, a public address may only try once every two seconds, and otherwise gets
+`bye try later`. That limit doesn't apply to a token of 16 bytes or more, or to a local or private
+address, such as a proxy's.
+
+The employer then sends one line for each job: `publish FIELDS | DESCRIPTION`. The description has up
+to 2,000 bytes, and should say how to apply. A blank line or an unknown command gets
+`bye unknown command`, and nothing after it is carried out. So **a line break that's pasted into a
+description publishes only the part before it,** and the rest ends the connection.
 
 | Field | Meaning | Its concession in a report |
 |-|-|-|
@@ -97,6 +105,11 @@ names of up to 64 bytes with no spaces, such as `new-york`, and case doesn't mat
 an invisible character (any of Unicode's default-ignorable ones) or the comma U+FF0C or U+3001 is
 refused, as in `error skills has the character U+200B`. U+200C and U+200D are allowed, since some
 languages spell with them, so a name with one doesn't match the same name without it.
+
+### Reports
+
+The reply to `publish` is a report. Its reach is how many seekers the job suits, and each gain is how
+many more it would suit with just that concession.
 
 A report lists the largest gain first. Any figure under the minimum group size is `withheld`,
 including the reach, and the order of those says nothing. Someone with a yearly minimum may be won by
@@ -136,21 +149,66 @@ that the job was new to hardly anyone, or to nearly everyone that it reaches.**
 `close` and `list` use no quota. When a posting's time is up, those who hold it get `closed N` within
 two seconds.
 
-With `--data`, each change is on disk before anyone hears of it, or else gets `error not saved`. If a
-request gets no reply, `list` shows whether it took effect, and says the same after a restart. Time
-runs on while the server is down. Profiles, subscriptions and quotas are never saved.
+### Seekers who read slowly
+
+**The slowest safe rate of reading is 700 bytes a second.** A seeker is dropped as stalled after ten
+minutes in which none of their waiting lines could be sent, which is logged at most once a
+minute. The network only shows progress in steps, of up to about 360 KB with the default buffers, so
+a slower reader can look like a stopped one. In a trial 300 bytes a second was enough, and 150
+wasn't. A proxy or a larger receive buffer may make the steps larger. A seeker is also cut off, with
+`bye too far behind`, once 1,000 new postings or revisions are waiting.
+
+## Running a server
+
+| Setting | Meaning |
+|-|-|
+| `EMPLOYER_TOKENS` | Who may publish, as `name:token` pairs with commas between them |
+| `--listen HOST:PORT` | Where clients connect. There's no TLS, so put a TLS proxy before a public port, and have it limit each address's connections |
+| `--min-group N` | The fewest people that an employer is given a figure for: 5 by default, and at least 2 |
+| `--daily-postings N` | The most `publish`, `revise` and `report` requests that one employer may make in 24 hours: 200 by default |
+| `--data DIR` | Where to save the open postings and the last posting number. Without it, nothing is saved |
+| `--retire NAMES` | Employers, with commas between them, whose saved postings are to be closed for good. It logs how many for each. None of them may have a token |
+
+An employer's name is a single word of up to 64 bytes, with no space, comma, `=` or `|` in it. Seekers
+see it in each posting. Make each token from 16 random bytes, as the example above does.
+
+To stop the server cleanly, send it SIGTERM. Its exit code says how it ended:
+
+| Code | Meaning |
+|-|-|
+| 0 | It stopped cleanly. |
+| 1 | It failed for a reason that isn't listed below. For example, it couldn't listen on its address, or couldn't save the closings for `--retire`. |
+| 2 | A setting is wrong, such as an employer's name, or some saved postings belong to a name that has no token. |
+| 3 | Another server is using the data folder. |
+| 4 | The data folder is damaged, or has lost changes. |
+
+### What's saved
+
+With `--data`, each change that an employer asks for is on disk before anyone hears of it, or else
+gets `error not saved`. If a request gets no reply, `list` shows whether it took effect, and says the
+same after a restart. Time runs on while the server is down. Profiles, subscriptions and quotas are
+never saved.
+
+### When an employer leaves
 
 If the folder has unexpired postings of a name that isn't in `EMPLOYER_TOKENS`, the server logs each
 such name and its number of postings, closes nothing and exits with code 2. Mend the name, or if
 that employer has left, start once with `--retire NAME`. Retiring a name that has a token also gets
 exit code 2, and retiring one with no postings is harmless.
 
-The folder holds a log, in `postings.0` and `postings.1`, and `postings.count`, which says how long
-the log was when the server last started or stopped cleanly. Back up all three, while it's stopped.
-A start that finds less than that, or finds the count damaged or missing, exits with code 4 and
-leaves the files as they are. Restore a backup, or if just changes or the count are lost, run
-`echo 0 > postings.count` there to go on with what's left. A crash needs no repair. An older version's
-folder opens as it is, but that version can't open it again afterward.
+### Backups and recovery
+
+The data folder holds a log, in `postings.0` and `postings.1`, and a tally, in `postings.count`. The
+tally says how long the log was when the server last started or stopped cleanly. Back up all three
+files while the server is stopped.
+
+A start that finds a shorter log, or finds the tally damaged or missing, exits with code 4 and leaves
+the files as they are. You should then restore a backup. If only the latest changes or the tally are
+lost, you can instead run `echo 0 > postings.count` in the folder, to go on with what's left. A crash
+needs no repair.
+
+A folder from the version before the tally opens as it is, but that version can't open it again
+afterward.
 
 ## Limits
 
@@ -174,8 +232,8 @@ out, by admitting only known seekers at the proxy and by lowering `--daily-posti
   change that got `error not saved` may be there after the restart.
 - **After a crash, damage to the end of the log can't be told from an unfinished write.** If it's then
   cut short, or its last record is damaged, changes made since the last start can be lost with no
-  refusal. The same goes for a stop at which the disk wouldn't take the count, which is logged, and for
-  an older version's folder until its first start. A folder that has lost both the count and the log's
+  refusal. The same goes for a stop at which the disk wouldn't take the tally, which is logged, and for
+  an older version's folder until its first start. A folder that has lost both the tally and the log's
   record of it passes for an older or a new one.
 - **Seekers who are catching up leave room for fewer others.** Each needs about 40 bytes for each
   posting that they have yet to read. With `STET_MEMORY=256M` and 5,000 open postings, some 570 who
@@ -184,8 +242,15 @@ out, by admitting only known seekers at the proxy and by lowering `--daily-posti
   reset and change nothing. No room is kept for the closings of postings that a seeker has already
   read. So requests can also fail if a full server's seekers each read over 5,000 and stop, and those
   all close, until the seekers read on or are dropped.
-- **Closings are late if too many are due at once.** 2,000 small postings held by 9,000 seekers took
-  under a second. The largest postings and profiles took nearly as long with only 1,000 seekers.
+- **Other clients wait while a report is worked out.** With 10,000 seekers, a posting that reached
+  them all took about 0.15 s. With the largest profiles and offer, a report took about 0.5 s.
+- **Closing many postings at once holds up every client,** and the closings can be late. 2,000 small
+  postings held by 9,000 seekers took under a second. But 1,000 postings held everyone up for 5 s on a
+  server with 14,000 seekers, and for 3.5 s with 10,000 of the largest profiles, even though nobody
+  held those postings.
+- **A clock that's briefly set ahead closes postings for good.** Postings close by the machine's clock.
+  If it's 31 days ahead for even a few seconds, a posting with `open=30d` closes, and it stays closed
+  once the clock is put right.
 
 ## What's proved
 
@@ -260,44 +325,57 @@ result.
 
 ## What's only tested
 
-- Reading requests, with the defaults for missing fields, and writing postings and reports. These are
-  compared with a plain model, from request text to reply text.
-- That pay with more than two digits after its point is refused, and so is a skill or place with an
+Reading requests, with the defaults for missing fields, and writing postings and reports aren't
+proved. They're compared with a plain model, from request text to reply text. Tests are also all that
+check the following.
+
+- Pay with more than two digits after its point is refused, and so is a skill or place with an
   invisible character or a wide comma.
-- That an employer's connection carries out each valid request, once and as it was written, and that
-  `revise N`, `report N` and `close N` act on posting N and not another of theirs. That a line that
-  isn't printable costs them just that line.
-- That a seeker's connection subscribes with their profile, wakes and sends what's queued ahead of any
-  reply, and sends nothing about other seekers. That they're unsubscribed when it ends, even if only
-  its sending side is closed, and are first sent what they were counted for.
-- That over a whole run of changes, a seeker who reads their lines holds exactly the open postings that
+- An employer's connection carries out each valid request, once and as it was written, and
+  `revise N`, `report N` and `close N` act on posting N and not another of theirs. A line that isn't
+  printable costs them just that line, and an unknown command ends the connection.
+- A seeker's connection subscribes with their profile, wakes and sends what's queued ahead of any
+  reply, and sends nothing about other seekers. They're unsubscribed when it ends, even if only its
+  sending side is closed, and are first sent what they were counted for.
+- Over a whole run of changes, a seeker who reads their lines holds exactly the open postings that
   suit them. Each step is proved, and runs of them are compared with a plain model.
-- That a burst of adverts, or any number of open or closing postings, doesn't cut off a seeker who
-  keeps up, and that a server that's full of seekers still lets employers in.
-- That newcomers are turned away before their queues can fill the memory, so that employers get their
-  replies and postings close while a crowd is catching up.
-- That postings close on time, what `list` sends, and the order of refusals.
-- That a request which fails for lack of memory leaves the same list before and after a restart.
-- That what's saved survives a kill, a power cut and failed writes, that no number is used twice, that
-  no profile is written, which starts are refused, and that `--retire` closes all of a name's.
-- That after a clean stop, a file that's cut short, changed or removed is refused or loses nothing,
-  and that an older version's folder opens.
-- That the order for ties is pay, part time, max-hours, remote, travel, skills.
-- Which tokens are accepted, the size and length of the quota, and the operator's settings.
-- That a slow reader stays, and a stalled one is dropped and logged. slow/reader.stet tries the first
-  on real sockets, and takes three minutes, so it's run by hand.
-- The time limits, saying goodbye to a seeker who was cut off, shutting down and restarting.
+- A burst of adverts, or any number of open or closing postings, doesn't cut off a seeker who keeps
+  up, and a server that's full of seekers still lets employers in.
+- Newcomers are turned away before their queues can fill the memory, so employers get their replies
+  and postings close while a crowd is catching up.
+- Postings close on time, `list` sends the right lines, and refusals come in the right order.
+- A request that fails for lack of memory leaves the same list before and after a restart.
+- What's saved survives a kill, a power cut and failed writes. No number is used twice, and no profile
+  is written. The right starts are refused, and `--retire` closes all of a name's postings.
+- After a clean stop, a file that's cut short, changed or removed is refused or loses nothing. An
+  older version's folder opens.
+- Equal gains are listed in the order pay, part time, max-hours, remote, travel, skills.
+- The right tokens are accepted, the quota has the right size and length, and the operator's settings
+  take effect.
+- A slow reader stays, and a stalled one is dropped and logged. slow/reader.stet tries the first on
+  real sockets, and takes three minutes, so it's run by hand.
+- The time limits hold, a seeker who was cut off is told so, and the server shuts down and restarts
+  as described.
 
 The limits on pay, hours, percentages and the minimum group are checked at run time, as each value
 is read.
 
-With 10,000 seekers, a posting that reaches them all took about 0.15 s. With the largest profiles
-and offer, a report took about 0.5 s, during which other clients wait.
-
 ## The code
 
-In src/, pay, matching, concessions, report and notices are the rules. broker is the shared state,
-which hub lets connections read and change, and backlog is a seeker's queue. board is the open
-postings, which expiry closes on time and journal saves. At the start, tally notices a log that has
-lost its end, and owners checks the postings' employers. fields and protocol read and write lines,
-and talk, seeker and employer run the connections.
+The rules are in src/pay.stet, matching.stet, concessions.stet, report.stet and notices.stet. The
+other modules in src/ have these jobs:
+
+| Modules | What they do |
+|-|-|
+| main, talk, seeker, employer | They start the server and run its connections. |
+| fields, protocol | They read and write lines. |
+| admission, quota | They decide whether a new seeker fits, and whether an employer may have another report. |
+| broker, hub | The broker is the shared state, which connections read and change through the hub. Its longer proofs are in broker_proofs. |
+| backlog | It's one seeker's queue of lines. |
+| board, expiry, tables | The board is the open postings, which expiry closes on time. The board and the broker search their rows with tables. |
+| journal, tally, owners | The journal saves the board. At the start, tally notices a log that has lost its end, and owners checks the postings' employers. |
+
+The tests in src/scenes/ run the whole server on a simulated network, disk and clock, with a file
+for each subject. The plain model is in src/broker.tests, and the scripts in test/ run the built
+server on real sockets. To check everything, run `stet prove --thorough` and then
+`stet test --thorough --scripts`.
