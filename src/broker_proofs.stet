@@ -79,7 +79,5 @@ pub fn keeps_profiles_secret(
     report.tells_only_its_figures(posting.offer, posting.raise, profiles_a, profiles_b, min_group)
   }
 
-  prove if look_alike { first.newly_reached == second.newly_reached }
-
   proof_only(if look_alike { identical(first, second) })
 }
