@@ -76,8 +76,8 @@
   in another order changes the line, so it's sent.
 
 ### Stopping and starting
-- An advert that gets `error shutting down`, or no reply before the goodbye, wasn't accepted, and should
-  be sent again later.
+- Once a shutdown has begun, no advert is accepted. One that gets `error shutting down`, or no reply
+  before the goodbye, should be sent again later.
 - Without `--data`, a restart numbers postings from 1 again. With it, a one-off posting's number is
   saved too, so it can also get `error not saved`.
 - A posting belongs to a name in `EMPLOYER_TOKENS`, exactly as it's spelled, so a new token keeps it.
